@@ -1,0 +1,79 @@
+// Decides which notes of a bar need a written sharp, flat or natural.
+
+import ./keys { Alteration, Letter, Signature, Spelling }
+
+// A note as it's written, which only has a pitch together with the key and the notes before it.
+pub data Head { letter: Letter, octave: Int, accidental: Alteration? }
+
+// How far an accidental carries through its bar. Musicians and some programs apply it to its own
+// octave, and the ABC standard applies it to all of them, so a bar has to read the same both ways.
+pub type Reach = same_octave | every_octave
+
+// The alteration that a reader gives a letter, after reading these heads from the bar line on.
+pub spec fn in_force(
+  heads: [Head?],
+  letter: Letter,
+  octave: Int,
+  signature: Signature,
+  reach: Reach,
+) -> Int {
+  if heads.size == 0 { return keys.alteration_in(signature, letter) }
+  if heads[heads.size - 1] is some(head) and head.accidental is some(accidental) {
+    if head.letter == letter and (reach == :every_octave or head.octave == octave) {
+      return accidental
+    }
+  }
+
+  in_force(heads[..heads.size - 1], letter, octave, signature, reach)
+}
+
+// Whether every reader takes the last of these heads to mean this spelling.
+pub spec fn last_reads_as(heads: [Head?], spelling: Spelling?, signature: Signature) -> Bool {
+  if heads.size == 0 { return false }
+  meant = spelling else return heads[heads.size - 1] is none
+  head = heads[heads.size - 1] else return false
+  head.letter == meant.letter
+    and head.octave == meant.octave
+    and in_force(heads, head.letter, head.octave, signature, :same_octave) == meant.alteration
+    and in_force(heads, head.letter, head.octave, signature, :every_octave) == meant.alteration
+}
+
+// Returns the head for each spelling in one bar. A rest is none in both lists.
+//
+// A note that's tied over a bar line gets its accidental again, since readers disagree on whether a
+// tie carries one.
+pub fn mark(spellings: [Spelling?], signature: Signature) -> List<Head?> {
+  claim result.size == spellings.size
+  claim every at, spelling in spellings { last_reads_as(result[..at + 1], spelling, signature) }
+
+  var heads = List<Head?>()
+  var by_letter = Map<Letter, Alteration>(), by_octave = Map<(Letter, Int), Alteration>()
+  for done, spelling in spellings {
+    invariant heads.size == done
+    invariant every at in 0..done { last_reads_as(heads[..at + 1], spellings[at], signature) }
+    invariant every name: Letter {
+      every number: Int {
+        in_key = keys.alteration_in(signature, name)
+        in_force(heads, name, number, signature, :every_octave) == (by_letter.get(name) else in_key)
+          and in_force(heads, name, number, signature, :same_octave)
+            == (by_octave.get((name, number)) else in_key)
+      }
+    }
+
+    Spelling { letter, alteration, octave } = spelling else {
+      heads.push(none)
+      continue
+    }
+
+    usual = keys.alteration_in(signature, letter)
+    is_implied = (by_letter.get(letter) else usual) == alteration
+      and (by_octave.get((letter, octave)) else usual) == alteration
+    heads.push(Head { letter, octave, accidental: if is_implied { none } else { alteration } })
+    if not is_implied {
+      by_letter[letter] = alteration
+      by_octave[(letter, octave)] = alteration
+    }
+  }
+
+  heads
+}
