@@ -46,7 +46,7 @@ pub fn Key.new(tonic: Tonic, mode: Mode = :major) -> Key { Key { tonic, mode } }
 pub type Signature = Int where -7 <= it <= 7
 
 // Returns none for a key such as G sharp major, whose signature would need a double sharp.
-pub fn Key.signature(self) -> Signature? { Signature.of(@tonic.fifths - @mode.tonic) }
+internal fn Key.signature(self) -> Signature? { Signature.of(@tonic.fifths - @mode.tonic) }
 
 // A MIDI note number. Middle C is 60.
 pub type Pitch = Int where 0 <= it <= 127

@@ -45,7 +45,7 @@ pub fn Span.part_at(self, position: Int) -> Span {
 // The beats of one bar. A regular meter has a single section, and 7/8 has one for each group.
 pub type Grid { pub readonly length: Int, pub readonly sections: List<Span> } where length > 0
 
-pub fn Meter.grid(self) -> Grid fails Flaw {
+internal fn Meter.grid(self) -> Grid fails Flaw {
   claim if succeeds { result.length * @unit == @beats * 384 }
 
   if not (1 <= @beats <= 255) { fail :beats }
@@ -76,4 +76,13 @@ fn usual_groups(beats: Int) -> List<Int> {
 
 pub fn Grid.section_at(self, position: Int) -> Span {
   @sections[@sections.partition_point(section => section.end() <= position)]
+}
+
+// Returns the beat that a listener taps at a position, which is what a beam shows. Eighths and
+// shorter units are felt in twos and threes, so a beat of 6/8 is a dotted quarter.
+pub fn Grid.beat_at(self, position: Int) -> Span {
+  var span = @section_at(position)
+  longest = if span.unit >= ticks.quarter { span.unit } else { 3 * span.unit }
+  while span.length > longest { span = span.part_at(position) }
+  span
 }

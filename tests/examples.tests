@@ -1,0 +1,81 @@
+// Melodies and the exact text that they should give, as a user of the package sees them.
+
+import music_text { Fraction, Key, Melody, Meter, Note, to_abc }
+
+// Reads notes such as "60:1/4 r:1/8".
+fn notes(text: Str) -> List<Note> {
+  text.words().map(word => {
+    [pitch, duration] = word.split(':').list() else panic("no duration in {word}")
+    [top, bottom] = duration.split('/').filter_map(part => part.to_int()) else panic("bad {word}")
+    Note { pitch: pitch.to_int(), duration: Fraction(top, bottom) }
+  })
+}
+
+fn melody(text: Str, take meter: Meter = Meter(4, 4), key: Key = Key(:c)) -> Melody {
+  Melody { notes: notes(text), key, meter }
+}
+
+// The lines after the header.
+fn music(tune: Melody) -> Text { to_abc(tune).lines()[5..].join("\n") }
+
+test "a tune has a header, and ends with a double bar" {
+  expect to_abc(melody("66:1/4 69:1/4 73:1/4", Meter(3, 4), Key(:f_sharp, :minor)))
+    == "X:1\nT:\nM:3/4\nL:1/8\nK:F#m\nF2 A2 c2 |]\n"
+}
+
+test "an empty melody is just a header" {
+  expect to_abc(melody("", key: Key(:b_flat, :lydian))) == "X:1\nT:\nM:4/4\nL:1/8\nK:BbLyd\n"
+}
+
+test "octaves and lengths have their marks" {
+  expect music(melody("0:1/2 59:1/4 60:1/8 72:3/32 127:1/32")) == "C,,,,,4 B,2 Cc3/4g''''/4 |]"
+}
+
+test "ties cross the middle of a bar and its bar line, and repeated notes aren't tied" {
+  expect music(melody("60:3/8 60:1/4 62:7/8 62:1/2")) == "C3 C- C D3- | D4 D4 |]"
+}
+
+test "beams show the beats of each meter" {
+  six = "60:1/8 ".repeat(6)
+  expect music(melody(six, Meter(3, 4))) == "CC CC CC |]"
+  expect music(melody(six, Meter(6, 8))) == "CCC CCC |]"
+  expect music(melody(six, Meter(2, 2))) == "CCCC CC z2 |]"
+  expect music(melody(six, Meter(7, 8))) == "CCC CC C z |]"
+  expect music(melody(six + "60:1/8", Meter(7, 8, [2, 2, 3]))) == "CC CC CCC |]"
+}
+
+test "a triplet's mark says how many symbols it covers" {
+  expect music(melody("60:1/12 62:1/12 64:1/12 65:1/6 67:1/12 69:1/6 r:1/6 72:1/6"))
+    == "(3CDE (3:2:2F2 G (3A2 z2 c2 |]"
+  expect music(melody("60:1/12 62:1/24 64:1/24 65:1/3", Meter(2, 4))) == "(3:2:4CD/2E/2F- F2 |]"
+}
+
+test "an accidental lasts to the bar line, and is written again after a tie" {
+  expect music(melody("66:1/4 66:1/4 65:1/4 66:1/2 66:1/4 65:1/2"))
+    == "^F2 F2 =F2 ^F2- | ^F2 F2 =F4 |]"
+  expect music(melody("65:1/2 66:1/2 66:1/1", key: Key(:g))) == "^E4 F4 | F8 |]"
+  expect music(melody("67:1/2 68:1/2", key: Key(:g_sharp, :minor))) == "^^F4 G4 |]"
+}
+
+test "only a declared partial bar is short" {
+  tune = melody("67:1/4 72:1/2 76:1/4 72:1/2", Meter(3, 4))
+  expect music(tune) == "G2 c4 | e2 c4 |]"
+  expect music(Melody { ..tune, pickup: Fraction(1, 4) }) == "G2 | c4 e2 | c4 z2 |]"
+  expect music(Melody { ..tune, pickup: Fraction(1, 4), ending: :partial_bar })
+    == "G2 | c4 e2 | c4 |]"
+  expect music(Melody { ..tune, pickup: Fraction(3, 4) }) == music(tune)
+}
+
+test "a pickup can be part of a triplet" {
+  expect music(Melody { ..melody("67:1/12 72:1/1"), pickup: Fraction(1, 12) }) == "(3:2:1G | c8 |]"
+}
+
+test "a line has four bars, not counting a pickup" {
+  tune = melody("60:1/4 62:5/1")
+  expect music(tune) == "C2 D6- | D8- | D8- | D8- |\nD8- | D2 z2 z4 |]"
+  expect music(Melody { ..tune, pickup: Fraction(1, 4) }) == "C2 | D8- | D8- | D8- | D8- |\nD8 |]"
+}
+
+test "a duration that can't be notated is reported" {
+  expect to_abc(melody("60:1/4 62:1/20")) fails :bad_duration(bad) and bad.index == 1
+}
