@@ -105,6 +105,9 @@ fn prefers_raised(lowered: Int, pitch: Pitch, next: Pitch?, mode: Mode) -> Bool 
   // These would be a lowered fifth, tonic or fourth. They're heard as the raised fourth, as a minor
   // key's leading note and as its major third, whichever way they move.
   if lowered < mode.tonic - 5 { return true }
+
+  // The signature's next flat is too familiar to respell, so G major has F natural and not E sharp.
+  if lowered == -2 { return false }
   if next == pitch + 1 { return true }
   if next == pitch - 1 { return false }
 

@@ -33,9 +33,9 @@ test "a scale is spelled with each letter once" {
   expect names([66, 68, 70, 71, 73, 75, 77], Key(:g_flat)) == "Gb4 Ab4 Bb4 Cb5 Db5 Eb5 F5"
 }
 
-test "a chromatic scale rises in sharps and falls in flats, apart from the raised fourth" {
+test "a chromatic scale rises in sharps and falls in flats, apart from F sharp and B flat" {
   expect names([60, 61, 62, 63, 64, 65, 66, 67, 68, 69, 70, 71], Key(:c))
-    == "C4 C#4 D4 D#4 E4 F4 F#4 G4 G#4 A4 A#4 B4"
+    == "C4 C#4 D4 D#4 E4 F4 F#4 G4 G#4 A4 Bb4 B4"
   expect names([71, 70, 69, 68, 67, 66, 65, 64, 63, 62, 61, 60], Key(:c))
     == "B4 Bb4 A4 Ab4 G4 F#4 F4 E4 Eb4 D4 Db4 C4"
 }
