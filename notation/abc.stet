@@ -2,7 +2,7 @@
 
 import ./accidentals { Head }
 import ./keys { Alteration, Key, Mode }
-import ./melody { Melody }
+import ./melody { Melody, Problem }
 import ./meter { Grid }
 import ./rhythm { Piece }
 import ./score { Score, WrittenBar }
@@ -10,7 +10,7 @@ import ./ticks { Value }
 
 const bars_per_line = 4
 
-pub fn text(tune: Melody, written: Score) -> Text {
+pub fn text(tune: Melody, written: Score) -> Text fails Problem {
   var out = header(tune)
   for at, bar in written.bars {
     // A pickup is bar 0, so that the lines after it still follow the phrases.
@@ -24,8 +24,30 @@ pub fn text(tune: Melody, written: Score) -> Text {
   out
 }
 
-fn header(tune: Melody) -> Text {
-  "X:1\nT:\nM:{tune.meter.beats}/{tune.meter.unit}\nL:1/8\nK:{key_name(tune.key)}\n"
+fn header(tune: Melody) -> Text fails Problem {
+  fields = [
+    "X:{tune.number}",
+    "T:{escaped(tune.title)}",
+    "M:{tune.meter.beats}/{tune.meter.unit}",
+    "L:1/8",
+    "K:{key_name(tune.key)}",
+  ]
+
+  fields.join("\n") + "\n"
+}
+
+fn escaped(title: Str) -> Text fails Problem {
+  var out = ""
+  for c in title.chars {
+    // After a line break, the rest of the title would be read as another field, or as music.
+    if Int(c) is 0..=0x1f | 0x7f..=0x9f | 0x2028 | 0x2029 { fail :bad_title }
+
+    // These would start a comment, an escape and an entity.
+    if c is '%' | '\\' | '&' { out.push('\\') }
+    out.push_char(c)
+  }
+
+  out
 }
 
 fn key_name(key: Key) -> Text {

@@ -19,6 +19,10 @@ pub data Melody {
   // The length of the opening partial bar, or 0 to start on the first beat.
   pickup: Fraction = Fraction { numerator: 0, denominator: 1 },
   ending: Ending = :fill_with_rests,
+  // One line of text.
+  title: Text = "",
+  // Tells the tunes of a collection apart.
+  number: Size = 1,
 }
 
 // Each `index` is a position in the melody's notes, counted from 0.
@@ -28,6 +32,7 @@ pub type Problem =
   | bad_pickup(ticks.Flaw)
   | bad_meter(meter.Flaw)
   | no_key_signature
+  | bad_title
 
 pub data BadDuration { index: Size, duration: Fraction, flaw: ticks.Flaw }
 pub data BadPitch { index: Size, pitch: Int }
@@ -43,6 +48,7 @@ pub Problem is Shown {
       :bad_pickup(flaw) => "can't write the pickup: {flaw.explanation}"
       :bad_meter(flaw) => "can't write the meter: {flaw.explanation}"
       :no_key_signature => "the key would need more than seven sharps or flats"
+      :bad_title => "the title has a line break or another control character"
     }
   }
 }

@@ -79,3 +79,13 @@ test "a line has four bars, not counting a pickup" {
 test "a duration that can't be notated is reported" {
   expect to_abc(melody("60:1/4 62:1/20")) fails :bad_duration(bad) and bad.index == 1
 }
+
+test "a tune has its number and its title, with ABC's special characters escaped" {
+  tune = Melody { ..melody(""), number: 12, title: `Sí Bheag & 100% \o/` }
+  expect to_abc(tune).lines()[..2] == ["X:12", `T:Sí Bheag \& 100\% \\o/`]
+}
+
+test "a title can't add a line to the tune" {
+  title = each("Air\nK:G", "Air\rK:G", "Air\u{2028}K:G")
+  expect to_abc(Melody { ..melody(""), title }) fails :bad_title
+}
