@@ -1,0 +1,200 @@
+// Writes many melodies, reads the text back, and compares it with what went in.
+
+import music_text { Ending, Fraction, Key, Melody, Meter, Mode, Note, Tonic, to_abc }
+import random
+import ./reader { Symbol, Tune, read_tune, whole }
+
+data Heard { pitch: Int, start: Int, length: Int }
+
+fn length_of(fraction: Fraction) -> Int { whole * fraction.numerator / fraction.denominator }
+
+fn notes_given(melody: Melody) -> List<Heard> {
+  var heard = List<Heard>(), start = 0
+  for note in melody.notes {
+    length = length_of(note.duration)
+    if note.pitch is some(pitch) { heard.push(Heard { pitch, start, length }) }
+    start += length
+  }
+
+  heard
+}
+
+fn notes_read(tune: Tune) -> List<Heard> {
+  var heard = List<Heard>(), is_tied = false
+  for symbol in tune.bars.flat_map(bar => bar) {
+    if is_tied {
+      edit last = heard[heard.size - 1]
+      expect symbol.pitch == last.pitch
+      last.length += symbol.length
+    } else if symbol.pitch is some(pitch) {
+      heard.push(Heard { pitch, start: symbol.start, length: symbol.length })
+    }
+
+    is_tied = symbol.is_tied
+    expect not (is_tied and symbol.pitch is none)
+  }
+
+  expect not is_tied
+  heard
+}
+
+// The lengths that the bars should have.
+fn bar_lengths(melody: Melody) -> List<Int> {
+  full = whole * melody.meter.beats / melody.meter.unit
+  var lengths = List<Int>(), left = melody.notes.sum(note => length_of(note.duration))
+  var room = if melody.pickup.numerator == 0 { full } else { length_of(melody.pickup) }
+  while left > 0 {
+    lengths.push(if melody.ending == :partial_bar { min(room, left) } else { room })
+    left -= room
+    room = full
+  }
+
+  lengths
+}
+
+// A plain or dotted note, from a 128th to a breve.
+fn is_one_symbol(written: Int) -> Bool {
+  count = written * 128 / whole
+  count * whole == written * 128
+    and (count.is_power_of_two() and count <= 256
+      or count % 3 == 0 and (count / 3).is_power_of_two() and count <= 384)
+}
+
+// A plain symbol that crosses a beat has to be at least a beat long and lie on half beats. A rest
+// that does has to lie on whole beats.
+fn shows_the_beat(symbol: Symbol, position: Int, beat: Int) -> Bool {
+  end = position + symbol.length
+  if symbol.in_triplet or position / beat == (end - 1) / beat { return true }
+  step = if symbol.pitch is none { beat } else { beat / 2 }
+  symbol.length >= beat and position % step == 0 and end % step == 0
+}
+
+fn check(melody: Melody) {
+  text = to_abc(melody)
+  tune = read_tune(text, false)
+  given = notes_given(melody)
+  expect notes_read(tune) == given
+  expect notes_read(read_tune(text, true)) == given
+  expect tune.bar_length * melody.meter.unit == whole * melody.meter.beats
+  expect tune.bars.map(bar => bar.sum(symbol => symbol.length)) == bar_lengths(melody)
+
+  offset = tune.bar_length - length_of(melody.pickup)
+  for symbol in tune.bars.flat_map(bar => bar) {
+    expect is_one_symbol(symbol.written)
+    expect shows_the_beat(symbol, offset + symbol.start, whole / melody.meter.unit)
+  }
+}
+
+// Whether a point can be reached by 128ths, or by triplet 128ths.
+fn is_on_grid(position: Int) -> Bool { position * 128 % whole == 0 or position * 192 % whole == 0 }
+
+// Each melody draws its durations from one of these.
+const denominators: List<List<Int>> = [
+  [1, 2, 4, 8, 16],
+  [4, 8, 12],
+  [3, 6, 12, 24],
+  [8, 16, 24, 32, 48],
+  [2, 16, 64, 96, 128, 192],
+]
+
+fn random_key(edit rng: random.Rng) -> Key {
+  // A mode's fifteen signatures have neighboring tonics.
+  (mode, first) = [
+    (Mode.lydian, 0),
+    (Mode.major, 1),
+    (Mode.mixolydian, 2),
+    (Mode.dorian, 3),
+    (Mode.minor, 4),
+    (Mode.phrygian, 5),
+    (Mode.locrian, 6),
+  ][rng.below(7)]
+
+  Key(Tonic.all[first + rng.below(15)], mode)
+}
+
+fn random_meter(edit rng: random.Rng) -> Meter {
+  unit = [1, 2, 4, 4, 4, 8, 8, 8, 16, 32, 64][rng.below(11)]
+  if rng.below(4) > 0 {
+    return Meter(1 + rng.below(if rng.below(2) == 0 { 6 } else { 25 }), unit)
+  }
+
+  groups = List.filled_by(1 + rng.below(4), _ => 1 + rng.below(4))
+  Meter(groups.sum(), unit, groups)
+}
+
+fn random_melody(edit rng: random.Rng) -> Melody {
+  meter = random_meter(edit rng)
+  choices = denominators[rng.below(denominators.size)]
+  var pickup = Fraction(rng.below(4), choices[rng.below(choices.size)])
+  if length_of(pickup) * meter.unit > whole * meter.beats { pickup = Fraction(0, 1) }
+
+  // Pitches stay within two octaves, so that accidentals meet.
+  lowest = rng.below(104)
+  var notes = List<Note>(), position = -length_of(pickup)
+  for _ in 0..rng.below(30) {
+    duration = Fraction([1, 1, 1, 1, 2, 3, 5, 7][rng.below(8)], choices[rng.below(choices.size)])
+    if not is_on_grid(position + length_of(duration)) { continue }
+    position += length_of(duration)
+    notes.push(
+      if rng.below(5) == 0 { Note.rest(duration) } else { Note(lowest + rng.below(25), duration) }
+    )
+  }
+
+  Melody { notes, key: random_key(edit rng), meter, pickup, ending: Ending.all[rng.below(2)] }
+}
+
+test "any melody reads back with its bars, durations and pitches" (seed: u64) {
+  var rng = random.new(seed)
+  for _ in 0..10 { check(random_melody(edit rng)) }
+}
+
+test "every rhythm of three notes in a short bar is written exactly, or reported" {
+  meter = each(Meter(1, 8), Meter(3, 32), Meter(6, 64), Meter(5, 64))
+  size = 384 * meter.beats / meter.unit
+  for first in 1..size {
+    for second in first + 1..size {
+      lengths = [first, second - first, size - second]
+      notes = lengths.map(length => Note(60, Fraction(length, 384)))
+      melody = Melody { notes, key: Key(:c), meter }
+      if [first, second].all(cut => is_on_grid(cut * whole / 384)) and not lengths.has(1) {
+        check(melody)
+      } else {
+        expect to_abc(melody) fails :bad_duration(_)
+      }
+    }
+  }
+}
+
+test "every rhythm of sixteenths and triplets in a beat is written exactly" {
+  points = [4, 6, 8, 12, 16, 18, 20, 24]
+  for chosen in 0..128 {
+    var notes = List<Note>(), position = 0
+    for at, point in points {
+      if point == 24 or (chosen >> at) % 2 == 1 {
+        notes.push(Note(60, Fraction(point - position, 96)))
+        position = point
+      }
+    }
+
+    check(Melody { notes, key: Key(:c), meter: Meter(1, 4) })
+  }
+}
+
+test "every key's own notes are written without accidentals, and every pitch reads back" {
+  var key_count = 0
+  for tonic in Tonic.all {
+    for mode in Mode.all {
+      chromatic = List.filled_by(128, pitch => Note(pitch, Fraction(1, 16)))
+      melody = Melody { notes: chromatic, key: Key(tonic, mode), meter: Meter(4, 4) }
+      header = to_abc(Melody { ..melody, notes: [] }) catch :no_key_signature { continue }
+      key_count += 1
+      check(melody)
+
+      scale = read_tune(header + "CDEFGAB |]\n", false).bars[0]
+      notes = scale.map(symbol => Note { pitch: symbol.pitch, duration: Fraction(1, 4) })
+      expect to_abc(Melody { ..melody, notes }) == header + "C2 D2 E2 F2 | G2 A2 B2 z2 |]\n"
+    }
+  }
+
+  expect key_count == 15 * 7
+}

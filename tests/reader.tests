@@ -1,0 +1,137 @@
+// Reads ABC back into notes. It's written from the ABC standard, and shares nothing with the
+// package, not even its unit of time.
+
+// The reader's units in a whole note. A fifth or a 256th of a note would be a whole number of them.
+pub const whole = 2048 * 9 * 5
+
+// One note head or rest. `start` counts from the beginning of the tune.
+pub data Symbol {
+  pitch: Int?,
+  written: Int,
+  start: Int,
+  length: Int,
+  is_tied: Bool,
+  in_triplet: Bool,
+}
+
+pub data Tune { bar_length: Int, bars: List<List<Symbol>> }
+
+// Returns what a K: field does to the letters C to B, by building the mode's scale on its tonic.
+fn key_alterations(field: Str) -> List<Int> {
+  letter = "CDEFGAB".find(field[0]) else panic("bad key {field}")
+  sign = match field.get(1) {
+    some('#') => 1
+    some('b') => -1
+    else => 0
+  }
+
+  mode = field[1 + sign.abs()..]
+  rotation = ["", "Dor", "Phr", "Lyd", "Mix", "m", "Loc"].find(mode) else panic("bad mode {mode}")
+
+  var alterations = List.filled(7, 0), pitch = semitones[letter] + sign
+  for degree in 0..7 {
+    at = (letter + degree) % 7
+    alterations[at] = (pitch - semitones[at] + 6).floor_mod(12) - 6
+    pitch += [2, 2, 1, 2, 2, 2, 1][(rotation + degree) % 7]
+  }
+
+  alterations
+}
+
+const semitones = [0, 2, 4, 5, 7, 9, 11]
+
+type Scanner { text: Text, at: Int = 0 }
+
+fn Scanner.accept(edit self, word: Str) -> Bool {
+  if not @text[@at..].starts_with(word) { return false }
+  @at += word.size
+  true
+}
+
+fn Scanner.number(edit self) -> Int? {
+  start = @at
+  while @text.get(@at) is some('0'..='9') { @at += 1 }
+  @text[start..@at].to_int()
+}
+
+fn Scanner.accidental(edit self) -> Int? {
+  for (sign, alteration) in [("^^", 2), ("__", -2), ("^", 1), ("_", -1), ("=", 0)] {
+    if @accept(sign) { return alteration }
+  }
+
+  none
+}
+
+// `spreads` says whether an accidental applies to every octave of its letter.
+pub fn read_tune(text: Str, spreads: Bool) -> Tune {
+  lines = text.lines()
+  [beats, unit] = lines[2][2..].split('/').filter_map(part => part.to_int()) else panic("bad M:")
+  if lines[3] != "L:1/8" { panic("bad L:") }
+  key = key_alterations(lines[4][2..])
+
+  var bars = List<List<Symbol>>(), start = 0
+  if lines.size > 5 {
+    body = lines[5..].join(" ")
+    for bar in (body.strip_suffix("|]") else panic("no final bar line")).split('|') {
+      symbols = read_bar(bar, start, key, spreads)
+      start += symbols.sum(symbol => symbol.length)
+      bars.push(symbols)
+    }
+  }
+
+  Tune { bar_length: whole * beats / unit, bars }
+}
+
+fn read_bar(text: Str, bar_start: Int, key: [Int], spreads: Bool) -> List<Symbol> {
+  var scanner = Scanner { text }, symbols = List<Symbol>(), start = bar_start
+  var in_force = Map<(Int, Int), Int>(), left_in_triplet = 0
+  while scanner.at < text.size {
+    if scanner.accept(" ") { continue }
+    if scanner.accept("(3") {
+      if left_in_triplet > 0 { panic("a triplet is inside another") }
+      left_in_triplet = if scanner.accept(":2:") {
+        scanner.number() else panic("no count")
+      } else {
+        3
+      }
+    }
+
+    accidental = scanner.accidental()
+    var pitch: Int? = none
+    if not scanner.accept("z") {
+      place = "CDEFGABcdefgab".find(text[scanner.at]) else panic("no note in {text}")
+      scanner.at += 1
+      var octave = place / 7
+      while scanner.accept("'") { octave += 1 }
+      while scanner.accept(",") { octave -= 1 }
+
+      letter = place % 7
+      scope = (letter, if spreads { 0 } else { octave })
+      if accidental is some(alteration) { in_force[scope] = alteration }
+      pitch = 60 + 12 * octave + semitones[letter] + (in_force.get(scope) else key[letter])
+    }
+
+    var written = whole / 8 * (scanner.number() else 1)
+    if scanner.accept("/") { written /= scanner.number() else 2 }
+    in_triplet = left_in_triplet > 0
+    length = if in_triplet { written * 2 / 3 } else { written }
+    if in_triplet { left_in_triplet -= 1 }
+
+    is_tied = scanner.accept("-")
+    symbols.push(Symbol { pitch, written, start, length, is_tied, in_triplet })
+    start += length
+  }
+
+  if left_in_triplet > 0 { panic("a triplet crosses a bar line") }
+  symbols
+}
+
+test "the reader knows keys, accidentals, octaves, triplets and ties" {
+  text = "X:1\nT:\nM:2/4\nL:1/8\nK:EDor\n(3F=cC, z3/2B'/2- | B'4 |]\n"
+  tune = read_tune(text, false)
+  expect tune.bar_length == whole / 2
+  expect tune.bars[0].map(symbol => symbol.pitch) == [66, 72, 49, none, 83]
+  expect tune.bars[0].map(symbol => symbol.length * 48 / whole) == [4, 4, 4, 9, 3]
+  expect tune.bars[0].map(symbol => symbol.is_tied) == [false, false, false, false, true]
+  expect read_tune(text, true).bars[0][2].pitch == 48
+}
