@@ -10,13 +10,44 @@ pub data Bar { start: Int, sounds: List<Sound> }
 // What happens when the melody stops partway through a bar.
 pub type Ending = fill_with_rests | partial_bar
 
+pub spec fn total(sounds: [Sound]) -> Int { sounds.sum(sound => sound.length) }
+
+// How long one of the caller's notes sounds for.
+pub spec fn held(sounds: [Sound], note: Int) -> Int {
+  sounds.sum(sound => if sound.note is some(index) and index == note { sound.length } else { 0 })
+}
+
 pub fn cut(sounds: [Sound], bar_length: Int, start: Int, ending: Ending) -> List<Bar> {
   require 0 <= start < bar_length
+  claim every at, bar in result {
+    end = bar.start + total(bar.sounds)
+    may_be_short = at == result.size - 1 and ending == :partial_bar
+    bar.start == (if at == 0 { start } else { 0 })
+      and (end == bar_length or may_be_short and bar.start < end < bar_length)
+  }
+
+  claim every note: Int {
+    result.sum(bar => held(bar.sounds, note)) == held(sounds, note)
+  }
 
   var bars = List<Bar>(), bar = Bar { start, sounds: [] }, position = start
-  for sound in sounds {
+  for done, sound in sounds {
+    invariant is_in_progress(bars, bar, position, bar_length, start)
+    invariant every note: Int {
+      bars.sum(full => held(full.sounds, note)) + held(bar.sounds, note)
+        == held(sounds[..done], note)
+    }
+
     var left = sound.length
     while left > 0 {
+      invariant left >= 0 and is_in_progress(bars, bar, position, bar_length, start)
+      invariant every note: Int {
+        bars.sum(full => held(full.sounds, note))
+            + held(bar.sounds, note)
+            + (if sound.note is some(index) and index == note { left } else { 0 })
+          == held(sounds[..done + 1], note)
+      }
+
       length = min(left, bar_length - position)
       bar.add(Sound { note: sound.note, length })
       left -= length
@@ -37,9 +68,26 @@ pub fn cut(sounds: [Sound], bar_length: Int, start: Int, ending: Ending) -> List
   bars
 }
 
+// The finished bars are full, and the one that's being filled has reached `position`.
+spec fn is_in_progress(bars: [Bar], bar: Bar, position: Int, bar_length: Int, start: Int) -> Bool {
+  bar.start == (if bars.size == 0 { start } else { 0 })
+    and position == bar.start + total(bar.sounds)
+    and bar.start <= position < bar_length
+    and (bar.sounds.size == 0 or bar.start < position)
+    and every at, full in bars {
+      full.start == (if at == 0 { start } else { 0 })
+        and full.start + total(full.sounds) == bar_length
+    }
+}
+
 // Nobody can hear where one rest ends and the next begins, so they're joined, to be split by the
 // meter alone.
 fn Bar.add(edit self, sound: Sound) {
+  claim @start == old @start and total(@sounds) == total(old @sounds) + sound.length
+  claim every note: Int {
+    held(@sounds, note) == held(old @sounds, note) + held([sound], note)
+  }
+
   if sound.note is none and edit @sounds.last() is some(last) and last.note is none {
     last.length += sound.length
   } else {

@@ -14,13 +14,38 @@ pub fn Piece.length(self) -> Int {
   if @triplet is none { @value } else { @value / 3 * 2 }
 }
 
+// A triplet's notes take two thirds of their written value.
+pub spec fn sounding(piece: Piece) -> Int {
+  if piece.triplet is none { piece.value } else { 2 * piece.value / 3 }
+}
+
+pub spec fn total(pieces: [Piece]) -> Int { pieces.sum(piece => sounding(piece)) }
+
+// How long one of the caller's notes sounds for.
+pub spec fn held(pieces: [Piece], note: Int) -> Int {
+  pieces.sum(piece => if piece.note is some(index) and index == note { sounding(piece) } else { 0 })
+}
+
 pub fn write(bar: Bar, grid: Grid) -> List<Piece> {
+  claim total(result) == bars.total(bar.sounds)
+  claim every note: Int { held(result, note) == bars.held(bar.sounds, note) }
+
   groups = triplets.find(grid, cuts_of(bar))
   var pieces = List<Piece>(), position = bar.start
-  for sound in bar.sounds {
+  for done, sound in bar.sounds {
+    invariant total(pieces) == bars.total(bar.sounds[..done])
+    invariant every note: Int { held(pieces, note) == bars.held(bar.sounds[..done], note) }
+
     end = position + sound.length
     var role: Role = if sound.note is none { :rest } else { :note }
     while position < end {
+      invariant position <= end
+      invariant total(pieces) + (end - position) == bars.total(bar.sounds[..done + 1])
+      invariant every note: Int {
+        left = if sound.note is some(index) and index == note { end - position } else { 0 }
+        held(pieces, note) + left == bars.held(bar.sounds[..done + 1], note)
+      }
+
       (value, triplet) = next_value(grid, groups, position, end, role)
       piece = Piece { note: sound.note, start: position, value, triplet }
       pieces.push(piece)
@@ -46,6 +71,9 @@ fn cuts_of(bar: Bar) -> List<Int> {
 // Returns the value to write at `from`, and the triplet that it's in. No value crosses the edge of
 // a triplet or of a section.
 fn next_value(grid: Grid, groups: [Span], from: Int, to: Int, role: Role) -> (Value, Span?) {
+  require from < to
+  claim if result.1 is none { result.0 <= to - from } else { 2 * result.0 <= 3 * (to - from) }
+
   next = groups.get(groups.partition_point(group => group.end() <= from))
   if next is some(triplet) and triplet.start <= from {
     return (value_in_triplet(triplet, from, min(to, triplet.end()), role), triplet)
@@ -58,6 +86,10 @@ fn next_value(grid: Grid, groups: [Span], from: Int, to: Int, role: Role) -> (Va
 
 // A triplet is written half as long again as it sounds, and then reads like a bar of three beats.
 fn value_in_triplet(triplet: Span, from: Int, to: Int, role: Role) -> Value {
+  require triplet.start <= from < to
+  require (from - triplet.start) % 2 == 0
+  claim 2 * result <= 3 * (to - from)
+
   written = Span { start: 0, length: triplet.length / 2 * 3, unit: triplet.length / 2 }
   values.first_value(written, (from - triplet.start) / 2 * 3, (to - triplet.start) / 2 * 3, role)
 }
