@@ -38,6 +38,14 @@ pub spec fn last_reads_as(heads: [Head?], spelling: Spelling?, signature: Signat
     and in_force(heads, head.letter, head.octave, signature, :every_octave) == meant.alteration
 }
 
+// Whether every reader takes the last of these heads to have this pitch.
+pub spec fn last_sounds_as(heads: [Head?], pitch: Int, signature: Signature) -> Bool {
+  heads.size > 0 and heads[heads.size - 1] is some(head) and every reach: Reach {
+    alteration = in_force(heads, head.letter, head.octave, signature, reach)
+    keys.pitch_of(head.letter, alteration, head.octave) == pitch
+  }
+}
+
 // Returns the head for each spelling in one bar. A rest is none in both lists.
 //
 // A note that's tied over a bar line gets its accidental again, since readers disagree on whether a

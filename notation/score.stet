@@ -1,7 +1,7 @@
 // Checks a melody, and makes every decision about how it's written.
 
 import ./accidentals { Head }
-import ./bars { Sound }
+import ./bars { Bar, Sound }
 import ./keys { Mode, Pitch, Signature, Spelling }
 import ./melody { BadDuration, BadPitch, Melody, Note, Problem }
 import ./meter { Grid }
@@ -13,20 +13,82 @@ pub data WrittenBar { pieces: List<Piece>, heads: List<Head?> }
 
 pub data Score { grid: Grid, bars: List<WrittenBar> }
 
+// Whether a bar is as long as the meter says, or as the partial bar that was declared for it.
+pub spec fn adds_up(tune: Melody, length: Int, is_first: Bool, is_last: Bool) -> Bool {
+  due = if is_first and tune.pickup.numerator != 0 {
+    tune.pickup
+  } else {
+    Fraction { numerator: tune.meter.beats, denominator: tune.meter.unit }
+  }
+
+  is_short = length > 0 and length * due.denominator < due.numerator * 384
+  ticks.is_exactly(length, due) or is_last and tune.ending == :partial_bar and is_short
+}
+
+// Whether each piece is read as the pitch of the note that it came from, or else is a rest.
+pub spec fn reads_back(bar: WrittenBar, notes: [Note], signature: Signature) -> Bool {
+  bar.heads.size == bar.pieces.size and every at, piece in bar.pieces {
+    match piece.note {
+      some(index) => index < notes.size
+        and notes[index].pitch is some(pitch)
+        and accidentals.last_sounds_as(bar.heads[..at + 1], pitch, signature)
+      none => bar.heads[at] is none
+    }
+  }
+}
+
 pub fn write(tune: Melody) -> Score fails Problem {
+  claim if succeeds {
+    every at, bar in result.bars {
+      adds_up(tune, rhythm.total(bar.pieces), at == 0, at == result.bars.size - 1)
+    }
+  }
+
+  // The tied pieces of a note total its duration.
+  claim if succeeds {
+    every index, note in tune.notes {
+      note.pitch is none
+        or ticks.is_exactly(result.bars.sum(bar => rhythm.held(bar.pieces, index)), note.duration)
+    }
+  }
+
+  claim if succeeds {
+    tune.key.signature() is some(signature)
+      and every bar in result.bars { reads_back(bar, tune.notes, signature) }
+  }
+
   grid = tune.meter.grid() catch flaw { fail Problem.bad_meter(flaw) }
   signature = tune.key.signature() else fail Problem.no_key_signature
   start = start_of(tune.pickup, grid.length) catch flaw { fail Problem.bad_pickup(flaw) }
   sounds = sounds_of(tune.notes, start)
   spellings = spell_all(tune.notes, signature, tune.key.mode)
 
-  written = bars.cut(sounds, grid.length, start, tune.ending).map(bar => {
+  cut = bars.cut(sounds, grid.length, start, tune.ending)
+  var written = List<WrittenBar>()
+  for done, bar in cut {
+    invariant written.size == done
+    invariant every at in 0..done {
+      rhythm.total(written[at].pieces) == bars.total(cut[at].sounds)
+    }
+
+    invariant every note: Int {
+      written.sum(each => rhythm.held(each.pieces, note))
+        == cut[..done].sum(each => bars.held(each.sounds, note))
+    }
+
+    invariant every each in written { reads_back(each, tune.notes, signature) }
+
     pieces = rhythm.write(bar, grid)
-    heads = accidentals.mark(pieces.map(piece => spellings[try piece.note]), signature)
-    WrittenBar { pieces, heads }
-  })
+    heads = accidentals.mark(pieces.map(piece => spelling_of(piece, spellings)), signature)
+    written.push(WrittenBar { pieces, heads })
+  }
 
   Score { grid, bars: written }
+}
+
+fn spelling_of(piece: Piece, spellings: [Spelling?]) -> Spelling? {
+  index = try piece.note
+  spellings[index] else panic("only a note with a pitch has pieces of its own")
 }
 
 // Returns how far into a full bar the melody starts.
@@ -39,8 +101,20 @@ fn start_of(pickup: Fraction, bar_length: Int) -> Int fails ticks.Flaw {
 }
 
 fn sounds_of(notes: [Note], start: Int) -> List<Sound> fails Problem {
+  claim if succeeds {
+    every index, note in notes {
+      note.pitch is none or ticks.is_exactly(bars.held(result, index), note.duration)
+    }
+  }
+
   var sounds = List<Sound>(), position = start
   for index, note in notes {
+    invariant every at in 0..index {
+      notes[at].pitch is none or ticks.is_exactly(bars.held(sounds, at), notes[at].duration)
+    }
+
+    invariant every at: Int { at < index or bars.held(sounds, at) == 0 }
+
     length = length_at(position, note.duration) catch flaw {
       fail Problem.bad_duration(BadDuration { index, duration: note.duration, flaw })
     }
@@ -63,8 +137,18 @@ fn length_at(position: Int, duration: Fraction) -> Int fails ticks.Flaw {
   length
 }
 
+spec fn is_right(entry: Spelling?, note: Note) -> Bool {
+  spelling = entry else return true
+  note.pitch is some(pitch)
+    and keys.pitch_of(spelling.letter, spelling.alteration, spelling.octave) == pitch
+}
+
 // Returns each note's spelling, or none for a rest.
 fn spell_all(notes: [Note], signature: Signature, mode: Mode) -> List<Spelling?> fails Problem {
+  claim if succeeds {
+    result.size == notes.size and every at, entry in result { is_right(entry, notes[at]) }
+  }
+
   var pitches = List<Pitch?>()
   for index, note in notes {
     pitches.push(note.pitch.map(pitch => {
