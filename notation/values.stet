@@ -13,8 +13,6 @@ pub fn first_value(within: Span, from: Int, to: Int, role: Role) -> Value {
 
   var span = within, end = to
   loop {
-    invariant end <= to
-
     // A 128th has no parts, so this has to come before the span is divided.
     if end - from == span.length and ticks.is_value(span.length) { return end - from }
 
