@@ -16,3 +16,30 @@
 5. I can see the beat: notes are split at the important beats, no rest hides one, and triplets are
    grouped on the beats.
 6. A note that's in my key is spelled as the key spells it.
+
+## Other rules that a user would notice
+- A note crosses the middle of 4/4 only as a whole note, a dotted half on the first or second beat,
+  or a half on the second. The same shapes are allowed at each smaller scale, and in 12/8.
+- In 3/4, a note crosses a beat only if it fills the bar, or is a half or a dotted quarter that
+  starts on a beat. In 6/8, 9/8 and 12/8, it has to be made of whole beats.
+- A piece that's tied from an earlier one is never syncopated. No note has two dots.
+- A rest fills exactly one division of the bar, so two silent beats of 3/4 are two quarter rests.
+- Neighboring rests are joined before they're split, but each has to be a duration that can be
+  notated. A duration of 0 is reported.
+- Without `groups`, an uneven meter goes in threes if it can, and otherwise in twos with a three
+  first if it needs one: 3+2, or 3+2+2. Notes are tied between groups. The header shows no groups.
+- A triplet is longer than a beat only if it's three even notes. An off-beat triplet is written as
+  smaller ones with ties. A partial bar may hold part of a triplet.
+- Beams join the notes of one beat, or of one triplet, and stop at a rest. Where the meter counts
+  eighths or less, a beat is two or three of them.
+- A note outside the key is raised if the next different pitch is a semitone up, lowered if it's a
+  semitone down, and otherwise takes the name nearer to the key. But the raised fourth and a minor
+  key's raised notes are always raised, and the signature's next flat (B flat in C major) is
+  otherwise always lowered. Double sharps and flats are used where the key calls for them.
+- An accidental is written again on a note that's tied over a bar line, and in another octave of the
+  same bar. There are no other courtesy accidentals.
+- A pickup of 0, or of a whole bar, means none. A melody that's shorter than its pickup is filled
+  with rests to the pickup's length, unless its ending is partial.
+- An empty melody gives just the header.
+- A line has four bars, not counting a pickup. The unit length is always an eighth, and no clef or
+  tempo is written.
