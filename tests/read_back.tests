@@ -2,7 +2,8 @@
 
 import music_text { Ending, Fraction, Key, Melody, Meter, Mode, Note, Tonic, to_abc }
 import random
-import ./reader { Symbol, Tune, read_tune, whole }
+import ./beat
+import ./reader { Symbol, Tune, is_one_symbol, read_tune, whole }
 
 data Heard { pitch: Int, start: Int, length: Int }
 
@@ -52,14 +53,6 @@ fn bar_lengths(melody: Melody) -> List<Int> {
   lengths
 }
 
-// A plain or dotted note, from a 128th to a breve.
-fn is_one_symbol(written: Int) -> Bool {
-  count = written * 128 / whole
-  count * whole == written * 128
-    and (count.is_power_of_two() and count <= 256
-      or count % 3 == 0 and (count / 3).is_power_of_two() and count <= 384)
-}
-
 // A plain symbol that crosses a beat has to be at least a beat long and lie on half beats. A rest
 // that does has to lie on whole beats.
 fn shows_the_beat(symbol: Symbol, position: Int, beat: Int) -> Bool {
@@ -83,6 +76,8 @@ fn check(melody: Melody) {
     expect is_one_symbol(symbol.written)
     expect shows_the_beat(symbol, offset + symbol.start, whole / melody.meter.unit)
   }
+
+  for bar in beat.place(tune, length_of(melody.pickup)) { beat.check(bar, melody.meter) }
 }
 
 // Whether a point can be reached by 128ths, or by triplet 128ths.
@@ -177,6 +172,33 @@ test "every rhythm of sixteenths and triplets in a beat is written exactly" {
     }
 
     check(Melody { notes, key: Key(:c), meter: Meter(1, 4) })
+  }
+}
+
+test "a note or a rest shows the beat wherever it starts and ends in a bar" {
+  meter = each(
+    Meter(4, 4),
+    Meter(3, 4),
+    Meter(6, 4),
+    Meter(6, 8),
+    Meter(9, 8),
+    Meter(12, 8),
+    Meter(7, 8),
+    Meter(8, 8, [3, 1, 4]),
+  )
+
+  // The steps are sixteenths, or triplet eighths.
+  steps = each(16, 12)
+  size = steps * meter.beats / meter.unit
+  for from in 0..size {
+    for to in from + 1..=size {
+      for (outer, inner) in [(some(60), none), (none, some(60))] {
+        notes = [(outer, from), (inner, to - from), (outer, size - to)]
+          .filter(((_, count)) => count > 0)
+          .map(((pitch, count)) => Note { pitch, duration: Fraction(count, steps) })
+        check(Melody { notes, key: Key(:c), meter })
+      }
+    }
   }
 }
 

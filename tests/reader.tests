@@ -12,9 +12,18 @@ pub data Symbol {
   length: Int,
   is_tied: Bool,
   in_triplet: Bool,
+  opens_triplet: Bool,
 }
 
 pub data Tune { bar_length: Int, bars: List<List<Symbol>> }
+
+// A plain or dotted note, from a 128th to a breve.
+pub fn is_one_symbol(written: Int) -> Bool {
+  count = written * 128 / whole
+  count * whole == written * 128
+    and (count.is_power_of_two() and count <= 256
+      or count % 3 == 0 and (count / 3).is_power_of_two() and count <= 384)
+}
 
 // Returns what a K: field does to the letters C to B, by building the mode's scale on its tonic.
 fn key_alterations(field: Str) -> List<Int> {
@@ -87,7 +96,8 @@ fn read_bar(text: Str, bar_start: Int, key: [Int], spreads: Bool) -> List<Symbol
   var in_force = Map<(Int, Int), Int>(), left_in_triplet = 0
   while scanner.at < text.size {
     if scanner.accept(" ") { continue }
-    if scanner.accept("(3") {
+    opens_triplet = scanner.accept("(3")
+    if opens_triplet {
       if left_in_triplet > 0 { panic("a triplet is inside another") }
       left_in_triplet = if scanner.accept(":2:") {
         scanner.number() else panic("no count")
@@ -118,7 +128,7 @@ fn read_bar(text: Str, bar_start: Int, key: [Int], spreads: Bool) -> List<Symbol
     if in_triplet { left_in_triplet -= 1 }
 
     is_tied = scanner.accept("-")
-    symbols.push(Symbol { pitch, written, start, length, is_tied, in_triplet })
+    symbols.push(Symbol { pitch, written, start, length, is_tied, in_triplet, opens_triplet })
     start += length
   }
 
