@@ -26,16 +26,18 @@
 - A rest fills exactly one division of the bar, so two silent beats of 3/4 are two quarter rests.
 - Neighboring rests are joined before they're split, but each has to be a duration that can be
   notated. A duration of 0 is reported.
-- Without `groups`, an uneven meter goes in threes if it can, and otherwise in twos with a three
-  first if it needs one: 3+2, or 3+2+2. Notes are tied between groups. The header shows no groups.
+- A meter is uneven unless it has 1, 2, 3, 4, 6, 8, 9, 12, 16 or 24 beats. Without `groups`, it then
+  goes in threes if it can, and otherwise in twos with a three first if it needs one: 3+2, or 3+2+2.
+  Notes are tied between groups. The header shows no groups.
 - A triplet is longer than a beat only if it's three even notes. An off-beat triplet is written as
   smaller ones with ties. A partial bar may hold part of a triplet.
 - Beams join the notes of one beat, or of one triplet, and stop at a rest. Where the meter counts
-  eighths or less, a beat is two or three of them.
+  eighths or less, a beat is two or three of them, or a group of one.
 - A note outside the key is raised if the next different pitch is a semitone up, lowered if it's a
-  semitone down, and otherwise takes the name nearer to the key. But the raised fourth and a minor
-  key's raised notes are always raised, and the signature's next flat (B flat in C major) is
-  otherwise always lowered. Double sharps and flats are used where the key calls for them.
+  semitone down, and otherwise takes the name nearer to the key, or is raised if they're as near.
+  But it's never a diminished interval above the tonic, so the raised fourth and a minor key's
+  raised notes are always raised. Apart from that, the signature's next flat (B flat in C major) is
+  always lowered. Double sharps and flats are used where the key calls for them.
 - An accidental is written again on a note that's tied over a bar line, and in another octave of the
   same bar. There are no other courtesy accidentals.
 - A pickup of 0, or of a whole bar, means none. A melody that's shorter than its pickup is filled

@@ -178,7 +178,7 @@ fn is_good_triplet(triplet: [Placed], bar: [Placed], meter: Meter) -> Bool {
   })
 }
 
-pub fn check(bar: [Placed], meter: Meter) {
+pub fn check_splits(bar: [Placed], meter: Meter) {
   groups = groups_of(meter)
   sounds = runs(bar, continues)
   edges = sounds.map(sound => sound[0].from) + [end_of(bar)]
@@ -203,5 +203,23 @@ pub fn check(bar: [Placed], meter: Meter) {
       symbols = sounds[at - 3..at].flat_map(sound => sound.map(piece => piece.symbol))
       expect symbols.map(symbol => symbol.opens_triplet) == [true, false, false]
     }
+  }
+}
+
+// Where the meter counts eighths or less, a beat is the largest division of at most three of them.
+fn share_a_beat(left: Placed, right: Placed, meter: Meter) -> Bool {
+  longest = whole / meter.unit * if meter.unit <= 4 { 1 } else { 3 }
+  around(groups_of(meter), left.from, right.from + 1).any(division => division.length <= longest)
+}
+
+pub fn check_beams(bar: [Placed], meter: Meter) {
+  for at in 1..bar.size {
+    (left, right) = (bar[at - 1], bar[at])
+    have_flags = [left.symbol, right.symbol].all(
+      symbol => symbol.pitch is not none and symbol.written < whole / 4
+    )
+    share_a_triplet = left.symbol.in_triplet and share_a_passage(left, right)
+    is_beamed = not right.symbol.follows_space
+    expect is_beamed == (have_flags and (share_a_triplet or share_a_beat(left, right, meter)))
   }
 }

@@ -4,6 +4,7 @@ import music_text { Ending, Fraction, Key, Melody, Meter, Mode, Note, Tonic, to_
 import random
 import ./beat
 import ./reader { Symbol, Tune, is_one_symbol, read_tune, whole }
+import ./spelling
 
 data Heard { pitch: Int, start: Int, length: Int }
 
@@ -64,10 +65,10 @@ fn shows_the_beat(symbol: Symbol, position: Int, beat: Int) -> Bool {
 
 fn check(melody: Melody) {
   text = to_abc(melody)
-  tune = read_tune(text, false)
+  (tune, spread) = (read_tune(text, false), read_tune(text, true))
   given = notes_given(melody)
   expect notes_read(tune) == given
-  expect notes_read(read_tune(text, true)) == given
+  expect notes_read(spread) == given
   expect tune.bar_length * melody.meter.unit == whole * melody.meter.beats
   expect tune.bars.map(bar => bar.sum(symbol => symbol.length)) == bar_lengths(melody)
 
@@ -77,7 +78,13 @@ fn check(melody: Melody) {
     expect shows_the_beat(symbol, offset + symbol.start, whole / melody.meter.unit)
   }
 
-  for bar in beat.place(tune, length_of(melody.pickup)) { beat.check(bar, melody.meter) }
+  for bar in beat.place(tune, length_of(melody.pickup)) {
+    beat.check_splits(bar, melody.meter)
+    beat.check_beams(bar, melody.meter)
+  }
+
+  spelling.check_names(tune)
+  spelling.check_accidentals(tune, spread)
 }
 
 // Whether a point can be reached by 128ths, or by triplet 128ths.
@@ -219,4 +226,32 @@ test "every key's own notes are written without accidentals, and every pitch rea
   }
 
   expect key_count == 15 * 7
+}
+
+test "every pitch has its name in every key, wherever the melody goes next" {
+  for tonic in Tonic.all {
+    for mode in Mode.all {
+      var notes = List<Note>()
+      for pitch in 60..72 {
+        for step in [1, -1, 2, -2, 13, -13] {
+          notes.extend([Note(pitch, Fraction(1, 8)), Note(pitch + step, Fraction(1, 8))])
+        }
+      }
+
+      melody = Melody { notes, key: Key(tonic, mode), meter: Meter(2, 4) }
+      text = to_abc(melody) catch :no_key_signature { continue }
+      spelling.check_names(read_tune(text, false))
+
+      // The field is the key's own name, and not that of another with the same signature.
+      letter = tonic.name[..1].upper_ascii()
+      sign = tonic.name[1..].replace("_flat", "b").replace("_sharp", "#")
+      suffix = match mode {
+        :major => ""
+        :minor => "m"
+        else => mode.name[..1].upper_ascii() + mode.name[1..3]
+      }
+
+      expect text.lines()[4] == "K:{letter}{sign}{suffix}"
+    }
+  }
 }

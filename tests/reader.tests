@@ -4,6 +4,9 @@
 // The reader's units in a whole note. A fifth or a 256th of a note would be a whole number of them.
 pub const whole = 2048 * 9 * 5
 
+// A letter, from 0 for C to 6 for B, and the semitones that it's raised by.
+pub data Name { letter: Int, alteration: Int }
+
 // One note head or rest. `start` counts from the beginning of the tune.
 pub data Symbol {
   pitch: Int?,
@@ -13,9 +16,15 @@ pub data Symbol {
   is_tied: Bool,
   in_triplet: Bool,
   opens_triplet: Bool,
+  follows_space: Bool,
+  name: Name?,
+  has_accidental: Bool,
+  // Whether this reader would take the note for another pitch without its accidental.
+  needs_accidental: Bool,
 }
 
-pub data Tune { bar_length: Int, bars: List<List<Symbol>> }
+// `scale` is the key's seven notes, from its tonic up.
+pub data Tune { bar_length: Int, scale: List<Name>, bars: List<List<Symbol>> }
 
 // A plain or dotted note, from a 128th to a breve.
 pub fn is_one_symbol(written: Int) -> Bool {
@@ -25,8 +34,8 @@ pub fn is_one_symbol(written: Int) -> Bool {
       or count % 3 == 0 and (count / 3).is_power_of_two() and count <= 384)
 }
 
-// Returns what a K: field does to the letters C to B, by building the mode's scale on its tonic.
-fn key_alterations(field: Str) -> List<Int> {
+// Reads a K: field, by building the mode's scale on its tonic.
+fn scale_of(field: Str) -> List<Name> {
   letter = "CDEFGAB".find(field[0]) else panic("bad key {field}")
   sign = match field.get(1) {
     some('#') => 1
@@ -37,17 +46,19 @@ fn key_alterations(field: Str) -> List<Int> {
   mode = field[1 + sign.abs()..]
   rotation = ["", "Dor", "Phr", "Lyd", "Mix", "m", "Loc"].find(mode) else panic("bad mode {mode}")
 
-  var alterations = List.filled(7, 0), pitch = semitones[letter] + sign
+  var scale = List<Name>(), pitch = semitones[letter] + sign
   for degree in 0..7 {
     at = (letter + degree) % 7
-    alterations[at] = (pitch - semitones[at] + 6).floor_mod(12) - 6
+    scale.push(Name { letter: at, alteration: (pitch - semitones[at] + 6).floor_mod(12) - 6 })
     pitch += [2, 2, 1, 2, 2, 2, 1][(rotation + degree) % 7]
   }
 
-  alterations
+  scale
 }
 
 const semitones = [0, 2, 4, 5, 7, 9, 11]
+
+pub fn Name.above_c(self) -> Int { semitones[@letter] + @alteration }
 
 type Scanner { text: Text, at: Int = 0 }
 
@@ -76,7 +87,8 @@ pub fn read_tune(text: Str, spreads: Bool) -> Tune {
   lines = text.lines()
   [beats, unit] = lines[2][2..].split('/').filter_map(part => part.to_int()) else panic("bad M:")
   if lines[3] != "L:1/8" { panic("bad L:") }
-  key = key_alterations(lines[4][2..])
+  scale = scale_of(lines[4][2..])
+  key = scale.sorted_by(name => name.letter).map(name => name.alteration)
 
   var bars = List<List<Symbol>>(), start = 0
   if lines.size > 5 {
@@ -88,7 +100,7 @@ pub fn read_tune(text: Str, spreads: Bool) -> Tune {
     }
   }
 
-  Tune { bar_length: whole * beats / unit, bars }
+  Tune { bar_length: whole * beats / unit, scale, bars }
 }
 
 fn read_bar(text: Str, bar_start: Int, key: [Int], spreads: Bool) -> List<Symbol> {
@@ -96,6 +108,7 @@ fn read_bar(text: Str, bar_start: Int, key: [Int], spreads: Bool) -> List<Symbol
   var in_force = Map<(Int, Int), Int>(), left_in_triplet = 0
   while scanner.at < text.size {
     if scanner.accept(" ") { continue }
+    follows_space = scanner.at == 0 or text[scanner.at - 1] == ' '
     opens_triplet = scanner.accept("(3")
     if opens_triplet {
       if left_in_triplet > 0 { panic("a triplet is inside another") }
@@ -107,7 +120,7 @@ fn read_bar(text: Str, bar_start: Int, key: [Int], spreads: Bool) -> List<Symbol
     }
 
     accidental = scanner.accidental()
-    var pitch: Int? = none
+    var pitch: Int? = none, name: Name? = none, needs_accidental = false
     if not scanner.accept("z") {
       place = "CDEFGABcdefgab".find(text[scanner.at]) else panic("no note in {text}")
       scanner.at += 1
@@ -117,8 +130,12 @@ fn read_bar(text: Str, bar_start: Int, key: [Int], spreads: Bool) -> List<Symbol
 
       letter = place % 7
       scope = (letter, if spreads { 0 } else { octave })
-      if accidental is some(alteration) { in_force[scope] = alteration }
-      pitch = 60 + 12 * octave + semitones[letter] + (in_force.get(scope) else key[letter])
+      implied = in_force.get(scope) else key[letter]
+      alteration = accidental else implied
+      in_force[scope] = alteration
+      needs_accidental = alteration != implied
+      name = Name { letter, alteration }
+      pitch = 60 + 12 * octave + semitones[letter] + alteration
     }
 
     var written = whole / 8 * (scanner.number() else 1)
@@ -128,7 +145,20 @@ fn read_bar(text: Str, bar_start: Int, key: [Int], spreads: Bool) -> List<Symbol
     if in_triplet { left_in_triplet -= 1 }
 
     is_tied = scanner.accept("-")
-    symbols.push(Symbol { pitch, written, start, length, is_tied, in_triplet, opens_triplet })
+    symbols.push(Symbol {
+      pitch,
+      written,
+      start,
+      length,
+      is_tied,
+      in_triplet,
+      opens_triplet,
+      follows_space,
+      name,
+      has_accidental: accidental is not none,
+      needs_accidental,
+    })
+
     start += length
   }
 

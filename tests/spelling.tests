@@ -1,0 +1,60 @@
+// Judges the names and accidentals of a tune that was read back. It's written from the rules in
+// NOTES.md, and works in scale steps, where the package counts fifths.
+
+import ./reader { Name, Tune }
+
+fn semitones_between(low: Name, high: Name) -> Int {
+  (high.above_c() - low.above_c()).floor_mod(12)
+}
+
+// The semitones in each perfect or minor interval, from a unison to a seventh.
+const undiminished = [0, 1, 3, 5, 7, 8, 10]
+
+// Returns a scale note's place in the major scale that has the same notes, from 1 to 7.
+fn major_degree(scale: [Name], degree: Int) -> Int {
+  for place in 0..7 {
+    tonic = scale[(degree - place).floor_mod(7)]
+    if scale.map(name => semitones_between(tonic, name)).sorted() == [0, 2, 4, 5, 7, 9, 11] {
+      return place + 1
+    }
+  }
+
+  panic("not a mode of the major scale")
+}
+
+fn name_of(pitch: Int, next: Int?, scale: [Name]) -> Name {
+  if scale.first_where(name => (name.above_c() - pitch) % 12 == 0) is some(name) { return name }
+
+  degree = scale.find_where(name => (name.above_c() - pitch - 1) % 12 == 0)
+    else panic("no scale note is a semitone up")
+  (below, above) = (scale[(degree + 6) % 7], scale[degree])
+  raised = Name { ..below, alteration: below.alteration + 1 }
+  lowered = Name { ..above, alteration: above.alteration - 1 }
+
+  if semitones_between(scale[0], above) - 1 < undiminished[degree] { return raised }
+  if major_degree(scale, degree) == 7 { return lowered }
+  if next == pitch + 1 { return raised }
+  if next == pitch - 1 { return lowered }
+
+  // Of C major's other black keys, only E flat is nearer than its sharp.
+  if major_degree(scale, degree) == 3 { lowered } else { raised }
+}
+
+pub fn check_names(tune: Tune) {
+  symbols = tune.bars.flat_map(bar => bar)
+  for at, symbol in symbols {
+    pitch = symbol.pitch else continue
+    next = symbols[at..].first_where(later => later.pitch is some(other) and other != pitch)?.pitch
+    expect symbol.name == name_of(pitch, next, tune.scale)
+  }
+}
+
+// `spread` is the same text, as read by someone who carries an accidental to every octave.
+pub fn check_accidentals(tune: Tune, spread: Tune) {
+  for number, bar in tune.bars {
+    for at, symbol in bar {
+      is_needed = symbol.needs_accidental or spread.bars[number][at].needs_accidental
+      expect symbol.has_accidental == is_needed
+    }
+  }
+}
