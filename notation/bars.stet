@@ -1,5 +1,7 @@
 // Cuts a melody at its bar lines.
 
+import ./timeline { Timeline }
+
 // A stretch of one note, or of silence. `note` is the note's index in the caller's melody, and is
 // none for silence. The length is in ticks.
 pub data Sound { note: Size?, length: Int } where length > 0
@@ -12,9 +14,21 @@ pub type Ending = fill_with_rests | partial_bar
 
 pub spec fn total(sounds: [Sound]) -> Int { sounds.sum(sound => sound.length) }
 
-// How long one of the caller's notes sounds for.
-pub spec fn held(sounds: [Sound], note: Int) -> Int {
-  sounds.sum(sound => if sound.note is some(index) and index == note { sound.length } else { 0 })
+pub spec fn play(before: Timeline, sounds: [Sound]) -> Timeline {
+  claim result.time == before.time + total(sounds)
+
+  last = sounds.last() else return before
+  play(before, sounds[..sounds.size - 1]).then(last.note, last.length)
+}
+
+pub spec fn play_all(bars: [Bar]) -> Timeline {
+  last = bars.last() else return timeline.empty()
+  play(play_all(bars[..bars.size - 1]), last.sounds)
+}
+
+// Whether bars that last `length` hold a melody that lasts `given`, and nothing but its filling.
+pub spec fn is_filled(length: Int, given: Int, bar_length: Int, ending: Ending) -> Bool {
+  length == given or ending == :fill_with_rests and 0 < given < length < given + bar_length
 }
 
 pub fn cut(sounds: [Sound], bar_length: Int, start: Int, ending: Ending) -> List<Bar> {
@@ -26,29 +40,24 @@ pub fn cut(sounds: [Sound], bar_length: Int, start: Int, ending: Ending) -> List
       and (end == bar_length or may_be_short and bar.start < end < bar_length)
   }
 
-  claim every note: Int {
-    result.sum(bar => held(bar.sounds, note)) == held(sounds, note)
-  }
+  claim play_all(result).notes == play(timeline.empty(), sounds).notes
+  claim is_filled(play_all(result).time, total(sounds), bar_length, ending)
 
   var bars = List<Bar>(), bar = Bar { start, sounds: [] }, position = start
   for done, sound in sounds {
     invariant is_in_progress(bars, bar, position, bar_length, start)
-    invariant every note: Int {
-      bars.sum(full => held(full.sounds, note)) + held(bar.sounds, note)
-        == held(sounds[..done], note)
-    }
+    invariant play(play_all(bars), bar.sounds) == play(timeline.empty(), sounds[..done])
 
+    spec before = play(timeline.empty(), sounds[..done])
     var left = sound.length
     while left > 0 {
       invariant left >= 0 and is_in_progress(bars, bar, position, bar_length, start)
-      invariant every note: Int {
-        bars.sum(full => held(full.sounds, note))
-            + held(bar.sounds, note)
-            + (if sound.note is some(index) and index == note { left } else { 0 })
-          == held(sounds[..done + 1], note)
-      }
+      invariant left <= sound.length
+      invariant play(play_all(bars), bar.sounds)
+        == if left == sound.length { before } else { before.then(sound.note, sound.length - left) }
 
       length = min(left, bar_length - position)
+      proof timeline.split_is_unheard(before, sound.note, sound.length - left, length)
       bar.add(Sound { note: sound.note, length })
       left -= length
       position += length
@@ -84,8 +93,8 @@ spec fn is_in_progress(bars: [Bar], bar: Bar, position: Int, bar_length: Int, st
 // meter alone.
 fn Bar.add(edit self, sound: Sound) {
   claim @start == old @start and total(@sounds) == total(old @sounds) + sound.length
-  claim every note: Int {
-    held(@sounds, note) == held(old @sounds, note) + held([sound], note)
+  claim every before: Timeline {
+    play(before, @sounds) == play(before, old @sounds).then(sound.note, sound.length)
   }
 
   if sound.note is none and edit @sounds.last() is some(last) and last.note is none {

@@ -3,6 +3,7 @@
 import ./bars { Bar }
 import ./meter { Grid, Span }
 import ./ticks { Value }
+import ./timeline { Timeline }
 import ./triplets
 import ./values { Role }
 
@@ -21,29 +22,33 @@ pub spec fn sounding(piece: Piece) -> Int {
 
 pub spec fn total(pieces: [Piece]) -> Int { pieces.sum(piece => sounding(piece)) }
 
-// How long one of the caller's notes sounds for.
-pub spec fn held(pieces: [Piece], note: Int) -> Int {
-  pieces.sum(piece => if piece.note is some(index) and index == note { sounding(piece) } else { 0 })
+pub spec fn play(before: Timeline, pieces: [Piece]) -> Timeline {
+  last = pieces.last() else return before
+  play(before, pieces[..pieces.size - 1]).then(last.note, sounding(last))
 }
 
 pub fn write(bar: Bar, grid: Grid) -> List<Piece> {
   claim total(result) == bars.total(bar.sounds)
-  claim every note: Int { held(result, note) == bars.held(bar.sounds, note) }
+  claim every before: Timeline { play(before, result) == bars.play(before, bar.sounds) }
 
   groups = triplets.find(grid, cuts_of(bar))
   var pieces = List<Piece>(), position = bar.start
   for done, sound in bar.sounds {
     invariant total(pieces) == bars.total(bar.sounds[..done])
-    invariant every note: Int { held(pieces, note) == bars.held(bar.sounds[..done], note) }
+    invariant every before: Timeline {
+      play(before, pieces) == bars.play(before, bar.sounds[..done])
+    }
 
     end = position + sound.length
     var role: Role = if sound.note is none { :rest } else { :note }
     while position < end {
-      invariant position <= end
+      invariant end - sound.length <= position <= end
       invariant total(pieces) + (end - position) == bars.total(bar.sounds[..done + 1])
-      invariant every note: Int {
-        left = if sound.note is some(index) and index == note { end - position } else { 0 }
-        held(pieces, note) + left == bars.held(bar.sounds[..done + 1], note)
+      invariant every before: Timeline {
+        earlier = bars.play(before, bar.sounds[..done])
+        written = sound.length - (end - position)
+        play(before, pieces)
+          == if written == 0 { earlier } else { earlier.then(sound.note, written) }
       }
 
       (value, triplet) = next_value(grid, groups, position, end, role)

@@ -5,24 +5,27 @@ import ./bars { Bar, Sound }
 import ./keys { Mode, Pitch, Signature, Spelling }
 import ./melody { BadDuration, BadPitch, Melody, Note, Problem }
 import ./meter { Grid }
+import ./promises { Heard }
 import ./rhythm { Piece }
 import ./ticks { Fraction }
+import ./timeline { Held, Timeline }
 
 // There's one head for each piece, which is none for a rest.
 pub data WrittenBar { pieces: List<Piece>, heads: List<Head?> }
 
 pub data Score { grid: Grid, bars: List<WrittenBar> }
 
-// Whether a bar is as long as the meter says, or as the partial bar that was declared for it.
-pub spec fn adds_up(tune: Melody, length: Int, is_first: Bool, is_last: Bool) -> Bool {
-  due = if is_first and tune.pickup.numerator != 0 {
-    tune.pickup
-  } else {
-    Fraction { numerator: tune.meter.beats, denominator: tune.meter.unit }
-  }
+pub spec fn play_all(written: [WrittenBar]) -> Timeline {
+  last = written.last() else return timeline.empty()
+  rhythm.play(play_all(written[..written.size - 1]), last.pieces)
+}
 
-  is_short = length > 0 and length * due.denominator < due.numerator * 384
-  ticks.is_exactly(length, due) or is_last and tune.ending == :partial_bar and is_short
+pub spec fn with_pitch(held: Held, notes: [Note]) -> Heard {
+  Heard { pitch: notes.get(held.note)?.pitch else -1, start: held.start, length: held.length }
+}
+
+pub spec fn heard(played: Timeline, notes: [Note]) -> List<Heard> {
+  played.notes.map(held => with_pitch(held, notes))
 }
 
 // Whether each piece is read as the pitch of the note that it came from, or else is a rest.
@@ -40,15 +43,19 @@ pub spec fn reads_back(bar: WrittenBar, notes: [Note], signature: Signature) -> 
 pub fn write(tune: Melody) -> Score fails Problem {
   claim if succeeds {
     every at, bar in result.bars {
-      adds_up(tune, rhythm.total(bar.pieces), at == 0, at == result.bars.size - 1)
+      promises.adds_up(tune, rhythm.total(bar.pieces), at == 0, at == result.bars.size - 1)
     }
   }
 
-  // The tied pieces of a note total its duration.
+  // A note's pieces are neighbors, start when it does, and total its duration.
   claim if succeeds {
-    every index, note in tune.notes {
-      note.pitch is none
-        or ticks.is_exactly(result.bars.sum(bar => rhythm.held(bar.pieces, index)), note.duration)
+    heard(play_all(result.bars), tune.notes) == promises.given(tune.notes)
+  }
+
+  claim if succeeds { promises.ends_in_time(tune, play_all(result.bars).time) }
+  claim if succeeds {
+    every note in tune.notes {
+      ticks.is_exactly(ticks.count_of(note.duration), note.duration)
     }
   }
 
@@ -71,11 +78,7 @@ pub fn write(tune: Melody) -> Score fails Problem {
       rhythm.total(written[at].pieces) == bars.total(cut[at].sounds)
     }
 
-    invariant every note: Int {
-      written.sum(each => rhythm.held(each.pieces, note))
-        == cut[..done].sum(each => bars.held(each.sounds, note))
-    }
-
+    invariant play_all(written) == bars.play_all(cut[..done])
     invariant every each in written { reads_back(each, tune.notes, signature) }
 
     pieces = rhythm.write(bar, grid)
@@ -102,18 +105,26 @@ fn start_of(pickup: Fraction, bar_length: Int) -> Int fails ticks.Flaw {
 
 fn sounds_of(notes: [Note], start: Int) -> List<Sound> fails Problem {
   claim if succeeds {
-    every index, note in notes {
-      note.pitch is none or ticks.is_exactly(bars.held(result, index), note.duration)
+    heard(bars.play(timeline.empty(), result), notes) == promises.given(notes)
+  }
+
+  claim if succeeds { bars.total(result) == promises.length_of(notes) }
+  claim if succeeds {
+    every note in notes {
+      ticks.is_exactly(ticks.count_of(note.duration), note.duration)
     }
   }
 
   var sounds = List<Sound>(), position = start
   for index, note in notes {
-    invariant every at in 0..index {
-      notes[at].pitch is none or ticks.is_exactly(bars.held(sounds, at), notes[at].duration)
-    }
+    spec played = bars.play(timeline.empty(), sounds)
 
-    invariant every at: Int { at < index or bars.held(sounds, at) == 0 }
+    invariant heard(played, notes) == promises.given(notes[..index])
+    invariant bars.total(sounds) == promises.length_of(notes[..index])
+    invariant (played.sounding else -1) < index
+    invariant every done in notes[..index] {
+      ticks.is_exactly(ticks.count_of(done.duration), done.duration)
+    }
 
     length = length_at(position, note.duration) catch flaw {
       fail Problem.bad_duration(BadDuration { index, duration: note.duration, flaw })

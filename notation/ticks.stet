@@ -33,8 +33,16 @@ pub spec fn is_exactly(count: Int, fraction: Fraction) -> Bool {
   fraction.denominator > 0 and count * fraction.denominator == fraction.numerator * 384
 }
 
+// A fraction in ticks. It's only meant for one that `is_exactly` some count.
+pub spec fn count_of(fraction: Fraction) -> Int {
+  if fraction.denominator > 0 { fraction.numerator * 384 / fraction.denominator } else { 0 }
+}
+
 pub fn from_fraction(fraction: Fraction) -> Int fails Flaw {
-  claim if succeeds { result >= 0 and is_exactly(result, fraction) }
+  claim if succeeds {
+    result >= 0 and is_exactly(result, fraction) and result == count_of(fraction)
+  }
+
   claim every count in 0..=Int.max_value() {
     if is_exactly(count, fraction) { succeeds }
   }
