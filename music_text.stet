@@ -8,6 +8,7 @@ import ./notation/bars
 import ./notation/keys
 import ./notation/melody
 import ./notation/meter
+import ./notation/promises
 import ./notation/score
 import ./notation/ticks
 
@@ -28,4 +29,10 @@ pub type MeterFlaw = meter.Flaw
 
 // Returns a complete ABC tune, with its header. Nothing is rounded or left out, so if any part of
 // the melody can't be notated, the call fails and says which.
-pub fn to_abc(tune: Melody) -> Text fails Problem { abc.text(tune, score.write(tune)) }
+pub fn to_abc(tune: Melody) -> Text fails Problem {
+  // Every melody that can be notated is written, and any other is refused for a fault that it has.
+  claim succeeds == (promises.can_be_notated(tune) and promises.is_good_title(tune.title))
+  claim if fails problem { promises.has_problem(tune, problem) }
+
+  abc.text(tune, score.write(tune))
+}

@@ -4,6 +4,7 @@ import ./accidentals { Head }
 import ./keys { Alteration, Key, Mode }
 import ./melody { Melody, Problem }
 import ./meter { Grid }
+import ./promises
 import ./rhythm { Piece }
 import ./score { Score, WrittenBar }
 import ./ticks { Value }
@@ -37,6 +38,9 @@ fn header(tune: Melody) -> Text fails Problem {
 }
 
 fn escaped(title: Str) -> Text fails Problem {
+  claim succeeds == promises.is_good_title(title)
+  claim if fails problem { problem is :bad_title }
+
   var out = ""
   for c in title.chars {
     // After a line break, the rest of the title would be read as another field, or as music.

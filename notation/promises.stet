@@ -1,7 +1,9 @@
 // The terms that the package's claims are stated in. They describe the caller's melody, and know
 // nothing of how it's written. Times are in ticks, of which a whole note has 384.
 
-import ./melody { Melody, Note }
+import ./keys { Key }
+import ./melody { BadDuration, BadPitch, Melody, Note, Problem }
+import ./meter { Meter }
 import ./ticks { Fraction }
 
 // A note as a listener hears it, however many tied pieces it's written in.
@@ -34,4 +36,90 @@ pub spec fn ends_in_time(tune: Melody, length: Int) -> Bool {
   due = length_of(tune.notes)
   length == due
     or tune.ending == :fill_with_rests and 0 < due < length < due + ticks.count_of(full_bar(tune))
+}
+
+// ## What can be notated
+
+pub spec fn is_good_meter(meter: Meter) -> Bool {
+  1 <= meter.beats <= 255
+    and meter.unit is 1 | 2 | 4 | 8 | 16 | 32 | 64
+    and (meter.groups.size == 0
+      or meter.groups.sum() == meter.beats and every group in meter.groups { 1 <= group <= 4 })
+}
+
+spec fn is_good_key(key: Key) -> Bool { -7 <= key.tonic.fifths - key.mode.tonic <= 7 }
+
+spec fn needs_no_rounding(fraction: Fraction) -> Bool {
+  ticks.is_exactly(ticks.count_of(fraction), fraction)
+}
+
+// Whether a point is a whole number of 128ths, or of triplet 128ths, from a bar line.
+spec fn is_on_grid(point: Int) -> Bool { point % 3 == 0 or point % 2 == 0 }
+
+spec fn is_good_pickup(tune: Melody) -> Bool {
+  length = ticks.count_of(tune.pickup)
+  needs_no_rounding(tune.pickup)
+    and 0 <= length <= ticks.count_of(full_bar(tune))
+    and is_on_grid(length)
+}
+
+// How far into a full bar the melody starts.
+pub spec fn start_of(tune: Melody) -> Int {
+  if tune.pickup.numerator == 0 {
+    0
+  } else {
+    ticks.count_of(full_bar(tune)) - ticks.count_of(tune.pickup)
+  }
+}
+
+// Whether the duration of `notes[index]` can be notated, in a melody that begins at `start`.
+pub spec fn is_good_duration(notes: [Note], index: Int, start: Int) -> Bool {
+  note = notes.get(index) else return false
+  end = start + length_of(notes[..index + 1])
+  needs_no_rounding(note.duration)
+    and ticks.count_of(note.duration) >= 2
+    and is_on_grid(end)
+    and end <= Int.max_value()
+}
+
+pub spec fn is_good_pitch(note: Note) -> Bool { 0 <= (note.pitch else 0) <= 127 }
+
+// Whether everything but the title can be written.
+pub spec fn can_be_notated(tune: Melody) -> Bool {
+  is_good_meter(tune.meter)
+    and is_good_key(tune.key)
+    and is_good_pickup(tune)
+    and every index, note in tune.notes {
+      is_good_pitch(note) and is_good_duration(tune.notes, index, start_of(tune))
+    }
+}
+
+// Whether a title is free of control characters and of Unicode's line breaks.
+pub spec fn is_good_title(title: Str) -> Bool {
+  every c in title.chars {
+    Int(c) >= 32 and not 127 <= Int(c) < 160 and not 0x2028 <= Int(c) <= 0x2029
+  }
+}
+
+// Whether this is the first duration that can't be notated.
+pub spec fn is_first_bad(bad: BadDuration, notes: [Note], start: Int) -> Bool {
+  notes.get(bad.index)?.duration == bad.duration
+    and not is_good_duration(notes, bad.index, start)
+    and every index in 0..bad.index { is_good_duration(notes, index, start) }
+}
+
+pub spec fn is_out_of_range(bad: BadPitch, notes: [Note]) -> Bool {
+  notes.get(bad.index) is some(note) and note.pitch == bad.pitch and not is_good_pitch(note)
+}
+
+// Whether the part of the melody that a problem names is really at fault.
+pub spec fn has_problem(tune: Melody, problem: Problem) -> Bool {
+  match problem {
+    :bad_duration(bad) => is_first_bad(bad, tune.notes, start_of(tune))
+    :bad_pitch(bad) => is_out_of_range(bad, tune.notes)
+    :bad_pickup(_) => not is_good_pickup(tune)
+    :bad_meter(_) => not is_good_meter(tune.meter)
+    :no_key_signature => not is_good_key(tune.key)
+    :bad_title => not is_good_title(tune.title)
+  }
 }

@@ -41,6 +41,8 @@ pub spec fn reads_back(bar: WrittenBar, notes: [Note], signature: Signature) -> 
 }
 
 pub fn write(tune: Melody) -> Score fails Problem {
+  claim succeeds == promises.can_be_notated(tune)
+  claim if fails problem { promises.has_problem(tune, problem) }
   claim if succeeds {
     every at, bar in result.bars {
       promises.adds_up(tune, rhythm.total(bar.pieces), at == 0, at == result.bars.size - 1)
@@ -53,11 +55,6 @@ pub fn write(tune: Melody) -> Score fails Problem {
   }
 
   claim if succeeds { promises.ends_in_time(tune, play_all(result.bars).time) }
-  claim if succeeds {
-    every note in tune.notes {
-      ticks.is_exactly(ticks.count_of(note.duration), note.duration)
-    }
-  }
 
   claim if succeeds {
     tune.key.signature() is some(signature)
@@ -104,15 +101,18 @@ fn start_of(pickup: Fraction, bar_length: Int) -> Int fails ticks.Flaw {
 }
 
 fn sounds_of(notes: [Note], start: Int) -> List<Sound> fails Problem {
+  proved require start >= 0
   claim if succeeds {
     heard(bars.play(timeline.empty(), result), notes) == promises.given(notes)
   }
 
   claim if succeeds { bars.total(result) == promises.length_of(notes) }
   claim if succeeds {
-    every note in notes {
-      ticks.is_exactly(ticks.count_of(note.duration), note.duration)
-    }
+    every index in 0..notes.size { promises.is_good_duration(notes, index, start) }
+  }
+
+  claim if fails problem {
+    problem is :bad_duration(bad) and promises.is_first_bad(bad, notes, start)
   }
 
   var sounds = List<Sound>(), position = start
@@ -122,9 +122,8 @@ fn sounds_of(notes: [Note], start: Int) -> List<Sound> fails Problem {
     invariant heard(played, notes) == promises.given(notes[..index])
     invariant bars.total(sounds) == promises.length_of(notes[..index])
     invariant (played.sounding else -1) < index
-    invariant every done in notes[..index] {
-      ticks.is_exactly(ticks.count_of(done.duration), done.duration)
-    }
+    invariant position == start + bars.total(sounds) and position >= 0
+    invariant every done in 0..index { promises.is_good_duration(notes, done, start) }
 
     length = length_at(position, note.duration) catch flaw {
       fail Problem.bad_duration(BadDuration { index, duration: note.duration, flaw })
@@ -158,6 +157,14 @@ spec fn is_right(entry: Spelling?, note: Note) -> Bool {
 fn spell_all(notes: [Note], signature: Signature, mode: Mode) -> List<Spelling?> fails Problem {
   claim if succeeds {
     result.size == notes.size and every at, entry in result { is_right(entry, notes[at]) }
+  }
+
+  claim if succeeds {
+    every note in notes { promises.is_good_pitch(note) }
+  }
+
+  claim if fails problem {
+    problem is :bad_pitch(bad) and promises.is_out_of_range(bad, notes)
   }
 
   var pitches = List<Pitch?>()
