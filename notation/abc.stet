@@ -12,6 +12,8 @@ import ./ticks { Value }
 const bars_per_line = 4
 
 pub fn text(tune: Melody, written: Score) -> Text fails Problem {
+  proved require every bar in written.bars { bar.fits(written.grid) }
+
   var out = header(tune)
   for at, bar in written.bars {
     // A pickup is bar 0, so that the lines after it still follow the phrases.
@@ -71,6 +73,8 @@ table mode_suffix(mode: Mode) -> Str {
 
 // `note_after` is the note that the next bar begins with.
 fn add_bar(edit out: Text, bar: WrittenBar, note_after: Size?, grid: Grid) {
+  proved require bar.fits(grid)
+
   for at, piece in bar.pieces {
     previous = bar.pieces.get(at - 1)
     if previous is some(before) and not is_beamed(before, piece, grid) { out.push(' ') }
@@ -88,6 +92,8 @@ fn add_bar(edit out: Text, bar: WrittenBar, note_after: Size?, grid: Grid) {
 
 // ABC joins notes with a beam when there's no space between them.
 fn is_beamed(left: Piece, right: Piece, grid: Grid) -> Bool {
+  proved require 0 <= left.start < grid.length and 0 <= right.start < grid.length
+
   if not (has_flag(left) and has_flag(right)) { return false }
   (left.triplet is not none and left.triplet == right.triplet)
     or grid.beat_at(left.start) == grid.beat_at(right.start)

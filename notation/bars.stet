@@ -1,5 +1,8 @@
 // Cuts a melody at its bar lines.
 
+must not panic
+
+import ./ticks
 import ./timeline { Timeline }
 
 // A stretch of one note, or of silence. `note` is the note's index in the caller's melody, and is
@@ -31,6 +34,13 @@ pub spec fn is_filled(length: Int, given: Int, bar_length: Int, ending: Ending) 
   length == given or ending == :fill_with_rests and 0 < given < length < given + bar_length
 }
 
+// Whether sounds that begin at `start` all end where a note can, and none is too short to write.
+pub spec fn are_writable(sounds: [Sound], start: Int) -> Bool {
+  ticks.is_on_grid(start) and every at, sound in sounds {
+    sound.length >= ticks.shortest_triplet and ticks.is_on_grid(start + total(sounds[..at + 1]))
+  }
+}
+
 pub fn cut(sounds: [Sound], bar_length: Int, start: Int, ending: Ending) -> List<Bar> {
   require 0 <= start < bar_length
   claim every at, bar in result {
@@ -40,13 +50,25 @@ pub fn cut(sounds: [Sound], bar_length: Int, start: Int, ending: Ending) -> List
       and (end == bar_length or may_be_short and bar.start < end < bar_length)
   }
 
+  claim terminates
+  claim if bar_length % 6 == 0 and are_writable(sounds, start) {
+    every bar in result { are_writable(bar.sounds, bar.start) }
+  }
+
   claim play_all(result).notes == play(timeline.empty(), sounds).notes
   claim is_filled(play_all(result).time, total(sounds), bar_length, ending)
 
+  spec is_writable = bar_length % 6 == 0 and are_writable(sounds, start)
   var bars = List<Bar>(), bar = Bar { start, sounds: [] }, position = start
   for done, sound in sounds {
     invariant is_in_progress(bars, bar, position, bar_length, start)
     invariant play(play_all(bars), bar.sounds) == play(timeline.empty(), sounds[..done])
+    invariant if is_writable {
+      (start + total(sounds[..done]) - position) % 6 == 0
+        and ticks.is_on_grid(position)
+        and are_writable(bar.sounds, bar.start)
+        and every full in bars { are_writable(full.sounds, full.start) }
+    }
 
     spec before = play(timeline.empty(), sounds[..done])
     var left = sound.length
@@ -55,6 +77,14 @@ pub fn cut(sounds: [Sound], bar_length: Int, start: Int, ending: Ending) -> List
       invariant left <= sound.length
       invariant play(play_all(bars), bar.sounds)
         == if left == sound.length { before } else { before.then(sound.note, sound.length - left) }
+
+      invariant if is_writable {
+        (start + total(sounds[..done + 1]) - position - left) % 6 == 0
+          and ticks.is_on_grid(position)
+          and left != 1
+          and are_writable(bar.sounds, bar.start)
+          and every full in bars { are_writable(full.sounds, full.start) }
+      }
 
       length = min(left, bar_length - position)
       proof timeline.split_is_unheard(before, sound.note, sound.length - left, length)
@@ -92,6 +122,11 @@ spec fn is_in_progress(bars: [Bar], bar: Bar, position: Int, bar_length: Int, st
 // Nobody can hear where one rest ends and the next begins, so they're joined, to be split by the
 // meter alone.
 fn Bar.add(edit self, sound: Sound) {
+  proved require total(@sounds) + sound.length <= Int.max_value()
+  claim if are_writable(old @sounds, @start) and sound.length >= ticks.shortest_triplet {
+    if ticks.is_on_grid(@start + total(@sounds)) { are_writable(@sounds, @start) }
+  }
+
   claim @start == old @start and total(@sounds) == total(old @sounds) + sound.length
   claim every before: Timeline {
     play(before, @sounds) == play(before, old @sounds).then(sound.note, sound.length)

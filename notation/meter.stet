@@ -1,5 +1,7 @@
 // A meter, and the beats that it divides a bar into.
 
+must not panic
+
 import ./ticks
 
 // The number of beats in a bar and their size, as in a time signature.
@@ -23,9 +25,27 @@ pub table Flaw | explanation: Str {
   groups       | "each group has 1 to 4 beats, and together they have to make a bar"
 }
 
+// A number of ticks that fits in the longest bar.
+pub type Point = Int where 0 <= it <= 255 * ticks.whole
+
 // A stretch of a bar that divides evenly, all the way down. It's measured in ticks, and `unit` is
 // the length of the note that the meter counts.
-pub data Span { start: Int, length: Int, unit: Int }
+pub data Span { start: Point, length: Point, unit: Point }
+
+// Whether halves and thirds take the span down to 128ths, all of which lie on a bar's 128ths.
+pub spec fn Span.is_regular(self) -> Bool {
+  is_counted = any count in [2, 3, 4, 6, 8, 9, 12, 16, 24] { @length == count * @unit }
+  ticks.is_undotted(@unit)
+    and @unit <= ticks.whole
+    and (is_counted or ticks.is_undotted(@length) and @length <= @unit)
+    and @start % 3 == 0
+    and @start + @length <= 255 * ticks.whole
+}
+
+// Whether it's a regular span that lies on a bar's 64ths, as the smallest triplet does.
+pub spec fn Span.is_metrical(self) -> Bool {
+  @is_regular() and @length >= 6 and @unit >= 6 and @start % 6 == 0
+}
 
 pub fn Span.end(self) -> Int { @start + @length }
 
@@ -38,12 +58,28 @@ pub fn Span.part_length(self) -> Int {
 
 // Returns the half or third of the span that a position falls in.
 pub fn Span.part_at(self, position: Int) -> Span {
+  proved require @is_regular() and @length > ticks.shortest_plain and @start <= position < @end()
+  claim result.is_regular() and result.length == @part_length() and result.unit == @unit
+  claim @start <= result.start <= position < result.end() <= @end()
+  claim result.start == @start or result.start == @start + result.length or result.end() == @end()
+  claim if @is_metrical() and @length > 6 { result.is_metrical() }
+
   length = @part_length()
   Span { start: @start + (position - @start).round_down(length), length, unit: @unit }
 }
 
 // The beats of one bar. A regular meter has a single section, and 7/8 has one for each group.
 pub type Grid { pub readonly length: Int, pub readonly sections: List<Span> } where length > 0
+  claim @length <= 255 * ticks.whole and are_a_bar(@sections, @length)
+
+// Whether the sections follow each other from 0 to `length`.
+spec fn are_a_bar(sections: [Span], length: Int) -> Bool {
+  length == (sections.last()?.end() else 0) and length % 6 == 0 and every at, section in sections {
+    section.is_metrical()
+      and section.end() <= length
+      and section.start == if at == 0 { 0 } else { sections[at - 1].end() }
+  }
+}
 
 internal fn Meter.grid(self) -> Grid fails Flaw {
   claim if succeeds { result.length * @unit == @beats * 384 }
@@ -57,7 +93,10 @@ internal fn Meter.grid(self) -> Grid fails Flaw {
   unit = ticks.whole / @unit
   groups = if @groups.is_empty() { usual_groups(@beats) } else { @groups }
   var sections = List<Span>(), start = 0
-  for group in groups {
+  for done, group in groups {
+    invariant start == groups[..done].sum() * unit and are_a_bar(sections, start)
+
+    prove groups[..done + 1].sum() <= @beats
     sections.push(Span { start, length: group * unit, unit })
     start += group * unit
   }
@@ -66,6 +105,10 @@ internal fn Meter.grid(self) -> Grid fails Flaw {
 }
 
 fn usual_groups(beats: Int) -> List<Int> {
+  require 1 <= beats <= 255
+  claim result.sum() == beats
+  claim every group in result { group is 1 | 2 | 3 | 4 | 6 | 8 | 9 | 12 | 16 | 24 }
+
   if beats is 1 | 2 | 3 | 4 | 6 | 8 | 9 | 12 | 16 | 24 { return [beats] }
   if beats % 3 == 0 { return List.filled(beats / 3, 3) }
 
@@ -75,14 +118,26 @@ fn usual_groups(beats: Int) -> List<Int> {
 }
 
 pub fn Grid.section_at(self, position: Int) -> Span {
+  proved require 0 <= position < @length
+  claim result.is_metrical() and result.start <= position < result.end() <= @length
+
   @sections[@sections.partition_point(section => section.end() <= position)]
 }
 
 // Returns the beat that a listener taps at a position, which is what a beam shows. Eighths and
 // shorter units are felt in twos and threes, so a beat of 6/8 is a dotted quarter.
 pub fn Grid.beat_at(self, position: Int) -> Span {
+  proved require 0 <= position < @length
+  claim terminates
+
   var span = @section_at(position)
   longest = if span.unit >= ticks.quarter { span.unit } else { 3 * span.unit }
-  while span.length > longest { span = span.part_at(position) }
+  while span.length > longest {
+    invariant span.is_regular() and span.start <= position < span.end() and span.unit <= longest
+    decreases span.length
+
+    span = span.part_at(position)
+  }
+
   span
 }

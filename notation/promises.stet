@@ -53,14 +53,11 @@ spec fn needs_no_rounding(fraction: Fraction) -> Bool {
   ticks.is_exactly(ticks.count_of(fraction), fraction)
 }
 
-// Whether a point is a whole number of 128ths, or of triplet 128ths, from a bar line.
-spec fn is_on_grid(point: Int) -> Bool { point % 3 == 0 or point % 2 == 0 }
-
 spec fn is_good_pickup(tune: Melody) -> Bool {
   length = ticks.count_of(tune.pickup)
   needs_no_rounding(tune.pickup)
     and 0 <= length <= ticks.count_of(full_bar(tune))
-    and is_on_grid(length)
+    and ticks.is_on_grid(length)
 }
 
 // How far into a full bar the melody starts.
@@ -78,7 +75,7 @@ pub spec fn is_good_duration(notes: [Note], index: Int, start: Int) -> Bool {
   end = start + length_of(notes[..index + 1])
   needs_no_rounding(note.duration)
     and ticks.count_of(note.duration) >= 2
-    and is_on_grid(end)
+    and ticks.is_on_grid(end)
     and end <= Int.max_value()
 }
 

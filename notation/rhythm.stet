@@ -1,5 +1,7 @@
 // Writes the sounds of one bar as note values and triplets.
 
+must not panic
+
 import ./bars { Bar }
 import ./meter { Grid, Span }
 import ./ticks { Value }
@@ -28,21 +30,30 @@ pub spec fn play(before: Timeline, pieces: [Piece]) -> Timeline {
 }
 
 pub fn write(bar: Bar, grid: Grid) -> List<Piece> {
+  proved require 0 <= bar.start and bar.start + bars.total(bar.sounds) <= grid.length
+  proved require bars.are_writable(bar.sounds, bar.start)
   claim total(result) == bars.total(bar.sounds)
+  claim every piece in result { 0 <= piece.start < grid.length }
+  claim terminates
   claim every before: Timeline { play(before, result) == bars.play(before, bar.sounds) }
 
-  groups = triplets.find(grid, cuts_of(bar))
+  cuts = cuts_of(bar)
+  groups = triplets.find(grid, cuts)
   var pieces = List<Piece>(), position = bar.start
   for done, sound in bar.sounds {
     invariant total(pieces) == bars.total(bar.sounds[..done])
+    invariant position == bar.start + total(pieces) and triplets.can_stop(groups, position)
+    invariant every piece in pieces { 0 <= piece.start < grid.length }
     invariant every before: Timeline {
       play(before, pieces) == bars.play(before, bar.sounds[..done])
     }
 
+    prove cuts[done + 1] == position + sound.length and triplets.can_stop(groups, cuts[done + 1])
     end = position + sound.length
     var role: Role = if sound.note is none { :rest } else { :note }
     while position < end {
-      invariant end - sound.length <= position <= end
+      invariant end - sound.length <= position <= end and triplets.can_stop(groups, position)
+      invariant every piece in pieces { 0 <= piece.start < grid.length }
       invariant total(pieces) + (end - position) == bars.total(bar.sounds[..done + 1])
       invariant every before: Timeline {
         earlier = bars.play(before, bar.sounds[..done])
@@ -50,6 +61,8 @@ pub fn write(bar: Bar, grid: Grid) -> List<Piece> {
         play(before, pieces)
           == if written == 0 { earlier } else { earlier.then(sound.note, written) }
       }
+
+      decreases end - position
 
       (value, triplet) = next_value(grid, groups, position, end, role)
       piece = Piece { note: sound.note, start: position, value, triplet }
@@ -64,6 +77,12 @@ pub fn write(bar: Bar, grid: Grid) -> List<Piece> {
 
 // The ends of a partial bar are included, since they can fall inside a triplet too.
 fn cuts_of(bar: Bar) -> List<Int> {
+  proved require 0 <= bar.start and bar.start + bars.total(bar.sounds) <= Int.max_value()
+  proved require bars.are_writable(bar.sounds, bar.start)
+  claim result.size == bar.sounds.size + 1 and triplets.are_spaced(result)
+  claim every at, cut in result { cut == bar.start + bars.total(bar.sounds[..at]) }
+  claim every cut in result { bar.start <= cut <= bar.start + bars.total(bar.sounds) }
+
   var cuts: List<Int> = [bar.start], position = bar.start
   for sound in bar.sounds {
     position += sound.length
@@ -77,6 +96,9 @@ fn cuts_of(bar: Bar) -> List<Int> {
 // a triplet or of a section.
 fn next_value(grid: Grid, groups: [Span], from: Int, to: Int, role: Role) -> (Value, Span?) {
   require from < to
+  proved require 0 <= from and to <= grid.length and triplets.are_in_order(groups, 0, grid.length)
+  proved require triplets.can_stop(groups, from) and triplets.can_stop(groups, to)
+  claim triplets.can_stop(groups, from + if result.1 is none { result.0 } else { 2 * result.0 / 3 })
   claim if result.1 is none { result.0 <= to - from } else { 2 * result.0 <= 3 * (to - from) }
 
   next = groups.get(groups.partition_point(group => group.end() <= from))
@@ -93,6 +115,8 @@ fn next_value(grid: Grid, groups: [Span], from: Int, to: Int, role: Role) -> (Va
 fn value_in_triplet(triplet: Span, from: Int, to: Int, role: Role) -> Value {
   require triplet.start <= from < to
   require (from - triplet.start) % 2 == 0
+  proved require triplet.is_metrical() and ticks.is_undotted(triplet.length) and to <= triplet.end()
+  proved require to % 2 == 0
   claim 2 * result <= 3 * (to - from)
 
   written = Span { start: 0, length: triplet.length / 2 * 3, unit: triplet.length / 2 }

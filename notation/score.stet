@@ -15,6 +15,13 @@ pub data WrittenBar { pieces: List<Piece>, heads: List<Head?> }
 
 pub data Score { grid: Grid, bars: List<WrittenBar> }
 
+// Whether a bar has something to print, all of which lies in the meter's bar.
+pub spec fn WrittenBar.fits(self, grid: Grid) -> Bool {
+  @pieces.size > 0
+    and @heads.size == @pieces.size
+    and every piece in @pieces { 0 <= piece.start < grid.length }
+}
+
 pub spec fn play_all(written: [WrittenBar]) -> Timeline {
   last = written.last() else return timeline.empty()
   rhythm.play(play_all(written[..written.size - 1]), last.pieces)
@@ -43,6 +50,10 @@ pub spec fn reads_back(bar: WrittenBar, notes: [Note], signature: Signature) -> 
 pub fn write(tune: Melody) -> Score fails Problem {
   claim succeeds == promises.can_be_notated(tune)
   claim if fails problem { promises.has_problem(tune, problem) }
+  claim if succeeds {
+    every bar in result.bars { bar.fits(result.grid) }
+  }
+
   claim if succeeds {
     every at, bar in result.bars {
       promises.adds_up(tune, rhythm.total(bar.pieces), at == 0, at == result.bars.size - 1)
@@ -76,7 +87,7 @@ pub fn write(tune: Melody) -> Score fails Problem {
     }
 
     invariant play_all(written) == bars.play_all(cut[..done])
-    invariant every each in written { reads_back(each, tune.notes, signature) }
+    invariant every each in written { each.fits(grid) and reads_back(each, tune.notes, signature) }
 
     pieces = rhythm.write(bar, grid)
     heads = accidentals.mark(pieces.map(piece => spelling_of(piece, spellings)), signature)
@@ -106,6 +117,7 @@ fn sounds_of(notes: [Note], start: Int) -> List<Sound> fails Problem {
     heard(bars.play(timeline.empty(), result), notes) == promises.given(notes)
   }
 
+  claim if succeeds and ticks.is_on_grid(start) { bars.are_writable(result, start) }
   claim if succeeds { bars.total(result) == promises.length_of(notes) }
   claim if succeeds {
     every index in 0..notes.size { promises.is_good_duration(notes, index, start) }
@@ -122,6 +134,7 @@ fn sounds_of(notes: [Note], start: Int) -> List<Sound> fails Problem {
     invariant heard(played, notes) == promises.given(notes[..index])
     invariant bars.total(sounds) == promises.length_of(notes[..index])
     invariant (played.sounding else -1) < index
+    invariant if ticks.is_on_grid(start) { bars.are_writable(sounds, start) }
     invariant position == start + bars.total(sounds) and position >= 0
     invariant every done in 0..index { promises.is_good_duration(notes, done, start) }
 

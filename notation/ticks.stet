@@ -61,6 +61,9 @@ pub fn is_reachable(position: Int) -> Bool {
   is_plain(position) or position % shortest_triplet == 0
 }
 
+// Whether a point is a whole number of 128ths, or of triplet 128ths, from a bar line.
+pub spec fn is_on_grid(point: Int) -> Bool { point % 3 == 0 or point % 2 == 0 }
+
 // The written length of one note head or rest: from a 128th to a breve, with at most one dot.
 pub type Value = Int where is_value(it)
 

@@ -1,18 +1,72 @@
 // Finds the stretches of a bar that are written as triplets.
 
+must not panic
+
 import ./meter { Grid, Span }
 import ./ticks
+
+// Whether the cuts are in order, lie where a note can end, and leave room for a note between them.
+pub spec fn are_spaced(cuts: [Int]) -> Bool {
+  every at, cut in cuts {
+    ticks.is_on_grid(cut)
+      and every earlier in 0..at { cuts[earlier] + ticks.shortest_triplet <= cut }
+  }
+}
+
+// Whether the triplets are in order and apart, within `from..to`.
+pub spec fn are_in_order(triplets: [Span], from: Int, to: Int) -> Bool {
+  every at, triplet in triplets {
+    triplet.is_metrical()
+      and ticks.is_undotted(triplet.length)
+      and from <= triplet.start
+      and triplet.end() <= to
+      and every earlier in 0..at { triplets[earlier].end() <= triplet.start }
+  }
+}
+
+// Whether a value can end at a point: on a triplet 128th inside a triplet, or else on a plain one.
+pub spec fn can_stop(triplets: [Span], point: Int) -> Bool {
+  if any triplet in triplets { triplet.start < point < triplet.end() } {
+    point % 2 == 0
+  } else {
+    point % 3 == 0
+  }
+}
+
+// Whether a value can end at each of the cuts that come before `to`.
+spec fn can_stop_before(triplets: [Span], cuts: [Int], to: Int) -> Bool {
+  every cut in cuts { cut > to or can_stop(triplets, cut) }
+}
 
 // Returns the triplets in order. `cuts` are the points in the bar where a sound starts or ends, in
 // order too. Each cut that plain notes can't reach ends up inside a triplet.
 pub fn find(grid: Grid, cuts: [Int]) -> List<Span> {
+  proved require are_spaced(cuts) and every cut in cuts { 0 <= cut <= grid.length }
+  claim are_in_order(result, 0, grid.length)
+  claim every cut in cuts { can_stop(result, cut) }
+  claim terminates
+
   var found = List<Span>()
-  for section in grid.sections { collect(section, inside(section, cuts), edit found) }
+  for done, section in grid.sections {
+    spec reached = if done == 0 { 0 } else { grid.sections[done - 1].end() }
+
+    invariant are_in_order(found, 0, reached) and can_stop_before(found, cuts, reached)
+
+    collect(section, inside(section, cuts), edit found)
+  }
+
   found
 }
 
 fn collect(span: Span, cuts: [Int], edit found: List<Span>) {
-  decreases span.length
+  require 6 <= span.length <= 24 * ticks.whole
+  proved require span.is_metrical()
+    and are_inside(cuts, span)
+    and are_in_order(found, 0, span.start)
+  claim are_in_order(found, 0, span.end())
+  claim every cut in cuts { can_stop(found, cut) }
+  claim every point in 0..=span.start { can_stop(found, point) == can_stop(old found, point) }
+  decreases span.length / 6
 
   if cuts.all(ticks.is_plain) { return }
   if is_triplet(span, cuts) {
@@ -22,6 +76,15 @@ fn collect(span: Span, cuts: [Int], edit found: List<Span>) {
 
   var position = span.start
   while position < span.end() {
+    invariant span.start <= position <= span.end()
+    invariant position == span.start
+      or position == span.start + span.part_length()
+      or position == span.start + 2 * span.part_length()
+      or position == span.end()
+    invariant are_in_order(found, 0, position) and can_stop_before(found, cuts, position)
+    invariant every point in 0..=span.start { can_stop(found, point) == can_stop(old found, point) }
+    decreases span.end() - position
+
     part = span.part_at(position)
 
     // A triplet can take either pair of the beats in 3/4, though no span is made of just those.
@@ -36,7 +99,17 @@ fn collect(span: Span, cuts: [Int], edit found: List<Span>) {
   }
 }
 
+spec fn are_inside(cuts: [Int], span: Span) -> Bool {
+  are_spaced(cuts) and every cut in cuts { span.start < cut < span.end() }
+}
+
 fn inside(span: Span, cuts: [Int]) -> [Int] {
+  proved require are_spaced(cuts) and span.length > 0
+  claim are_inside(result, span)
+  claim every cut in cuts {
+    if span.start < cut < span.end() { result.has(cut) }
+  }
+
   cuts[
     cuts.partition_point(cut => cut <= span.start)..cuts.partition_point(cut => cut < span.end())
   ]
@@ -44,6 +117,17 @@ fn inside(span: Span, cuts: [Int]) -> [Int] {
 
 // Whether a span reads better as one triplet than divided as the meter would have it.
 fn is_triplet(span: Span, cuts: [Int]) -> Bool {
+  proved require span.start % 6 == 0
+    and span.length >= 6
+    and span.unit >= 6
+    and are_inside(cuts, span)
+  claim if result {
+    ticks.is_undotted(span.length) and every cut in cuts { cut % 2 == 0 }
+  }
+
+  // A 64th can't be divided any further, so it has to take the cuts that are left.
+  claim if span.length == 6 and not cuts.all(ticks.is_plain) { result }
+
   if not ticks.is_undotted(span.length) { return false }
   thirds = cuts.count(cut => 3 * (cut - span.start) % span.length == 0)
 

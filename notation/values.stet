@@ -1,5 +1,7 @@
 // Chooses the note values that a note or a rest is written with, so that the beat can be seen.
 
+must not panic
+
 import ./meter { Span }
 import ./ticks { Value }
 
@@ -9,10 +11,16 @@ pub type Role = note | tied_note | rest
 // Returns the first value to write for a sound that lasts from `from` to `to`, inside a span.
 pub fn first_value(within: Span, from: Int, to: Int, role: Role) -> Value {
   require within.start <= from < to <= within.end()
+  proved require within.is_regular() and ticks.is_plain(from) and ticks.is_plain(to)
   claim result <= to - from
+  claim terminates
 
   var span = within, end = to
   loop {
+    invariant span.is_regular() and span.start <= from < end <= span.end()
+    invariant end <= to and ticks.is_plain(end)
+    decreases span.length + end
+
     // A 128th has no parts, so this has to come before the span is divided.
     if end - from == span.length and ticks.is_value(span.length) { return end - from }
 
@@ -31,6 +39,9 @@ pub fn first_value(within: Span, from: Int, to: Int, role: Role) -> Value {
 
 // Whether one symbol may cross a division of the smallest span that holds it, without filling it.
 fn is_readable(span: Span, from: Int, to: Int, role: Role) -> Bool {
+  proved require span.is_regular() and span.start <= from < to <= span.end()
+  proved require span.length > 2 * ticks.shortest_plain
+
   if role == :rest { return false }
 
   part = span.part_at(from)
