@@ -3,6 +3,9 @@
 
 pub module
 
+// This covers every module in notation/.
+must not panic
+
 import ./notation/abc
 import ./notation/bars
 import ./notation/keys
@@ -33,6 +36,7 @@ pub fn to_abc(tune: Melody) -> Text fails Problem {
   // Every melody that can be notated is written, and any other is refused for a fault that it has.
   claim succeeds == (promises.can_be_notated(tune) and promises.is_good_title(tune.title))
   claim if fails problem { promises.has_problem(tune, problem) }
+  claim terminates
 
   abc.text(tune, score.write(tune))
 }

@@ -1,9 +1,9 @@
 // Decides which notes of a bar need a written sharp, flat or natural.
 
-import ./keys { Alteration, Letter, Signature, Spelling }
+import ./keys { Alteration, Letter, Octave, Signature, Spelling }
 
 // A note as it's written, which only has a pitch together with the key and the notes before it.
-pub data Head { letter: Letter, octave: Int, accidental: Alteration? }
+pub data Head { letter: Letter, octave: Octave, accidental: Alteration? }
 
 // How far an accidental carries through its bar. Musicians and some programs apply it to its own
 // octave, and the ABC standard applies it to all of them, so a bar has to read the same both ways.

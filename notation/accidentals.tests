@@ -2,7 +2,7 @@ const natural = 0
 const sharp = 1
 
 // The accidentals that are written for a bar of Fs, each given as its alteration and its octave.
-fn written(notes: [(Alteration, Int)], signature: Signature) -> List<Alteration?> {
+fn written(notes: [(Alteration, Octave)], signature: Signature) -> List<Alteration?> {
   spellings = notes.map(((alteration, octave)) => some(Spelling { letter: :f, alteration, octave }))
   mark(spellings, signature).map(head => (head else panic("no rest was given")).accidental)
 }

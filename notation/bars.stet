@@ -1,7 +1,5 @@
 // Cuts a melody at its bar lines.
 
-must not panic
-
 import ./ticks
 import ./timeline { Timeline }
 
@@ -41,6 +39,10 @@ pub spec fn are_writable(sounds: [Sound], start: Int) -> Bool {
   }
 }
 
+pub spec fn has_note(sounds: [Sound], note: Size?) -> Bool {
+  note is none or any sound in sounds { sound.note == note }
+}
+
 pub fn cut(sounds: [Sound], bar_length: Int, start: Int, ending: Ending) -> List<Bar> {
   require 0 <= start < bar_length
   claim every at, bar in result {
@@ -51,6 +53,10 @@ pub fn cut(sounds: [Sound], bar_length: Int, start: Int, ending: Ending) -> List
   }
 
   claim terminates
+  claim every bar in result {
+    every sound in bar.sounds { has_note(sounds, sound.note) }
+  }
+
   claim if bar_length % 6 == 0 and are_writable(sounds, start) {
     every bar in result { are_writable(bar.sounds, bar.start) }
   }
@@ -63,6 +69,10 @@ pub fn cut(sounds: [Sound], bar_length: Int, start: Int, ending: Ending) -> List
   for done, sound in sounds {
     invariant is_in_progress(bars, bar, position, bar_length, start)
     invariant play(play_all(bars), bar.sounds) == play(timeline.empty(), sounds[..done])
+    invariant every each in bars + [bar] {
+      every part in each.sounds { has_note(sounds, part.note) }
+    }
+
     invariant if is_writable {
       (start + total(sounds[..done]) - position) % 6 == 0
         and ticks.is_on_grid(position)
@@ -75,6 +85,10 @@ pub fn cut(sounds: [Sound], bar_length: Int, start: Int, ending: Ending) -> List
     while left > 0 {
       invariant left >= 0 and is_in_progress(bars, bar, position, bar_length, start)
       invariant left <= sound.length
+      invariant every each in bars + [bar] {
+        every part in each.sounds { has_note(sounds, part.note) }
+      }
+
       invariant play(play_all(bars), bar.sounds)
         == if left == sound.length { before } else { before.then(sound.note, sound.length - left) }
 
@@ -127,6 +141,7 @@ fn Bar.add(edit self, sound: Sound) {
     if ticks.is_on_grid(@start + total(@sounds)) { are_writable(@sounds, @start) }
   }
 
+  claim every each in @sounds { each.note == sound.note or has_note(old @sounds, each.note) }
   claim @start == old @start and total(@sounds) == total(old @sounds) + sound.length
   claim every before: Timeline {
     play(before, @sounds) == play(before, old @sounds).then(sound.note, sound.length)

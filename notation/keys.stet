@@ -64,8 +64,11 @@ pub table Letter | semitones: Int | fifths: Int {
 // Semitones above the plain letter, from a double flat to a double sharp.
 pub type Alteration = Int where -2 <= it <= 2
 
-// The octave is the letter's, so middle C is C4 or B sharp 3.
-pub data Spelling { letter: Letter, alteration: Alteration, octave: Int }
+// The octave is the letter's, so middle C is C4 or B sharp 3, and MIDI's lowest pitch can be B
+// sharp -2.
+pub type Octave = Int where -2 <= it <= 9
+
+pub data Spelling { letter: Letter, alteration: Alteration, octave: Octave }
 
 pub spec fn pitch_of(letter: Letter, alteration: Int, octave: Int) -> Int {
   12 * (octave + 1) + letter.semitones + alteration
@@ -74,6 +77,8 @@ pub spec fn pitch_of(letter: Letter, alteration: Int, octave: Int) -> Int {
 const letters_by_fifths: [Letter; 7] = [:c, :g, :d, :a, :e, :b, :f]
 
 pub fn name_at(fifths: Int) -> (Letter, Alteration) {
+  require -15 <= fifths <= 19  // From F double flat to B double sharp.
+
   (letters_by_fifths[fifths.floor_mod(7)], (fifths + 1).floor_div(7))
 }
 

@@ -1,7 +1,6 @@
 // A meter, and the beats that it divides a bar into.
 
-must not panic
-
+import ./promises
 import ./ticks
 
 // The number of beats in a bar and their size, as in a time signature.
@@ -82,6 +81,7 @@ spec fn are_a_bar(sections: [Span], length: Int) -> Bool {
 }
 
 internal fn Meter.grid(self) -> Grid fails Flaw {
+  claim succeeds == promises.is_good_meter(self)
   claim if succeeds { result.length * @unit == @beats * 384 }
 
   if not (1 <= @beats <= 255) { fail :beats }

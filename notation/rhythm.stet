@@ -1,7 +1,5 @@
 // Writes the sounds of one bar as note values and triplets.
 
-must not panic
-
 import ./bars { Bar }
 import ./meter { Grid, Span }
 import ./ticks { Value }
@@ -33,7 +31,10 @@ pub fn write(bar: Bar, grid: Grid) -> List<Piece> {
   proved require 0 <= bar.start and bar.start + bars.total(bar.sounds) <= grid.length
   proved require bars.are_writable(bar.sounds, bar.start)
   claim total(result) == bars.total(bar.sounds)
-  claim every piece in result { 0 <= piece.start < grid.length }
+  claim every piece in result {
+    0 <= piece.start < grid.length and bars.has_note(bar.sounds, piece.note)
+  }
+
   claim terminates
   claim every before: Timeline { play(before, result) == bars.play(before, bar.sounds) }
 
@@ -43,7 +44,10 @@ pub fn write(bar: Bar, grid: Grid) -> List<Piece> {
   for done, sound in bar.sounds {
     invariant total(pieces) == bars.total(bar.sounds[..done])
     invariant position == bar.start + total(pieces) and triplets.can_stop(groups, position)
-    invariant every piece in pieces { 0 <= piece.start < grid.length }
+    invariant every piece in pieces {
+      0 <= piece.start < grid.length and bars.has_note(bar.sounds, piece.note)
+    }
+
     invariant every before: Timeline {
       play(before, pieces) == bars.play(before, bar.sounds[..done])
     }
@@ -53,7 +57,10 @@ pub fn write(bar: Bar, grid: Grid) -> List<Piece> {
     var role: Role = if sound.note is none { :rest } else { :note }
     while position < end {
       invariant end - sound.length <= position <= end and triplets.can_stop(groups, position)
-      invariant every piece in pieces { 0 <= piece.start < grid.length }
+      invariant every piece in pieces {
+        0 <= piece.start < grid.length and bars.has_note(bar.sounds, piece.note)
+      }
+
       invariant total(pieces) + (end - position) == bars.total(bar.sounds[..done + 1])
       invariant every before: Timeline {
         earlier = bars.play(before, bar.sounds[..done])

@@ -98,6 +98,8 @@ pub fn write(tune: Melody) -> Score fails Problem {
 }
 
 fn spelling_of(piece: Piece, spellings: [Spelling?]) -> Spelling? {
+  proved require if piece.note is some(at) { at < spellings.size and spellings[at] is not none }
+
   index = try piece.note
   spellings[index] else panic("only a note with a pitch has pieces of its own")
 }
@@ -111,6 +113,11 @@ fn start_of(pickup: Fraction, bar_length: Int) -> Int fails ticks.Flaw {
   bar_length - length
 }
 
+spec fn has_pitch(notes: [Note], note: Size?) -> Bool {
+  index = note else return true
+  index < notes.size and notes[index].pitch is not none
+}
+
 fn sounds_of(notes: [Note], start: Int) -> List<Sound> fails Problem {
   proved require start >= 0
   claim if succeeds {
@@ -118,6 +125,10 @@ fn sounds_of(notes: [Note], start: Int) -> List<Sound> fails Problem {
   }
 
   claim if succeeds and ticks.is_on_grid(start) { bars.are_writable(result, start) }
+  claim if succeeds {
+    every sound in result { has_pitch(notes, sound.note) }
+  }
+
   claim if succeeds { bars.total(result) == promises.length_of(notes) }
   claim if succeeds {
     every index in 0..notes.size { promises.is_good_duration(notes, index, start) }
@@ -135,6 +146,7 @@ fn sounds_of(notes: [Note], start: Int) -> List<Sound> fails Problem {
     invariant bars.total(sounds) == promises.length_of(notes[..index])
     invariant (played.sounding else -1) < index
     invariant if ticks.is_on_grid(start) { bars.are_writable(sounds, start) }
+    invariant every sound in sounds { has_pitch(notes, sound.note) }
     invariant position == start + bars.total(sounds) and position >= 0
     invariant every done in 0..index { promises.is_good_duration(notes, done, start) }
 
@@ -161,7 +173,7 @@ fn length_at(position: Int, duration: Fraction) -> Int fails ticks.Flaw {
 }
 
 spec fn is_right(entry: Spelling?, note: Note) -> Bool {
-  spelling = entry else return true
+  spelling = entry else return note.pitch is none
   note.pitch is some(pitch)
     and keys.pitch_of(spelling.letter, spelling.alteration, spelling.octave) == pitch
 }
@@ -182,6 +194,8 @@ fn spell_all(notes: [Note], signature: Signature, mode: Mode) -> List<Spelling?>
 
   var pitches = List<Pitch?>()
   for index, note in notes {
+    invariant pitches.size == index and every at, entry in pitches { entry == notes[at].pitch }
+
     pitches.push(note.pitch.map(pitch => {
       Pitch.of(pitch) else fail Problem.bad_pitch(BadPitch { index, pitch })
     }))
@@ -191,6 +205,11 @@ fn spell_all(notes: [Note], signature: Signature, mode: Mode) -> List<Spelling?>
   var spellings = List<Spelling?>.filled(notes.size, none)
   var following: Pitch? = none, next: Pitch? = none
   for index, entry in reverse pitches {
+    invariant spellings.size == notes.size
+    invariant every at, done in spellings {
+      if at < index { done is none } else { is_right(done, notes[at]) }
+    }
+
     pitch = entry else continue
     if following != pitch { next = following }
     following = pitch

@@ -1,7 +1,5 @@
 // Finds the stretches of a bar that are written as triplets.
 
-must not panic
-
 import ./meter { Grid, Span }
 import ./ticks
 

@@ -1,7 +1,5 @@
 // Chooses the note values that a note or a rest is written with, so that the beat can be seen.
 
-must not panic
-
 import ./meter { Span }
 import ./ticks { Value }
 
