@@ -1,0 +1,82 @@
+part of reading
+
+pub proof fn reads_in_turn(reader: Reader, first: [u8], second: [u8]) {
+  claim read(reader, first + second) == read(read(reader, first), second)
+}
+
+// Whether each byte of a text belongs to this part of a symbol.
+pub spec fn is_part(text: [u8], part: Part) -> Bool {
+  every at, byte in text {
+    part_of(byte, if at == 0 { none } else { part }) == part
+  }
+}
+
+proof fn reads_a_part(reader: Reader, part: Part, text: [u8]) {
+  require reader.header_lines_left == 0 and is_part(text, part)
+  require if reader.draft.reached is some(reached) { Int(reached) < Int(part) }
+  require if part is :triplet | :accidental | :letter { reader.draft.letter.size == 0 }
+  require if part is :letter { text.size == 1 }
+  require if part is :length { reader.draft.reached != :triplet }
+  claim read(reader, text) == Reader { ..reader, draft: reader.draft.add(part, text) }
+
+  if text.size > 1 { reads_a_part(reader, part, text[..text.size - 1]) }
+}
+
+// A symbol's first byte ends the one before it, just as a space would.
+proof fn begins_a_symbol(reader: Reader, text: [u8]) {
+  require reader.closed().is_ready() and text.size > 0
+  require part_of(text[0], none) is some(:triplet | :accidental | :letter)
+  claim read(reader, text) == read(reader.closed(), text)
+
+  if text.size > 1 { begins_a_symbol(reader, text[..text.size - 1]) }
+}
+
+pub spec fn Draft.text(self) -> List<u8> {
+  @triplet + @accidental + @letter + @octave + @length + @tie
+}
+
+pub spec fn draft_of(
+  triplet: [u8],
+  accidental: [u8],
+  letter: [u8],
+  octave: [u8],
+  length: [u8],
+  tie: [u8],
+) -> Draft {
+  Draft { reached: none, triplet, accidental, letter, octave, length, tie }
+}
+
+pub proof fn reads_a_symbol(reader: Reader, draft: Draft, symbol: Symbol, count: Int) {
+  require reader.closed().is_ready()
+  require draft.symbol() == symbol and count_in(draft.triplet) == count
+  require is_part(draft.triplet, :triplet) and is_part(draft.accidental, :accidental)
+  require is_part(draft.letter, :letter) and is_part(draft.octave, :octave)
+  require is_part(draft.length, :length) and is_part(draft.tie, :tie)
+  claim read(reader, draft.text()).closed() == reader.closed().add(symbol, count)
+
+  begins_a_symbol(reader, draft.text())
+  ready = reader.closed()
+  a = draft.triplet
+  reads_a_part(ready, :triplet, a)
+  reads_a_part(read(ready, a), :accidental, draft.accidental)
+  reads_in_turn(ready, a, draft.accidental)
+  b = a + draft.accidental
+  reads_a_part(read(ready, b), :letter, draft.letter)
+  reads_in_turn(ready, b, draft.letter)
+  c = b + draft.letter
+  reads_a_part(read(ready, c), :octave, draft.octave)
+  reads_in_turn(ready, c, draft.octave)
+  d = c + draft.octave
+  reads_a_part(read(ready, d), :length, draft.length)
+  reads_in_turn(ready, d, draft.length)
+  e = d + draft.length
+  reads_a_part(read(ready, e), :tie, draft.tie)
+  reads_in_turn(ready, e, draft.tie)
+}
+
+pub proof fn reads_a_header_line(reader: Reader, line: [u8]) {
+  require reader.header_lines_left > 0 and every byte in line { byte != '\n' }
+  claim read(reader, line) == reader
+  claim read(reader, line + "\n")
+    == Reader { ..reader, header_lines_left: reader.header_lines_left - 1 }
+}

@@ -1,0 +1,197 @@
+// Says how the bytes of an ABC tune are read as bars of notes and rests. Only proofs use this. It's
+// written from the ABC standard, and refuses any syntax that the package has no need for.
+
+part proofs/reading
+
+import ./accidentals { Head }
+import ./keys { Alteration, Letter, Octave }
+
+// A note head or a rest, and the ticks that it sounds for.
+pub spec data Symbol { head: Head?, length: Int, is_tied: Bool }
+
+// Returns the symbols in each bar, or none if the text isn't well formed.
+pub spec fn bars_of(text: [u8]) -> List<List<Symbol>>? {
+  reader = read(start(), text).closed()
+  if reader.is_ready() and reader.bar.size == 0 { reader.bars } else { none }
+}
+
+// ## The parts of a symbol
+
+// They come in this order, as in "(3:2:2^^f'3/2-". All but the letter may be left out.
+pub type Part = triplet | accidental | letter | octave | length | tie
+
+// The text of each part. `reached` is the last part that has any.
+pub spec data Draft {
+  reached: Part?,
+  triplet: List<u8>,
+  accidental: List<u8>,
+  letter: List<u8>,
+  octave: List<u8>,
+  length: List<u8>,
+  tie: List<u8>,
+}
+
+pub spec fn blank() -> Draft {
+  Draft { reached: none, triplet: [], accidental: [], letter: [], octave: [], length: [], tie: [] }
+}
+
+// `reached` tells the numbers in a triplet's mark from those in a length.
+pub spec fn part_of(byte: u8, reached: Part?) -> Part? {
+  match byte {
+    '(' => :triplet
+    '^' | '_' | '=' => :accidental
+    'A'..='G' | 'a'..='g' | 'z' => :letter
+    ',' | '\'' => :octave
+    '0'..='9' | ':' | '/' => if reached == :triplet { :triplet } else { :length }
+    '-' => :tie
+    else => none
+  }
+}
+
+pub spec fn Draft.add(self, part: Part, text: [u8]) -> Draft {
+  if text.size == 0 { return self }
+  match part {
+    :triplet => Draft { ..self, reached: part, triplet: @triplet + text }
+    :accidental => Draft { ..self, reached: part, accidental: @accidental + text }
+    :letter => Draft { ..self, reached: part, letter: @letter + text }
+    :octave => Draft { ..self, reached: part, octave: @octave + text }
+    :length => Draft { ..self, reached: part, length: @length + text }
+    :tie => Draft { ..self, reached: part, tie: @tie + text }
+  }
+}
+
+spec fn positive(digits: [u8]) -> Int? {
+  number = try parsed_int(digits)
+  if number > 0 { number } else { none }
+}
+
+// How many symbols a triplet's mark covers, which is 0 if there's no mark.
+pub spec fn count_in(mark: [u8]) -> Int? {
+  if mark == "" { return 0 }
+  if mark == "(3" { return 3 }
+  if mark.size > 5 and mark[..5] == "(3:2:" { positive(mark[5..]) } else { none }
+}
+
+pub spec fn alteration_in(mark: [u8]) -> Alteration? {
+  if mark == "__" { return -2 }
+  if mark == "_" { return -1 }
+  if mark == "=" { return 0 }
+  if mark == "^" { return 1 }
+  if mark == "^^" { 2 } else { none }
+}
+
+spec fn letter_in(byte: u8) -> Letter? {
+  match byte {
+    'C' | 'c' => :c
+    'D' | 'd' => :d
+    'E' | 'e' => :e
+    'F' | 'f' => :f
+    'G' | 'g' => :g
+    'A' | 'a' => :a
+    'B' | 'b' => :b
+    else => none
+  }
+}
+
+// C is middle C, c is the octave above, and each comma or apostrophe goes one octave further.
+pub spec fn head_in(accidental: [u8], letter: u8, marks: [u8]) -> Head? {
+  octave = (if letter >= 'a' { 5 } else { 4 }) + marks.count_of('\'') - marks.count_of(',')
+  if not -2 <= octave <= 9 { return none }
+  if accidental.size > 0 and alteration_in(accidental) is none { return none }
+  Head { letter: try letter_in(letter), octave, accidental: alteration_in(accidental) }
+}
+
+// The written length in ticks. A mark is a multiple of an eighth, such as "3", "/4" or "3/2".
+pub spec fn value_in(mark: [u8]) -> Int? {
+  slash = mark.find_where(byte => byte == '/') else mark.size
+  numerator = if slash == 0 { 1 } else { try positive(mark[..slash]) }
+  denominator = if slash == mark.size { 1 } else { try positive(mark[slash + 1..]) }
+  if 48 * numerator % denominator == 0 { 48 * numerator / denominator } else { none }
+}
+
+// What a draft says, before a triplet has shortened it.
+pub spec fn Draft.symbol(self) -> Symbol? {
+  if @letter.size != 1 or @tie.size > 1 { return none }
+  length = try value_in(@length)
+  if @letter[0] == 'z' and @accidental.size + @octave.size + @tie.size == 0 {
+    return Symbol { head: none, length, is_tied: false }
+  }
+
+  Symbol { head: try head_in(@accidental, @letter[0], @octave), length, is_tied: @tie.size == 1 }
+}
+
+// ## A byte at a time
+
+pub spec data Reader {
+  header_lines_left: Int,
+  bars: List<List<Symbol>>,
+  bar: List<Symbol>,
+  // How many more symbols the latest triplet's mark covers.
+  left_in_triplet: Int,
+  draft: Draft,
+  is_malformed: Bool,
+}
+
+pub spec fn start() -> Reader {
+  Reader {
+    header_lines_left: 5,
+    bars: [],
+    bar: [],
+    left_in_triplet: 0,
+    draft: blank(),
+    is_malformed: false,
+  }
+}
+
+// Whether it's in the music, between two symbols.
+pub spec fn Reader.is_ready(self) -> Bool {
+  @header_lines_left == 0 and @draft == blank() and not @is_malformed
+}
+
+spec fn Reader.malformed(self) -> Reader { Reader { ..self, is_malformed: true } }
+
+// Adds a symbol that has a mark for a triplet of `count`, or no mark if that's 0.
+pub spec fn Reader.add(self, symbol: Symbol, count: Int) -> Reader {
+  covered = if count > 0 { count } else { @left_in_triplet }
+  if count > 0 and @left_in_triplet > 0 or covered > 0 and symbol.length % 3 != 0 {
+    return @malformed()
+  }
+
+  length = if covered > 0 { 2 * symbol.length / 3 } else { symbol.length }
+  Reader { ..self, bar: @bar + [Symbol { ..symbol, length }], left_in_triplet: max(covered - 1, 0) }
+}
+
+// Ends the symbol that's being read, if there is one.
+pub spec fn Reader.closed(self) -> Reader {
+  if @draft == blank() { return self }
+  between = Reader { ..self, draft: blank() }
+  symbol = @draft.symbol() else return between.malformed()
+  count = count_in(@draft.triplet) else return between.malformed()
+  between.add(symbol, count)
+}
+
+pub spec fn Reader.past_bar_line(self) -> Reader {
+  if @left_in_triplet > 0 { return @malformed() }
+  Reader { ..self, bars: @bars + [@bar], bar: [] }
+}
+
+pub spec fn Reader.step(self, byte: u8) -> Reader {
+  if @header_lines_left > 0 {
+    return Reader { ..self, header_lines_left: @header_lines_left - Int(byte == '\n') }
+  }
+
+  // Beams, line breaks and the thickness of a bar line don't change what's played.
+  if byte is ' ' | '\n' | ']' { return @closed() }
+  if byte == '|' { return @closed().past_bar_line() }
+
+  part = part_of(byte, @draft.reached) else return @malformed()
+  begins_another = @draft.letter.size > 0 and part is :triplet | :accidental | :letter
+  reader = if begins_another { @closed() } else { self }
+  if reader.draft.reached is some(reached) and Int(part) < Int(reached) { return @malformed() }
+  Reader { ..reader, draft: reader.draft.add(part, [byte]) }
+}
+
+pub spec fn read(reader: Reader, text: [u8]) -> Reader {
+  last = text.last() else return reader
+  read(reader, text[..text.size - 1]).step(last)
+}
