@@ -1,33 +1,78 @@
 // Prints a score in the syntax of ABC 2.1.
 
 import ./accidentals { Head }
-import ./keys { Alteration, Key, Mode }
+import ./keys { Alteration, Key, Letter, Mode, Octave }
 import ./melody { Melody, Problem }
 import ./meter { Grid }
 import ./promises
+import ./reading { Reader, Symbol }
 import ./rhythm { Piece }
 import ./score { Score, WrittenBar }
 import ./ticks { Value }
 
 const bars_per_line = 4
 
+// Whether the symbols are a bar's pieces, each tied to the next if they're of one note.
+// `note_after` is the note that the next bar begins with.
+pub spec fn is_bar(symbols: [Symbol], bar: WrittenBar, note_after: Size?) -> Bool {
+  symbols.size == bar.pieces.size and are_pieces(symbols, bar, note_after)
+}
+
+spec fn are_pieces(symbols: [Symbol], bar: WrittenBar, note_after: Size?) -> Bool {
+  symbols.size <= bar.pieces.size == bar.heads.size and every at, symbol in symbols {
+    piece = bar.pieces[at]
+    next_note = if at + 1 < bar.pieces.size { bar.pieces[at + 1].note } else { note_after }
+    symbol.head == bar.heads[at]
+      and symbol.length == rhythm.sounding(piece)
+      and symbol.is_tied == (piece.note is not none and piece.note == next_note)
+  }
+}
+
+pub spec fn first_note(written: [WrittenBar], at: Int) -> Size? {
+  bar = try written.get(at)
+  bar.pieces.first()?.note
+}
+
+// Whether these are the first bars of the score.
+pub spec fn are_bars(read: [List<Symbol>], written: [WrittenBar]) -> Bool {
+  read.size <= written.size
+    and every at, symbols in read { is_bar(symbols, written[at], first_note(written, at + 1)) }
+}
+
+// A reader who has come to the end of a text, and takes its last symbol to be over.
+spec fn after(printed: [u8]) -> Reader { reading.read(reading.start(), printed).closed() }
+
 pub fn text(tune: Melody, written: Score) -> Text fails Problem {
   proved require every bar in written.bars { bar.fits(written.grid) }
+  claim if succeeds {
+    reading.bars_of(result) is some(read)
+      and read.size == written.bars.size
+      and are_bars(read, written.bars)
+  }
 
   var out = header(tune)
   for at, bar in written.bars {
+    invariant after(out).is_ready() and after(out).bar.size == 0 and after(out).left_in_triplet == 0
+    invariant after(out).bars.size == at and are_bars(after(out).bars, written.bars)
+
     // A pickup is bar 0, so that the lines after it still follow the phrases.
     bar_number = if written.bars[0].pieces[0].start > 0 { at } else { at + 1 }
     next_bar = written.bars.get(at + 1)
     add_bar(edit out, bar, next_bar?.pieces.first()?.note, written.grid)
     ends_line = bar_number > 0 and bar_number % bars_per_line == 0
-    out.add(if next_bar is none { " |]\n" } else if ends_line { " |\n" } else { " | " })
+    add_bar_line(edit out, if next_bar is none { "]\n" } else if ends_line { "\n" } else { " " })
   }
 
   out
 }
 
 fn header(tune: Melody) -> Text fails Problem {
+  claim succeeds == promises.is_good_title(tune.title)
+  claim if fails problem { problem is :bad_title }
+  claim if succeeds {
+    after(result) == Reader { ..reading.start(), header_lines_left: 0 }
+  }
+
   fields = [
     "X:{tune.number}",
     "T:{escaped(tune.title)}",
@@ -36,12 +81,26 @@ fn header(tune: Melody) -> Text fails Problem {
     "K:{key_name(tune.key)}",
   ]
 
-  fields.join("\n") + "\n"
+  var out = ""
+  for done, field in fields {
+    invariant reading.read(reading.start(), out)
+      == Reader { ..reading.start(), header_lines_left: 5 - done }
+
+    proof reading.reads_a_header_line(reading.read(reading.start(), out), field)
+    proof reading.reads_in_turn(reading.start(), out, field.bytes + "\n")
+    out.add(field)
+    out.push('\n')
+  }
+
+  out
 }
 
 fn escaped(title: Str) -> Text fails Problem {
   claim succeeds == promises.is_good_title(title)
   claim if fails problem { problem is :bad_title }
+  claim if succeeds {
+    every byte in result.bytes { byte != '\n' }
+  }
 
   var out = ""
   for c in title.chars {
@@ -57,6 +116,8 @@ fn escaped(title: Str) -> Text fails Problem {
 }
 
 fn key_name(key: Key) -> Text {
+  claim every byte in result.bytes { byte != '\n' }
+
   (letter, alteration) = keys.name_at(key.tonic.fifths)
   "{letter.name.upper_ascii()}{["b", "", "#"][alteration + 1]}{mode_suffix(key.mode)}"
 }
@@ -74,20 +135,68 @@ table mode_suffix(mode: Mode) -> Str {
 // `note_after` is the note that the next bar begins with.
 fn add_bar(edit out: Text, bar: WrittenBar, note_after: Size?, grid: Grid) {
   proved require bar.fits(grid)
+  proved require after(out).is_ready()
+    and after(out).bar.size == 0
+    and after(out).left_in_triplet == 0
+  claim after(out) == Reader { ..after(old out), bar: after(out).bar }
+  claim is_bar(after(out).bar, bar, note_after)
 
   for at, piece in bar.pieces {
+    invariant after(out).is_ready() and after(out).bars == after(old out).bars
+    invariant after(out).bar.size == at and are_pieces(after(out).bar, bar, note_after)
+    invariant finishes_triplet(bar.pieces, at, after(out).left_in_triplet)
+
     previous = bar.pieces.get(at - 1)
-    if previous is some(before) and not is_beamed(before, piece, grid) { out.push(' ') }
-    if piece.triplet is not none and previous?.triplet != piece.triplet {
-      out.add(triplet_mark(bar.pieces[at..]))
-    }
-
-    if bar.heads[at] is some(head) { add_head(edit out, head) } else { out.push('z') }
-    out.add(length_mark(piece.value))
-
+    if previous is some(before) and not is_beamed(before, piece, grid) { add_space(edit out) }
+    opens_triplet = piece.triplet is not none and previous?.triplet != piece.triplet
+    count = if opens_triplet { triplet_size(bar.pieces[at..]) } else { 0 }
     next_note = if bar.pieces.get(at + 1) is some(next) { next.note } else { note_after }
-    if piece.note is not none and piece.note == next_note { out.push('-') }
+    is_tied = piece.note is not none and piece.note == next_note
+    add_symbol(edit out, count, bar.heads[at], piece.value, is_tied)
   }
+}
+
+// Whether the `count` pieces from `at` on are just what's left of the previous piece's triplet.
+spec fn finishes_triplet(pieces: [Piece], at: Int, count: Int) -> Bool {
+  triplet = pieces.get(at - 1)?.triplet else return count == 0
+  0 <= count <= pieces.size - at
+    and pieces.get(at + count)?.triplet != triplet
+    and every next in at..at + count { pieces[next].triplet == triplet }
+}
+
+fn add_space(edit out: Text) {
+  claim if after(old out).is_ready() { after(out) == after(old out) }
+
+  out.push(' ')
+}
+
+fn add_bar_line(edit out: Text, ending: Str) {
+  proved require after(out).is_ready() and (ending == " " or ending == "\n" or ending == "]\n")
+  claim after(out) == after(old out).past_bar_line()
+
+  add_space(edit out)
+  out.push('|')
+  proof reading.reads_in_turn(reading.start(), out, ending)
+  out.add(ending)
+}
+
+// `count` is the size of the triplet that this symbol opens, or 0.
+fn add_symbol(edit out: Text, count: Size, head: Head?, value: Value, is_tied: Bool) {
+  proved require after(out).is_ready() and not (is_tied and head is none)
+  claim after(out) == after(old out).add(Symbol { head, length: value, is_tied }, count)
+
+  triplet = triplet_mark(count)
+  accidental = if head?.accidental is some(alteration) { accidental_mark(alteration) } else { "" }
+  letter = if head is some(note) { letter_of(note.letter, note.octave >= 5) } else { "z" }
+  octave = if head is some(note) { octave_mark(note.octave) } else { "" }
+  length = length_mark(value)
+  tie = if is_tied { "-" } else { "" }
+
+  spec draft = reading.draft_of(triplet, accidental, letter, octave, length, tie)
+  spec symbol = Symbol { head, length: value, is_tied }
+  proof reading.reads_a_symbol(reading.read(reading.start(), out), draft, symbol, count)
+  proof reading.reads_in_turn(reading.start(), out, draft.text())
+  out.add("{triplet}{accidental}{letter}{octave}{length}{tie}")
 }
 
 // ABC joins notes with a beam when there's no space between them.
@@ -101,22 +210,36 @@ fn is_beamed(left: Piece, right: Piece, grid: Grid) -> Bool {
 
 fn has_flag(piece: Piece) -> Bool { piece.note is not none and piece.value < ticks.quarter }
 
-// The mark for the triplet that these pieces begin with. A bare "(3" covers just three symbols.
-fn triplet_mark(pieces: [Piece]) -> Text {
-  count = pieces.find_where(piece => piece.triplet != pieces[0].triplet) else pieces.size
-  if count == 3 { "(3" } else { "(3:2:{count}" }
+// The number of pieces in the triplet that these begin with.
+fn triplet_size(pieces: [Piece]) -> Size {
+  require not pieces.is_empty()
+
+  pieces.find_where(piece => piece.triplet != pieces[0].triplet) else pieces.size
 }
 
-// C is middle C, c is the octave above, and each comma or apostrophe goes one octave further.
-fn add_head(edit out: Text, head: Head) {
-  if head.accidental is some(accidental) { out.add(accidental_mark(accidental)) }
-  if head.octave >= 5 {
-    out.add(head.letter.name)
-    out.add("'".repeat(head.octave - 5))
-  } else {
-    out.add(head.letter.name.upper_ascii())
-    out.add(",".repeat(4 - head.octave))
-  }
+// A bare "(3" covers just three symbols.
+fn triplet_mark(count: Size) -> Text {
+  claim reading.is_part(result, :triplet) and reading.count_in(result) == count
+
+  if count == 0 { "" } else if count == 3 { "(3" } else { "(3:2:{count}" }
+}
+
+// C is middle C, and c is the octave above.
+fn letter_of(letter: Letter, is_high: Bool) -> Text {
+  claim result.size == 1
+    and reading.letter_in(result[0]) == letter
+    and (result[0] >= 'a') == is_high
+
+  if is_high { letter.name } else { letter.name.upper_ascii() }
+}
+
+// Each comma or apostrophe goes one octave further.
+fn octave_mark(octave: Octave) -> Text {
+  claim reading.is_part(result, :octave)
+  claim result.bytes.count_of('\'') - result.bytes.count_of(',')
+    == octave - if octave >= 5 { 5 } else { 4 }
+
+  if octave >= 5 { "'".repeat(octave - 5) } else { ",".repeat(4 - octave) }
 }
 
 table accidental_mark(accidental: Alteration) -> Str {
@@ -129,6 +252,8 @@ table accidental_mark(accidental: Alteration) -> Str {
 
 // A value as a multiple of the eighth note that the header's L: field names.
 fn length_mark(value: Value) -> Text {
+  claim reading.is_part(result, :length) and reading.value_in(result) == value
+
   common = value.gcd(ticks.eighth)
   (numerator, denominator) = (value / common, ticks.eighth / common)
   var mark = ""

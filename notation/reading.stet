@@ -80,7 +80,7 @@ pub spec fn alteration_in(mark: [u8]) -> Alteration? {
   if mark == "^^" { 2 } else { none }
 }
 
-spec fn letter_in(byte: u8) -> Letter? {
+pub spec fn letter_in(byte: u8) -> Letter? {
   match byte {
     'C' | 'c' => :c
     'D' | 'd' => :d

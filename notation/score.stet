@@ -15,11 +15,12 @@ pub data WrittenBar { pieces: List<Piece>, heads: List<Head?> }
 
 pub data Score { grid: Grid, bars: List<WrittenBar> }
 
-// Whether a bar has something to print, all of which lies in the meter's bar.
+// Whether a bar has something to print, all of which lies in the meter's bar, and its notes have
+// heads.
 pub spec fn WrittenBar.fits(self, grid: Grid) -> Bool {
-  @pieces.size > 0
-    and @heads.size == @pieces.size
-    and every piece in @pieces { 0 <= piece.start < grid.length }
+  @pieces.size > 0 and @heads.size == @pieces.size and every at, piece in @pieces {
+    0 <= piece.start < grid.length and (piece.note is none or @heads[at] is not none)
+  }
 }
 
 pub spec fn play_all(written: [WrittenBar]) -> Timeline {
