@@ -7,11 +7,14 @@ pub module
 must not panic
 
 import ./notation/abc
+import ./notation/accidentals { Reach }
 import ./notation/bars
+import ./notation/hearing
 import ./notation/keys
 import ./notation/melody
 import ./notation/meter
 import ./notation/promises
+import ./notation/reading
 import ./notation/score
 import ./notation/ticks
 
@@ -38,5 +41,29 @@ pub fn to_abc(tune: Melody) -> Text fails Problem {
   claim if fails problem { promises.has_problem(tune, problem) }
   claim terminates
 
-  abc.text(tune, score.write(tune))
+  // Read back from the text, each bar adds up, and together they're as long as the melody.
+  claim if succeeds {
+    reading.bars_of(result) is some(read)
+      and promises.ends_in_time(tune, read.sum(bar => hearing.length_of(bar)))
+      and every at, bar in read {
+        promises.adds_up(tune, hearing.length_of(bar), at == 0, at == read.size - 1)
+      }
+  }
+
+  // With their ties joined, its notes are the melody's: the same pitches, starts and durations.
+  claim if succeeds {
+    reading.bars_of(result) is some(read) and every reach: Reach {
+      hearing.notes_in(read, promises.sharps_in(tune.key), reach) == promises.given(tune.notes)
+    }
+  }
+
+  written = score.write(tune)
+  text = abc.text(tune, written)
+  proof abc.sounds_like_the_score(
+    reading.bars_of(text) else [],
+    written.bars,
+    tune.notes,
+    promises.sharps_in(tune.key),
+  )
+  text
 }

@@ -1,5 +1,7 @@
 // Prints a score in the syntax of ABC 2.1.
 
+part proofs/abc
+
 import ./accidentals { Head }
 import ./keys { Alteration, Key, Letter, Mode, Octave }
 import ./melody { Melody, Problem }

@@ -47,7 +47,10 @@ pub spec fn is_good_meter(meter: Meter) -> Bool {
       or meter.groups.sum() == meter.beats and every group in meter.groups { 1 <= group <= 4 })
 }
 
-spec fn is_good_key(key: Key) -> Bool { -7 <= key.tonic.fifths - key.mode.tonic <= 7 }
+// The key's sharps, or minus its flats.
+pub spec fn sharps_in(key: Key) -> Int { key.tonic.fifths - key.mode.tonic }
+
+spec fn is_good_key(key: Key) -> Bool { -7 <= sharps_in(key) <= 7 }
 
 spec fn needs_no_rounding(fraction: Fraction) -> Bool {
   ticks.is_exactly(ticks.count_of(fraction), fraction)

@@ -23,6 +23,8 @@ pub spec fn sounding(piece: Piece) -> Int {
 pub spec fn total(pieces: [Piece]) -> Int { pieces.sum(piece => sounding(piece)) }
 
 pub spec fn play(before: Timeline, pieces: [Piece]) -> Timeline {
+  claim result.time == before.time + total(pieces)
+
   last = pieces.last() else return before
   play(before, pieces[..pieces.size - 1]).then(last.note, sounding(last))
 }

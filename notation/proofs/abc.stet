@@ -1,0 +1,120 @@
+// Shows that bars which are read as a score's pieces sound like that score.
+
+part of abc
+
+import ../accidentals { Reach }
+import ../hearing { Listener }
+import ../keys { Signature }
+import ../melody { Note }
+import ../timeline { Timeline }
+
+// Whether a listener has heard a timeline, and expects a tie just if its last note comes `next`.
+spec fn keeps_up(listener: Listener, played: Timeline, next: Size?, notes: [Note]) -> Bool {
+  not listener.has_bad_tie
+    and listener.time == played.time
+    and listener.notes == score.heard(played, notes)
+    and listener.is_tied == (played.sounding is not none and played.sounding == next)
+    and if played.sounding is some(index) {
+      played.notes.last() is some(last) and last.note == index
+    }
+}
+
+proof fn hears_a_bar(
+  before: Listener,
+  played: Timeline,
+  symbols: [Symbol],
+  bar: WrittenBar,
+  note_after: Size?,
+  notes: [Note],
+  signature: Signature,
+  reach: Reach,
+) {
+  require bar.pieces.size > 0 and keeps_up(before, played, bar.pieces[0].note, notes)
+  require are_pieces(symbols, bar, note_after) and score.reads_back(bar, notes, signature)
+  claim keeps_up(
+    hearing.hear(before, symbols, signature, reach),
+    rhythm.play(played, bar.pieces[..symbols.size]),
+    if symbols.size < bar.pieces.size { bar.pieces[symbols.size].note } else { note_after },
+    notes,
+  )
+
+  if symbols.size > 0 {
+    hears_a_bar(
+      before,
+      played,
+      symbols[..symbols.size - 1],
+      bar,
+      note_after,
+      notes,
+      signature,
+      reach,
+    )
+    prove symbols.map(symbol => symbol.head) == bar.heads[..symbols.size]
+  }
+}
+
+proof fn hears_the_bars(
+  read: [List<Symbol>],
+  written: [WrittenBar],
+  notes: [Note],
+  signature: Signature,
+  reach: Reach,
+) {
+  require are_bars(read, written)
+  require every bar in written {
+    bar.pieces.size > 0 and score.reads_back(bar, notes, signature)
+  }
+
+  claim keeps_up(
+    hearing.hear_all(read, signature, reach),
+    score.play_all(written[..read.size]),
+    first_note(written, read.size),
+    notes,
+  )
+
+  if read.size > 0 {
+    at = read.size - 1
+    hears_the_bars(read[..at], written, notes, signature, reach)
+    before = hearing.hear_all(read[..at], signature, reach)
+    hears_a_bar(
+      before,
+      score.play_all(written[..at]),
+      read[at],
+      written[at],
+      first_note(written, at + 1),
+      notes,
+      signature,
+      reach,
+    )
+  }
+}
+
+proof fn lasts_as_long(read: [List<Symbol>], written: [WrittenBar]) {
+  require are_bars(read, written)
+  claim every at, bar in read { hearing.length_of(bar) == rhythm.total(written[at].pieces) }
+  claim read.sum(bar => hearing.length_of(bar)) == score.play_all(written[..read.size]).time
+
+  if read.size > 0 { lasts_as_long(read[..read.size - 1], written) }
+}
+
+pub proof fn sounds_like_the_score(
+  read: [List<Symbol>],
+  written: [WrittenBar],
+  notes: [Note],
+  signature: Signature,
+) {
+  require read.size == written.size and are_bars(read, written)
+  require every bar in written {
+    bar.pieces.size > 0 and score.reads_back(bar, notes, signature)
+  }
+
+  claim every at, bar in read { hearing.length_of(bar) == rhythm.total(written[at].pieces) }
+  claim read.sum(bar => hearing.length_of(bar)) == score.play_all(written).time
+  claim every reach: Reach {
+    hearing.notes_in(read, signature, reach) == score.heard(score.play_all(written), notes)
+  }
+
+  lasts_as_long(read, written)
+  hears_the_bars(read, written, notes, signature, :same_octave)
+  hears_the_bars(read, written, notes, signature, :every_octave)
+}
