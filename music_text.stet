@@ -57,6 +57,13 @@ pub fn to_abc(tune: Melody) -> Text fails Problem {
     }
   }
 
+  // The key's own notes have the key's names, and no accidental is needless.
+  claim if succeeds {
+    reading.bars_of(result) is some(read) and every bar in read {
+      accidentals.is_well_spelled(hearing.heads_of(bar), promises.sharps_in(tune.key))
+    }
+  }
+
   written = score.write(tune)
   text = abc.text(tune, written)
   proof abc.sounds_like_the_score(

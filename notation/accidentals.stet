@@ -46,6 +46,43 @@ pub spec fn last_sounds_as(heads: [Head?], pitch: Int, signature: Signature) -> 
   }
 }
 
+// Whether the last of these heads only has an accidental if some reader would go wrong without it.
+pub spec fn last_is_sparing(heads: [Head?], signature: Signature) -> Bool {
+  entry = heads.last() else return true
+  head = entry else return true
+  accidental = head.accidental else return true
+  earlier = heads[..heads.size - 1]
+  in_force(earlier, head.letter, head.octave, signature, :same_octave) != accidental
+    or in_force(earlier, head.letter, head.octave, signature, :every_octave) != accidental
+}
+
+// Whether a bar has no needless accidental, and the key's own notes have the key's names.
+pub spec fn is_well_spelled(heads: [Head?], signature: Signature) -> Bool {
+  every at, entry in heads {
+    last_is_sparing(heads[..at + 1], signature)
+      and if entry is some(head) {
+        alteration = in_force(heads[..at + 1], head.letter, head.octave, signature, :same_octave)
+        keys.follows_key(
+          head.letter,
+          keys.pitch_of(head.letter, alteration, head.octave),
+          signature,
+        )
+      }
+  }
+}
+
+spec fn follow_key(spellings: [Spelling?], signature: Signature) -> Bool {
+  every entry in spellings {
+    if entry is some(spelling) {
+      keys.follows_key(
+        spelling.letter,
+        keys.pitch_of(spelling.letter, spelling.alteration, spelling.octave),
+        signature,
+      )
+    }
+  }
+}
+
 // Returns the head for each spelling in one bar. A rest is none in both lists.
 //
 // A note that's tied over a bar line gets its accidental again, since readers disagree on whether a
@@ -53,12 +90,14 @@ pub spec fn last_sounds_as(heads: [Head?], pitch: Int, signature: Signature) -> 
 pub fn mark(spellings: [Spelling?], signature: Signature) -> List<Head?> {
   claim result.size == spellings.size
   claim every at, spelling in spellings { last_reads_as(result[..at + 1], spelling, signature) }
+  claim if follow_key(spellings, signature) { is_well_spelled(result, signature) }
 
   var heads = List<Head?>()
   var by_letter = Map<Letter, Alteration>(), by_octave = Map<(Letter, Int), Alteration>()
   for done, spelling in spellings {
     invariant heads.size == done
     invariant every at in 0..done { last_reads_as(heads[..at + 1], spellings[at], signature) }
+    invariant every at in 0..done { last_is_sparing(heads[..at + 1], signature) }
     invariant every name: Letter {
       every number: Int {
         in_key = keys.alteration_in(signature, name)

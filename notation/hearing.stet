@@ -8,6 +8,8 @@ import ./reading { Symbol }
 
 pub spec fn length_of(bar: [Symbol]) -> Int { bar.sum(symbol => symbol.length) }
 
+pub spec fn heads_of(bar: [Symbol]) -> List<Head?> { bar.map(symbol => symbol.head) }
+
 // Returns none if a tie leads to a rest, to another pitch or to nothing.
 pub spec fn notes_in(bars: [List<Symbol>], signature: Signature, reach: Reach) -> List<Heard>? {
   listener = hear_all(bars, signature, reach)
@@ -45,7 +47,7 @@ pub spec fn last_pitch(heads: [Head?], signature: Signature, reach: Reach) -> In
 
 pub spec fn hear(before: Listener, bar: [Symbol], signature: Signature, reach: Reach) -> Listener {
   last = bar.last() else return before
-  pitch = last_pitch(bar.map(symbol => symbol.head), signature, reach)
+  pitch = last_pitch(heads_of(bar), signature, reach)
   hear(before, bar[..bar.size - 1], signature, reach).then(last, pitch)
 }
 

@@ -88,9 +88,17 @@ pub fn alteration_in(signature: Signature, letter: Letter) -> Alteration {
   if letter.fifths + 1 < signature { 1 } else if 5 - letter.fifths < -signature { -1 } else { 0 }
 }
 
+// Whether a pitch has the key's letter for it, if it's in the key.
+pub spec fn follows_key(letter: Letter, pitch: Int, signature: Signature) -> Bool {
+  every own: Letter {
+    (own.semitones + alteration_in(signature, own) - pitch) % 12 != 0 or letter == own
+  }
+}
+
 // Spells a pitch. `next` is the next different pitch in the melody.
 pub fn spell(pitch: Pitch, next: Pitch?, signature: Signature, mode: Mode) -> Spelling {
   claim pitch_of(result.letter, result.alteration, result.octave) == pitch
+  claim follows_key(result.letter, pitch, signature)
   claim every letter: Letter {
     if (letter.semitones + alteration_in(signature, letter) - pitch) % 12 == 0 {
       result.letter == letter and result.alteration == alteration_in(signature, letter)

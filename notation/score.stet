@@ -69,8 +69,9 @@ pub fn write(tune: Melody) -> Score fails Problem {
   claim if succeeds { promises.ends_in_time(tune, play_all(result.bars).time) }
 
   claim if succeeds {
-    tune.key.signature() is some(signature)
-      and every bar in result.bars { reads_back(bar, tune.notes, signature) }
+    tune.key.signature() is some(signature) and every bar in result.bars {
+      reads_back(bar, tune.notes, signature) and accidentals.is_well_spelled(bar.heads, signature)
+    }
   }
 
   grid = tune.meter.grid() catch flaw { fail Problem.bad_meter(flaw) }
@@ -89,6 +90,7 @@ pub fn write(tune: Melody) -> Score fails Problem {
 
     invariant play_all(written) == bars.play_all(cut[..done])
     invariant every each in written { each.fits(grid) and reads_back(each, tune.notes, signature) }
+    invariant every each in written { accidentals.is_well_spelled(each.heads, signature) }
 
     pieces = rhythm.write(bar, grid)
     heads = accidentals.mark(pieces.map(piece => spelling_of(piece, spellings)), signature)
@@ -173,16 +175,18 @@ fn length_at(position: Int, duration: Fraction) -> Int fails ticks.Flaw {
   length
 }
 
-spec fn is_right(entry: Spelling?, note: Note) -> Bool {
+spec fn is_right(entry: Spelling?, note: Note, signature: Signature) -> Bool {
   spelling = entry else return note.pitch is none
   note.pitch is some(pitch)
     and keys.pitch_of(spelling.letter, spelling.alteration, spelling.octave) == pitch
+    and keys.follows_key(spelling.letter, pitch, signature)
 }
 
 // Returns each note's spelling, or none for a rest.
 fn spell_all(notes: [Note], signature: Signature, mode: Mode) -> List<Spelling?> fails Problem {
   claim if succeeds {
-    result.size == notes.size and every at, entry in result { is_right(entry, notes[at]) }
+    result.size == notes.size
+      and every at, entry in result { is_right(entry, notes[at], signature) }
   }
 
   claim if succeeds {
@@ -208,7 +212,7 @@ fn spell_all(notes: [Note], signature: Signature, mode: Mode) -> List<Spelling?>
   for index, entry in reverse pitches {
     invariant spellings.size == notes.size
     invariant every at, done in spellings {
-      if at < index { done is none } else { is_right(done, notes[at]) }
+      if at < index { done is none } else { is_right(done, notes[at], signature) }
     }
 
     pitch = entry else continue

@@ -49,7 +49,7 @@ proof fn hears_a_bar(
       signature,
       reach,
     )
-    prove symbols.map(symbol => symbol.head) == bar.heads[..symbols.size]
+    prove hearing.heads_of(symbols) == bar.heads[..symbols.size]
   }
 }
 
@@ -110,6 +110,7 @@ pub proof fn sounds_like_the_score(
 
   claim every at, bar in read { hearing.length_of(bar) == rhythm.total(written[at].pieces) }
   claim read.sum(bar => hearing.length_of(bar)) == score.play_all(written).time
+  claim every at, bar in read { hearing.heads_of(bar) == written[at].heads }
   claim every reach: Reach {
     hearing.notes_in(read, signature, reach) == score.heard(score.play_all(written), notes)
   }
