@@ -30,7 +30,8 @@
   goes in threes if it can, and otherwise in twos with a three first if it needs one: 3+2, or 3+2+2.
   Notes are tied between groups. The header shows no groups.
 - A triplet is longer than a beat only if it's three even notes. An off-beat triplet is written as
-  smaller ones with ties. A partial bar may hold part of a triplet.
+  smaller ones with ties, so that something starts or ends on the second or third step of each. A
+  partial bar may hold part of a triplet.
 - Beams join the notes of one beat, or of one triplet, and stop at a rest. Where the meter counts
   eighths or less, a beat is two or three of them, or a group of one.
 - A note outside the key is raised if the next different pitch is a semitone up, lowered if it's a

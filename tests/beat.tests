@@ -167,11 +167,13 @@ fn triplet_places(groups: [Division], from: Int, to: Int) -> List<Division> {
   })
 }
 
-fn is_good_triplet(triplet: [Placed], bar: [Placed], meter: Meter) -> Bool {
+// `edges` are the points where the bar's sounds start and end.
+fn is_good_triplet(triplet: [Placed], edges: [Int], meter: Meter) -> Bool {
   (from, to) = (triplet[0].from, end_of(triplet))
   triplet_places(groups_of(meter), from, to).any(place => {
     // Only the edge of a partial bar may cut a triplet short.
-    (max(place.from, bar[0].from), min(place.to(), end_of(bar))) == (from, to)
+    (max(place.from, edges[0]), min(place.to(), edges[edges.size - 1])) == (from, to)
+      and [1, 2].any(third => edges.has(place.from + third * place.length / 3))
       and (place.length <= whole / meter.unit
         or triplet.all(piece => 3 * piece.symbol.length == place.length))
       and is_split_well(triplet, [place])
@@ -184,7 +186,7 @@ pub fn check_splits(bar: [Placed], meter: Meter) {
   edges = sounds.map(sound => sound[0].from) + [end_of(bar)]
   for passage in runs(bar, share_a_passage) {
     if passage[0].symbol.in_triplet {
-      expect is_good_triplet(passage, bar, meter)
+      expect is_good_triplet(passage, edges, meter)
 
       // Plain notes wouldn't have done.
       expect edges.any(

@@ -1,6 +1,6 @@
 // Melodies and the exact text that they should give, as a user of the package sees them.
 
-import music_text { Fraction, Key, Melody, Meter, Note, to_abc }
+import music_text { Fraction, Key, Melody, Meter, Note, Problem, to_abc }
 
 // Reads notes such as "60:1/4 r:1/8".
 fn notes(text: Str) -> List<Note> {
@@ -88,4 +88,5 @@ test "a tune has its number and its title, with ABC's special characters escaped
 test "a title can't add a line to the tune" {
   title = each("Air\nK:G", "Air\rK:G", "Air\u{2028}K:G")
   expect to_abc(Melody { ..melody(""), title }) fails :bad_title
+  expect "{Problem.bad_title}" == "the title has a line break or another control character"
 }

@@ -63,6 +63,21 @@ fn shows_the_beat(symbol: Symbol, position: Int, beat: Int) -> Bool {
   symbol.length >= beat and position % step == 0 and end % step == 0
 }
 
+// The readers pass over line breaks, but in ABC a blank line would end the tune.
+fn check_lines(text: Str, has_pickup: Bool) {
+  lines = text.lines()[5..]
+  for at, line in lines {
+    room = if at == 0 and has_pickup { 5 } else { 4 }
+    if at < lines.size - 1 {
+      expect line.count("|") == room and line.ends_with(" |")
+    } else {
+      expect line.count("|") <= room and line.ends_with(" |]")
+    }
+  }
+
+  expect text.ends_with("\n")
+}
+
 fn check(melody: Melody) {
   text = to_abc(melody)
   (tune, spread) = (read_tune(text, false), read_tune(text, true))
@@ -71,6 +86,8 @@ fn check(melody: Melody) {
   expect notes_read(spread) == given
   expect tune.bar_length * melody.meter.unit == whole * melody.meter.beats
   expect tune.bars.map(bar => bar.sum(symbol => symbol.length)) == bar_lengths(melody)
+
+  check_lines(text, 0 < length_of(melody.pickup) < tune.bar_length)
 
   offset = tune.bar_length - length_of(melody.pickup)
   for symbol in tune.bars.flat_map(bar => bar) {
@@ -206,6 +223,20 @@ test "a note or a rest shows the beat wherever it starts and ends in a bar" {
         check(Melody { notes, key: Key(:c), meter })
       }
     }
+  }
+}
+
+test "every meter has its header, and shows its beats in short notes, a long note and a rest" {
+  unit = each(1, 2, 4, 8, 16, 32, 64)
+  for beats in List.filled_by(33, at => at + 1) + [253, 254, 255] {
+    bar = Fraction(beats, unit)
+    notes =
+      List.filled(2 * beats, Note(60, Fraction(1, 2 * unit))) + [Note(62, bar), Note.rest(bar)]
+    melody = Melody { notes, key: Key(:c), meter: Meter(beats, unit) }
+    check(melody)
+
+    // 6/8 is as long as 3/4, so the bar's length doesn't settle this.
+    expect to_abc(melody).lines()[2] == "M:{beats}/{unit}"
   }
 }
 
