@@ -39,6 +39,9 @@ pub fn to_abc(tune: Melody) -> Text fails Problem {
   // Every melody that can be notated is written, and any other is refused for a fault that it has.
   claim succeeds == (promises.can_be_notated(tune) and promises.is_good_title(tune.title))
   claim if fails problem { promises.has_problem(tune, problem) }
+
+  // The one recursion is shallow, as `must not panic` proves. A claim can't rely on that.
+  claim never panics except ["deep recursion"]
   claim terminates
 
   // Read back from the text, each bar adds up, and together they're as long as the melody.

@@ -54,6 +54,7 @@ pub fn text(tune: Melody, written: Score) -> Text fails Problem {
 
   var out = header(tune)
   for at, bar in written.bars {
+    // The reader is just past a bar line, with no triplet open.
     invariant after(out).is_ready() and after(out).bar.size == 0 and after(out).left_in_triplet == 0
     invariant after(out).bars.size == at and are_bars(after(out).bars, written.bars)
 
@@ -106,6 +107,9 @@ fn escaped(title: Str) -> Text fails Problem {
 
   var out = ""
   for c in title.chars {
+    // The verdict rests on the characters that are left.
+    invariant promises.is_good_title(title) == promises.is_good_title(_rest)
+
     // After a line break, the rest of the title would be read as another field, or as music.
     if Int(c) is 0..=0x1f | 0x7f..=0x9f | 0x2028 | 0x2029 { fail :bad_title }
 

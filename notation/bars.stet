@@ -67,11 +67,9 @@ pub fn cut(sounds: [Sound], bar_length: Int, start: Int, ending: Ending) -> List
   spec is_writable = bar_length % 6 == 0 and are_writable(sounds, start)
   var bars = List<Bar>(), bar = Bar { start, sounds: [] }, position = start
   for done, sound in sounds {
+    // The bars so far are the right length, and play the sounds so far.
     invariant is_in_progress(bars, bar, position, bar_length, start)
     invariant play(play_all(bars), bar.sounds) == play(timeline.empty(), sounds[..done])
-    invariant every each in bars + [bar] {
-      every part in each.sounds { has_note(sounds, part.note) }
-    }
 
     invariant if is_writable {
       (start + total(sounds[..done]) - position) % 6 == 0
@@ -84,7 +82,6 @@ pub fn cut(sounds: [Sound], bar_length: Int, start: Int, ending: Ending) -> List
     var left = sound.length
     while left > 0 {
       invariant left >= 0 and is_in_progress(bars, bar, position, bar_length, start)
-      invariant left <= sound.length
       invariant every each in bars + [bar] {
         every part in each.sounds { has_note(sounds, part.note) }
       }

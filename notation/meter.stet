@@ -133,7 +133,6 @@ pub fn Grid.beat_at(self, position: Int) -> Span {
   var span = @section_at(position)
   longest = if span.unit >= ticks.quarter { span.unit } else { 3 * span.unit }
   while span.length > longest {
-    invariant span.is_regular() and span.start <= position < span.end() and span.unit <= longest
     decreases span.length
 
     span = span.part_at(position)

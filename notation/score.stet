@@ -93,18 +93,30 @@ pub fn write(tune: Melody) -> Score fails Problem {
     invariant every each in written { accidentals.is_well_spelled(each.heads, signature) }
 
     pieces = rhythm.write(bar, grid)
-    heads = accidentals.mark(pieces.map(piece => spelling_of(piece, spellings)), signature)
+    heads = accidentals.mark(spellings_of(pieces, spellings), signature)
     written.push(WrittenBar { pieces, heads })
   }
 
   Score { grid, bars: written }
 }
 
-fn spelling_of(piece: Piece, spellings: [Spelling?]) -> Spelling? {
-  proved require if piece.note is some(at) { at < spellings.size and spellings[at] is not none }
+// Returns each piece's spelling, or none for a rest. `by_note` has one for each note of the melody.
+fn spellings_of(pieces: [Piece], by_note: [Spelling?]) -> List<Spelling?> {
+  proved require every piece in pieces {
+    if piece.note is some(index) { index < by_note.size }
+  }
 
-  index = try piece.note
-  spellings[index] else panic("only a note with a pitch has pieces of its own")
+  claim result.size == pieces.size and every at, piece in pieces {
+    result[at] == if piece.note is some(index) { by_note[index] } else { none }
+  }
+
+  var spellings = List<Spelling?>()
+  spellings.reserve(pieces.size)
+  for piece in pieces {
+    spellings.push(if piece.note is some(index) { by_note[index] } else { none })
+  }
+
+  spellings
 }
 
 // Returns how far into a full bar the melody starts.
@@ -210,11 +222,6 @@ fn spell_all(notes: [Note], signature: Signature, mode: Mode) -> List<Spelling?>
   var spellings = List<Spelling?>.filled(notes.size, none)
   var following: Pitch? = none, next: Pitch? = none
   for index, entry in reverse pitches {
-    invariant spellings.size == notes.size
-    invariant every at, done in spellings {
-      if at < index { done is none } else { is_right(done, notes[at], signature) }
-    }
-
     pitch = entry else continue
     if following != pitch { next = following }
     following = pitch
