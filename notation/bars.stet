@@ -39,6 +39,7 @@ pub spec fn are_writable(sounds: [Sound], start: Int) -> Bool {
   }
 }
 
+// Whether a note is one of those that these sounds have, or is silence.
 pub spec fn has_note(sounds: [Sound], note: Size?) -> Bool {
   note is none or any sound in sounds { sound.note == note }
 }
