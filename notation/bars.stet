@@ -82,6 +82,7 @@ pub fn cut(sounds: [Sound], bar_length: Int, start: Int, ending: Ending) -> List
     spec before = play(timeline.empty(), sounds[..done])
     var left = sound.length
     while left > 0 {
+      // The same holds partway through a sound, of which `left` is still to be placed.
       invariant left >= 0 and is_in_progress(bars, bar, position, bar_length, start)
       invariant every each in bars + [bar] {
         every part in each.sounds { has_note(sounds, part.note) }
