@@ -50,6 +50,13 @@ test "a triplet's mark says how many symbols it covers" {
   expect music(melody("60:1/12 62:1/24 64:1/24 65:1/3", Meter(2, 4))) == "(3:2:4CD/2E/2F- F2 |]"
 }
 
+test "a triplet stays whole when its notes are dotted or divided" {
+  expect music(melody("60:1/16 62:1/48 64:1/12 65:1/12", Meter(1, 4))) == "(3:2:4C3/4D/4EF |]"
+  expect music(melody("60:1/12 62:1/12 " + "64:1/48 ".repeat(4), Meter(1, 4)))
+    == "(3:2:6CDE/4E/4E/4E/4 |]"
+  expect music(melody("60:1/8 62:1/24 64:1/6 65:1/6", Meter(2, 2))) == "(3:2:4C3/2D/2 E2 F2 z4 |]"
+}
+
 test "an accidental lasts to the bar line, and is written again after a tie" {
   expect music(melody("66:1/4 66:1/4 65:1/4 66:1/2 66:1/4 65:1/2"))
     == "^F2 F2 =F2 ^F2- | ^F2 F2 =F4 |]"
