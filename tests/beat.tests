@@ -208,6 +208,28 @@ pub fn check_splits(bar: [Placed], meter: Meter) {
   }
 }
 
+// Whether a sound could be one symbol of a triplet that fills `place`.
+fn fits_a_triplet(sound: [Placed], place: Division) -> Bool {
+  is_one_symbol((end_of(sound) - sound[0].from) / 2 * 3)
+    and may_be_one_symbol([place], sound[0], end_of(sound))
+}
+
+// A beat, or a part of one, has no ties inside it if it could be one triplet without any.
+pub fn check_triplet_ties(bar: [Placed], meter: Meter) {
+  groups = groups_of(meter)
+  for at, first in bar {
+    for place in triplet_places(groups, first.from, first.to) {
+      if place.from != first.from or place.length > whole / meter.unit { continue }
+      last = bar[at..].find_where(placed => placed.to == place.to()) else continue
+      symbols = bar[at..=at + last]
+      sounds = runs(symbols, continues)
+      if sounds.size > 1 and sounds.all(sound => fits_a_triplet(sound, place)) {
+        expect not symbols[1..].any(placed => placed.is_tied_from)
+      }
+    }
+  }
+}
+
 // Where the meter counts eighths or less, a beat is the largest division of at most three of them.
 fn share_a_beat(left: Placed, right: Placed, meter: Meter) -> Bool {
   longest = whole / meter.unit * if meter.unit <= 4 { 1 } else { 3 }

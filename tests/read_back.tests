@@ -97,6 +97,7 @@ fn check(melody: Melody) {
 
   for bar in beat.place(tune, length_of(melody.pickup)) {
     beat.check_splits(bar, melody.meter)
+    beat.check_triplet_ties(bar, melody.meter)
     beat.check_beams(bar, melody.meter)
   }
 
@@ -196,6 +197,21 @@ test "every rhythm of sixteenths and triplets in a beat is written exactly" {
     }
 
     check(Melody { notes, key: Key(:c), meter: Meter(1, 4) })
+  }
+}
+
+test "every rhythm in twelfths of a beat is written exactly, with no needless tie" {
+  unit = each(2, 4, 16)
+  for chosen in 0..2048 {
+    var notes = List<Note>(), position = 0
+    for point in 1..=12 {
+      if point == 12 or (chosen >> (point - 1)) % 2 == 1 {
+        notes.push(Note(60, Fraction(point - position, 12 * unit)))
+        position = point
+      }
+    }
+
+    check(Melody { notes, key: Key(:c), meter: Meter(1, unit) })
   }
 }
 
