@@ -32,6 +32,10 @@
 - A triplet is longer than a beat only if it's three even notes. An off-beat triplet is written as
   smaller ones with ties, so that something starts or ends on the second or third step of each. A
   partial bar may hold part of a triplet.
+- A beat, or a part of one, isn't halved through a note if it could be one triplet without ties. So
+  a triplet stays whole when one of its notes is dotted. If a note starts at the midpoint, the halves
+  are written separately, as six even notes are, unless that only halves a triplet's middle note.
+  Inside a triplet, notes are split as in a bar of 3/4.
 - Beams join the notes of one beat, or of one triplet, and stop at a rest. Where the meter counts
   eighths or less, a beat is two or three of them, or a group of one.
 - A note outside the key is raised if the next different pitch is a semitone up, lowered if it's a

@@ -112,22 +112,10 @@ fn next_value(grid: Grid, groups: [Span], from: Int, to: Int, role: Role) -> (Va
 
   next = groups.get(groups.partition_point(group => group.end() <= from))
   if next is some(triplet) and triplet.start <= from {
-    return (value_in_triplet(triplet, from, min(to, triplet.end()), role), triplet)
+    return (values.first_in_triplet(triplet, from, min(to, triplet.end()), role), triplet)
   }
 
   section = grid.section_at(from)
   end = min(min(to, section.end()), next?.start else to)
   (values.first_value(section, from, end, role), none)
-}
-
-// A triplet is written half as long again as it sounds, and then reads like a bar of three beats.
-fn value_in_triplet(triplet: Span, from: Int, to: Int, role: Role) -> Value {
-  require triplet.start <= from < to
-  require (from - triplet.start) % 2 == 0
-  proved require triplet.is_metrical() and ticks.is_undotted(triplet.length) and to <= triplet.end()
-  proved require to % 2 == 0
-  claim 2 * result <= 3 * (to - from)
-
-  written = Span { start: 0, length: triplet.length / 2 * 3, unit: triplet.length / 2 }
-  values.first_value(written, (from - triplet.start) / 2 * 3, (to - triplet.start) / 2 * 3, role)
 }

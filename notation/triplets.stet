@@ -2,6 +2,7 @@
 
 import ./meter { Grid, Span }
 import ./ticks
+import ./values
 
 // Whether the cuts are in order, lie where a note can end, and leave room for a note between them.
 pub spec fn are_spaced(cuts: [Int]) -> Bool {
@@ -115,10 +116,7 @@ fn inside(span: Span, cuts: [Int]) -> [Int] {
 
 // Whether a span reads better as one triplet than divided as the meter would have it.
 fn is_triplet(span: Span, cuts: [Int]) -> Bool {
-  proved require span.start % 6 == 0
-    and span.length >= 6
-    and span.unit >= 6
-    and are_inside(cuts, span)
+  proved require span.is_metrical() and are_inside(cuts, span)
   claim if result {
     ticks.is_undotted(span.length) and every cut in cuts { cut % 2 == 0 }
   }
@@ -132,9 +130,28 @@ fn is_triplet(span: Span, cuts: [Int]) -> Bool {
   // A triplet that's longer than a beat hides one, so it has to be three even notes.
   if span.length > span.unit { return thirds == 2 and cuts.size == 2 }
 
-  plain = cuts.filter(ticks.is_plain)
-  if plain.is_empty() { return thirds > 0 }
+  if not cuts.any(ticks.is_plain) { return thirds > 0 }
 
   // A cut at the midpoint usually makes two smaller groups, unless it only halves the middle note.
-  thirds == 2 and cuts.size == 3 and plain == [span.start + span.length / 2]
+  if cuts.has(span.start + span.length / 2) { return thirds == 2 and cuts.size == 3 }
+
+  // Otherwise halving the span would split a sound, which one triplet may not have to.
+  fits_without_ties(span, cuts)
+}
+
+// Whether each sound in a span would be one symbol, if the span were a triplet.
+fn fits_without_ties(span: Span, cuts: [Int]) -> Bool {
+  proved require span.is_metrical() and ticks.is_undotted(span.length) and are_inside(cuts, span)
+  claim if result {
+    every cut in cuts { cut % 2 == 0 }
+  }
+
+  if cuts.any(cut => cut % ticks.shortest_triplet != 0) { return false }
+  for at in 0..=cuts.size {
+    from = cuts.get(at - 1) else span.start
+    to = cuts.get(at) else span.end()
+    if 2 * values.first_in_triplet(span, from, to, :note) < 3 * (to - from) { return false }
+  }
+
+  true
 }

@@ -35,6 +35,19 @@ pub fn first_value(within: Span, from: Int, to: Int, role: Role) -> Value {
   }
 }
 
+// The same inside a triplet, which is written half as long again as it sounds, and then reads like
+// a bar of three beats.
+pub fn first_in_triplet(triplet: Span, from: Int, to: Int, role: Role) -> Value {
+  require triplet.start <= from < to
+  require (from - triplet.start) % 2 == 0
+  proved require triplet.is_metrical() and ticks.is_undotted(triplet.length) and to <= triplet.end()
+  proved require to % 2 == 0
+  claim 2 * result <= 3 * (to - from)
+
+  written = Span { start: 0, length: triplet.length / 2 * 3, unit: triplet.length / 2 }
+  first_value(written, (from - triplet.start) / 2 * 3, (to - triplet.start) / 2 * 3, role)
+}
+
 // Whether one symbol may cross a division of the smallest span that holds it, without filling it.
 fn is_readable(span: Span, from: Int, to: Int, role: Role) -> Bool {
   proved require span.is_regular() and span.start <= from < to <= span.end()

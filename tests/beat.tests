@@ -86,17 +86,21 @@ fn fills_a_division(groups: [Division], from: Int, to: Int) -> Bool {
 
 // Whether a symbol that starts as `first` does may last until `to`.
 fn may_be_one_symbol(groups: [Division], first: Placed, to: Int) -> Bool {
-  if fills_a_division(groups, first.from, to) { return true }
-  if first.symbol.pitch is none { return false }
-  division = around(groups, first.from, to).last() else return false
+  if first.symbol.pitch is none { return fills_a_division(groups, first.from, to) }
+  may_be_one_note(groups, first.from, to, first.is_tied_from)
+}
+
+fn may_be_one_note(groups: [Division], from: Int, to: Int, is_tied_from: Bool) -> Bool {
+  if fills_a_division(groups, from, to) { return true }
+  division = around(groups, from, to).last() else return false
 
   // Its ends, in halves of the division's parts.
   half_part = division.length / division.parts() / 2
-  if [first.from, to].any(point => (point - division.from) % half_part != 0) { return false }
-  shape = ((first.from - division.from) / half_part, (to - division.from) / half_part)
+  if [from, to].any(point => (point - division.from) % half_part != 0) { return false }
+  shape = ((from - division.from) / half_part, (to - division.from) / half_part)
   match (division.parts(), division.parts(1)) {
     // As in 4/4: a dotted half on the first beat, or else a syncopation.
-    (2, 2) => shape == (0, 3) or not first.is_tied_from and [(1, 3), (1, 4)].has(shape)
+    (2, 2) => shape == (0, 3) or not is_tied_from and [(1, 3), (1, 4)].has(shape)
     // As in 3/4: a half or a dotted quarter that starts on a beat.
     (3, 2) => [(0, 4), (2, 6), (0, 3), (2, 5)].has(shape)
     // As in 9/8 and 6/8: whole beats.
@@ -167,7 +171,6 @@ fn triplet_places(groups: [Division], from: Int, to: Int) -> List<Division> {
   })
 }
 
-// `edges` are the points where the bar's sounds start and end.
 fn is_good_triplet(triplet: [Placed], edges: [Int], meter: Meter) -> Bool {
   (from, to) = (triplet[0].from, end_of(triplet))
   triplet_places(groups_of(meter), from, to).any(place => {
@@ -180,10 +183,30 @@ fn is_good_triplet(triplet: [Placed], edges: [Int], meter: Meter) -> Bool {
   })
 }
 
+// Whether a sound crosses the middle of a place, and each would be one symbol of a triplet there.
+fn is_better_whole(place: Division, edges: [Int]) -> Bool {
+  if edges.has(place.from + place.length / 2) { return false }
+  var from = place.from
+  for to in edges.filter(edge => place.from < edge < place.to()) + [place.to()] {
+    if not is_one_symbol((to - from) / 2 * 3) or not may_be_one_note([place], from, to, false) {
+      return false
+    }
+
+    from = to
+  }
+
+  true
+}
+
+// The points where a bar's sounds start and end.
+fn edges_of(bar: [Placed]) -> List<Int> {
+  runs(bar, continues).map(sound => sound[0].from) + [end_of(bar)]
+}
+
 pub fn check_splits(bar: [Placed], meter: Meter) {
   groups = groups_of(meter)
   sounds = runs(bar, continues)
-  edges = sounds.map(sound => sound[0].from) + [end_of(bar)]
+  edges = edges_of(bar)
   for passage in runs(bar, share_a_passage) {
     if passage[0].symbol.in_triplet {
       expect is_good_triplet(passage, edges, meter)
@@ -197,34 +220,37 @@ pub fn check_splits(bar: [Placed], meter: Meter) {
     }
   }
 
-  // Three even sounds that fill a triplet's place are one triplet, of three symbols.
+  // Three even sounds that fill a triplet's place are one triplet, of three symbols, unless a
+  // longer triplet saves a tie.
   for at in 3..edges.size {
     [a, b, c, d] = edges[at - 3..=at] else panic("there are four edges")
-    fills_a_place = triplet_places(groups, a, d).any(place => place.length == d - a)
-    if b - a == c - b == d - c and fills_a_place {
+    places = triplet_places(groups, a, d)
+    if b - a == c - b == d - c and places.any(place => place.length == d - a) {
+      longer = places.filter(place => d - a < place.length <= whole / meter.unit)
+      if longer.any(place => is_better_whole(place, edges)) { continue }
       symbols = sounds[at - 3..at].flat_map(sound => sound.map(piece => piece.symbol))
       expect symbols.map(symbol => symbol.opens_triplet) == [true, false, false]
     }
   }
 }
 
-// Whether a sound could be one symbol of a triplet that fills `place`.
-fn fits_a_triplet(sound: [Placed], place: Division) -> Bool {
-  is_one_symbol((end_of(sound) - sound[0].from) / 2 * 3)
-    and may_be_one_symbol([place], sound[0], end_of(sound))
-}
-
-// A beat, or a part of one, has no ties inside it if it could be one triplet without any.
+// A beat, or a part of one, isn't halved through a note if it could be one triplet without ties.
 pub fn check_triplet_ties(bar: [Placed], meter: Meter) {
-  groups = groups_of(meter)
+  (groups, edges) = (groups_of(meter), edges_of(bar))
   for at, first in bar {
     for place in triplet_places(groups, first.from, first.to) {
       if place.from != first.from or place.length > whole / meter.unit { continue }
-      last = bar[at..].find_where(placed => placed.to == place.to()) else continue
-      symbols = bar[at..=at + last]
-      sounds = runs(symbols, continues)
-      if sounds.size > 1 and sounds.all(sound => fits_a_triplet(sound, place)) {
-        expect not symbols[1..].any(placed => placed.is_tied_from)
+      last = at + (bar[at..].find_where(placed => placed.to == place.to()) else continue)
+
+      // Inside a longer triplet, it's that one's thirds that count.
+      is_inside_another = [at, last + 1].any(
+        edge => bar.get(edge) is some(next)
+          and next.symbol.in_triplet
+          and not next.symbol.opens_triplet
+      )
+
+      if not is_inside_another and is_better_whole(place, edges) {
+        expect not bar[at + 1..last + 1].any(placed => placed.is_tied_from)
       }
     }
   }

@@ -57,6 +57,10 @@ test "a triplet stays whole when its notes are dotted or divided" {
   expect music(melody("60:1/8 62:1/24 64:1/6 65:1/6", Meter(2, 2))) == "(3:2:4C3/2D/2 E2 F2 z4 |]"
 }
 
+test "a plain eighth stays outside a small triplet in the same beat" {
+  expect music(melody("60:1/8 62:1/24 64:1/48 65:1/16", Meter(1, 4))) == "C(3:2:2D/2E/4F/2 |]"
+}
+
 test "an accidental lasts to the bar line, and is written again after a tie" {
   expect music(melody("66:1/4 66:1/4 65:1/4 66:1/2 66:1/4 65:1/2"))
     == "^F2 F2 =F2 ^F2- | ^F2 F2 =F4 |]"

@@ -200,7 +200,7 @@ test "every rhythm of sixteenths and triplets in a beat is written exactly" {
   }
 }
 
-test "every rhythm in twelfths of a beat is written exactly, with no needless tie" {
+test "every rhythm in twelfths of a beat is written exactly, and shows its triplets" {
   unit = each(2, 4, 16)
   for chosen in 0..2048 {
     var notes = List<Note>(), position = 0
