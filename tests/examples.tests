@@ -91,6 +91,10 @@ test "a duration that can't be notated is reported" {
   expect to_abc(melody("60:1/4 62:1/20")) fails :bad_duration(bad) and bad.index == 1
 }
 
+test "a duration of a million bars is reported" {
+  expect to_abc(melody("60:1/4 62:1000000/1")) fails _
+}
+
 test "a tune has its number and its title, with ABC's special characters escaped" {
   tune = Melody { ..melody(""), number: 12, title: `Sí Bheag & 100% \o/` }
   expect to_abc(tune).lines()[..2] == ["X:12", `T:Sí Bheag \& 100\% \\o/`]
