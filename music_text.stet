@@ -33,6 +33,9 @@ pub type BadPitch = melody.BadPitch
 pub type DurationFlaw = ticks.Flaw
 pub type MeterFlaw = meter.Flaw
 
+// At 120 beats a minute this is over eleven days of music, and writing it can take 500 MB.
+pub const default_max_beats: Size = 2_000_000
+
 // Returns a complete ABC tune, with its header. Nothing is rounded or left out, so if any part of
 // the melody can't be notated, the call fails and says which.
 pub fn to_abc(tune: Melody) -> Text fails Problem {
@@ -51,6 +54,16 @@ pub fn to_abc(tune: Melody) -> Text fails Problem {
       and every at, bar in read {
         promises.adds_up(tune, hearing.length_of(bar), at == 0, at == read.size - 1)
       }
+  }
+
+  // However large its durations, a melody can't ask for more bars than the limit fills.
+  claim if succeeds {
+    reading.bars_of(result) is some(read)
+      and promises.fits_in(
+        tune,
+        read.sum(bar => hearing.length_of(bar)),
+        default_max_beats + tune.meter.beats,
+      )
   }
 
   // With their ties joined, its notes are the melody's: the same pitches, starts and durations.

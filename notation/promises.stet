@@ -38,6 +38,11 @@ pub spec fn ends_in_time(tune: Melody, length: Int) -> Bool {
     or tune.ending == :fill_with_rests and 0 < due < length < due + ticks.count_of(full_bar(tune))
 }
 
+// Whether a length is at most so many of the beats that the meter counts.
+pub spec fn fits_in(tune: Melody, length: Int, beats: Int) -> Bool {
+  length * tune.meter.unit <= beats * 384
+}
+
 // ## What can be notated
 
 pub spec fn is_good_meter(meter: Meter) -> Bool {
