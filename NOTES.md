@@ -7,12 +7,16 @@
   is filled with rests. The other reading would be to refuse the melody.
 - **Which durations can't be notated?** The spec names triplets and no other tuplets, and ABC only
   promises notes down to a 128th. So quintuplets, triplets inside triplets and 256ths are reported.
+- **How long may a melody be?** The spec gives no limit, but one huge duration would use up the
+  caller's memory. So a melody of over 2,000,000 beats is reported, unless the caller raises
+  `max_beats`. The other choice is no limit unless the caller sets one.
 
 ## Rules that must always hold
 1. Every bar adds up exactly, apart from an opening or closing partial bar that I declared.
 2. The tied pieces of my note total its duration, and it starts when I said it would.
 3. Every written note reads back as the pitch that I gave.
-4. A duration that can't be notated is reported to me, and never rounded. Any other is written.
+4. A duration that can't be notated is reported to me, and never rounded. Any other is written,
+   unless the melody is longer than my limit.
 5. I can see the beat: notes are split at the important beats, no rest hides one, and triplets are
    grouped on the beats.
 6. A note that's in my key is spelled as the key spells it.

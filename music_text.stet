@@ -38,10 +38,17 @@ pub const default_max_beats: Size = 2_000_000
 
 // Returns a complete ABC tune, with its header. Nothing is rounded or left out, so if any part of
 // the melody can't be notated, the call fails and says which.
-pub fn to_abc(tune: Melody) -> Text fails Problem {
-  // Every melody that can be notated is written, and any other is refused for a fault that it has.
-  claim succeeds == (promises.can_be_notated(tune) and promises.is_good_title(tune.title))
-  claim if fails problem { promises.has_problem(tune, problem) }
+//
+// One large duration can ask for more bars than memory holds, so the call also fails if the melody
+// lasts more than `max_beats` of the beats that its meter counts.
+pub fn to_abc(tune: Melody, max_beats: Size = default_max_beats) -> Text fails Problem {
+  // Every melody that can be notated within the limit is written, and any other is refused for a
+  // fault that it has.
+  claim succeeds
+    == (promises.can_be_notated(tune)
+      and promises.is_within(tune, max_beats)
+      and promises.is_good_title(tune.title))
+  claim if fails problem { promises.has_problem(tune, max_beats, problem) }
 
   // The one recursion is shallow, as `must not panic` proves. A claim can't rely on that.
   claim never panics except ["deep recursion"]
@@ -62,7 +69,7 @@ pub fn to_abc(tune: Melody) -> Text fails Problem {
       and promises.fits_in(
         tune,
         read.sum(bar => hearing.length_of(bar)),
-        default_max_beats + tune.meter.beats,
+        max_beats + tune.meter.beats,
       )
   }
 
@@ -80,7 +87,7 @@ pub fn to_abc(tune: Melody) -> Text fails Problem {
     }
   }
 
-  written = score.write(tune)
+  written = score.write(tune, max_beats)
   text = abc.text(tune, written)
   proof abc.sounds_like_the_score(
     reading.bars_of(text) else [],

@@ -33,6 +33,8 @@ pub type Problem =
   | bad_meter(meter.Flaw)
   | no_key_signature
   | bad_title
+  // Holds the limit that the melody is over.
+  | too_many_beats(Size)
 
 pub data BadDuration { index: Size, duration: Fraction, flaw: ticks.Flaw }
 pub data BadPitch { index: Size, pitch: Int }
@@ -49,6 +51,7 @@ pub Problem is Shown {
       :bad_meter(flaw) => "can't write the meter: {flaw.explanation}"
       :no_key_signature => "the key would need more than seven sharps or flats"
       :bad_title => "the title has a line break or another control character"
+      :too_many_beats(limit) => "the melody has more beats than max_beats, which is {limit}"
     }
   }
 }

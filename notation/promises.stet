@@ -99,6 +99,10 @@ pub spec fn can_be_notated(tune: Melody) -> Bool {
     }
 }
 
+pub spec fn is_within(tune: Melody, max_beats: Int) -> Bool {
+  fits_in(tune, length_of(tune.notes), max_beats)
+}
+
 // Whether a title is free of control characters and of Unicode's line breaks.
 pub spec fn is_good_title(title: Str) -> Bool {
   every c in title.chars {
@@ -118,7 +122,7 @@ pub spec fn is_out_of_range(bad: BadPitch, notes: [Note]) -> Bool {
 }
 
 // Whether the part of the melody that a problem names is really at fault.
-pub spec fn has_problem(tune: Melody, problem: Problem) -> Bool {
+pub spec fn has_problem(tune: Melody, max_beats: Int, problem: Problem) -> Bool {
   match problem {
     :bad_duration(bad) => is_first_bad(bad, tune.notes, start_of(tune))
     :bad_pitch(bad) => is_out_of_range(bad, tune.notes)
@@ -126,5 +130,6 @@ pub spec fn has_problem(tune: Melody, problem: Problem) -> Bool {
     :bad_meter(_) => not is_good_meter(tune.meter)
     :no_key_signature => not is_good_key(tune.key)
     :bad_title => not is_good_title(tune.title)
+    :too_many_beats(limit) => limit == max_beats and not is_within(tune, max_beats)
   }
 }

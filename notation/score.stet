@@ -48,9 +48,9 @@ pub spec fn reads_back(bar: WrittenBar, notes: [Note], signature: Signature) -> 
   }
 }
 
-pub fn write(tune: Melody) -> Score fails Problem {
-  claim succeeds == promises.can_be_notated(tune)
-  claim if fails problem { promises.has_problem(tune, problem) }
+pub fn write(tune: Melody, max_beats: Size) -> Score fails Problem {
+  claim succeeds == (promises.can_be_notated(tune) and promises.is_within(tune, max_beats))
+  claim if fails problem { promises.has_problem(tune, max_beats, problem) }
   claim if succeeds {
     every bar in result.bars { bar.fits(result.grid) }
   }
@@ -79,6 +79,12 @@ pub fn write(tune: Melody) -> Score fails Problem {
   start = start_of(tune.pickup, grid.length) catch flaw { fail Problem.bad_pickup(flaw) }
   sounds = sounds_of(tune.notes, start)
   spellings = spell_all(tune.notes, signature, tune.key.mode)
+
+  // The work so far grows with the number of notes. From here on it grows with their durations too.
+  length = sounds.sum(sound => sound.length)
+  if i128(length) * tune.meter.unit > i128(max_beats) * ticks.whole {
+    fail Problem.too_many_beats(max_beats)
+  }
 
   cut = bars.cut(sounds, grid.length, start, tune.ending)
   var written = List<WrittenBar>()
@@ -144,7 +150,10 @@ fn sounds_of(notes: [Note], start: Int) -> List<Sound> fails Problem {
     every sound in result { has_pitch(notes, sound.note) }
   }
 
-  claim if succeeds { bars.total(result) == promises.length_of(notes) }
+  claim if succeeds {
+    bars.total(result) == promises.length_of(notes) <= Int.max_value()
+  }
+
   claim if succeeds {
     every index in 0..notes.size { promises.is_good_duration(notes, index, start) }
   }

@@ -5,13 +5,15 @@ const crotchet = Fraction(1, 4)
 
 fn in_c(take notes: List<Note>) -> Melody { Melody { notes, key: Key(:c), meter: Meter(4, 4) } }
 
+fn written(tune: Melody) -> Score { write(tune, 1000) }
+
 fn problem_with(tune: Melody) -> Text {
-  _ = write(tune) catch problem { return "{problem}" }
+  _ = written(tune) catch problem { return "{problem}" }
   "no problem"
 }
 
 test "a note that's tied over a bar line has its accidental in both bars" {
-  score = write(in_c([Note.rest(Fraction(3, 4)), Note(66, Fraction(1, 2))]))
+  score = written(in_c([Note.rest(Fraction(3, 4)), Note(66, Fraction(1, 2))]))
   f_sharp = Head { letter: :f, octave: 4, accidental: 1 }
   expect score.bars.map(bar => bar.heads) == [[none, none, f_sharp], [f_sharp, none, none]]
 }
@@ -33,7 +35,7 @@ test "a duration that can't be notated is reported with its note" {
   )
 
   tune = in_c([Note(60, crotchet), Note { pitch: each(some(60), none), duration }])
-  expect write(tune) fails :bad_duration(bad) and bad == BadDuration { index: 1, duration, flaw }
+  expect written(tune) fails :bad_duration(bad) and bad == BadDuration { index: 1, duration, flaw }
 }
 
 test "a triplet 128th can't follow a plain one" {
@@ -51,7 +53,7 @@ test "a pitch outside MIDI's range is reported" {
 test "a pickup that can't be notated is reported" {
   expect problem_with(Melody { ..in_c([]), pickup: Fraction(5, 4) })
     == "can't write the pickup: it's longer than a bar"
-  expect write(Melody { ..in_c([]), pickup: Fraction(1, each(5, 384)) }) fails :bad_pickup(
+  expect written(Melody { ..in_c([]), pickup: Fraction(1, each(5, 384)) }) fails :bad_pickup(
     :too_fine
   )
   expect problem_with(Melody { ..in_c([]), pickup: Fraction(-1, 4) })

@@ -91,8 +91,21 @@ test "a duration that can't be notated is reported" {
   expect to_abc(melody("60:1/4 62:1/20")) fails :bad_duration(bad) and bad.index == 1
 }
 
-test "a duration of a million bars is reported" {
-  expect to_abc(melody("60:1/4 62:1000000/1")) fails _
+test "a duration of a million bars or more is reported" {
+  huge = each("62:1000000/1", "62:1000000000000/1", "r:1000000000000/1")
+  expect to_abc(melody("60:1/4 {huge}")) fails :too_many_beats(2_000_000)
+  expect "{Problem.too_many_beats(8)}" == "the melody has more beats than max_beats, which is 8"
+}
+
+test "a melody can have just as many beats as the caller allows" {
+  unit = each(1, 4, 64)
+  tune = melody("60:3/{unit} r:2/{unit}", Meter(3, unit))
+  expect to_abc(tune, max_beats: 5) == to_abc(tune)
+  expect to_abc(tune, max_beats: 1 << 56) == to_abc(tune)
+  expect to_abc(tune, max_beats: 4) fails :too_many_beats(4)
+
+  longer = Melody { ..tune, notes: tune.notes + notes("62:1/192") }
+  expect to_abc(longer, max_beats: 5) fails :too_many_beats(5)
 }
 
 test "a tune has its number and its title, with ABC's special characters escaped" {
