@@ -7,9 +7,13 @@
   is filled with rests. The other reading would be to refuse the melody.
 - **Which durations can't be notated?** The spec names triplets and no other tuplets, and ABC only
   promises notes down to a 128th. So quintuplets, triplets inside triplets and 256ths are reported.
+  So are a triplet that starts an odd number of 128ths into a bar, and rests that only make a
+  writable length together, such as 1/5 and 1/20, though ABC could write both.
 - **How long may a melody be?** The spec gives no limit, but one huge duration would use up the
   caller's memory. So a melody of over 2,000,000 beats is reported, unless the caller raises
   `max_beats`. The other choice is no limit unless the caller sets one.
+- **Should a `$` in a title be escaped?** It's written as it is. Some ABC programs may read `$1` as
+  a change of font, but others would print its escape, `$$`, as two signs.
 
 ## Rules that must always hold
 1. Every bar adds up exactly, apart from an opening or closing partial bar that I declared.
@@ -32,14 +36,15 @@
   notated. A duration of 0 is reported.
 - A meter is uneven unless it has 1, 2, 3, 4, 6, 8, 9, 12, 16 or 24 beats. Without `groups`, it then
   goes in threes if it can, and otherwise in twos with a three first if it needs one: 3+2, or 3+2+2.
-  Notes are tied between groups. The header shows no groups.
+  Notes are tied between groups, even if `groups` are the usual ones, such as 3+3 in 6/8. The header
+  shows no groups.
 - A triplet is longer than a beat only if it's three even notes. An off-beat triplet is written as
   smaller ones with ties, so that something starts or ends on the second or third step of each. A
   partial bar may hold part of a triplet.
 - A beat, or a part of one, isn't halved through a note if it could be one triplet without ties. So
-  a triplet stays whole when one of its notes is dotted. If a note starts at the midpoint, the halves
-  are written separately, as six even notes are, unless that only halves a triplet's middle note.
-  Inside a triplet, notes are split as in a bar of 3/4.
+  dotted pairs in a triplet stay in one triplet. If a note starts at the midpoint, the halves are
+  written separately, as six even notes are, unless that only halves a triplet's middle note. Inside
+  a triplet, notes are split as in a bar of 3/4. No triplet is longer than a breve.
 - Beams join the notes of one beat, or of one triplet, and stop at a rest. Where the meter counts
   eighths or less, a beat is two or three of them, or a group of one.
 - A note outside the key is raised if the next different pitch is a semitone up, lowered if it's a
