@@ -90,9 +90,11 @@ fn collect(span: Span, cuts: [Int], edit found: List<Span>) {
     pair = Span { ..part, length: 2 * part.length }
     if span.is_triple() and pair.end() <= span.end() and is_triplet(pair, inside(pair, cuts)) {
       found.push(pair)
+      prove can_stop_before(found, cuts, pair.end())
       position = pair.end()
     } else {
       collect(part, inside(part, cuts), edit found)
+      prove can_stop_before(found, cuts, part.end())
       position = part.end()
     }
   }
