@@ -1,31 +1,41 @@
 # Notes
 
 ## Open questions about the spec
-- **Which letter notation?** The spec names none. The package writes ABC 2.1, which other programs
-  can draw and play.
-- **What if a melody stops partway through a bar, and no closing partial bar was declared?** The bar
-  is filled with rests. The other reading would be to refuse the melody.
-- **Which durations can't be notated?** The spec names triplets and no other tuplets, and ABC only
-  promises notes down to a 128th. So quintuplets, triplets inside triplets and 256ths are reported.
-  So are a triplet that starts an odd number of 128ths into a bar, and rests that only make a
-  writable length together, such as 1/5 and 1/20, though ABC could write both.
-- **How long may a melody be?** The spec gives no limit, but one huge duration would use up the
-  caller's memory. So a melody of over 2,000,000 beats is reported, unless the caller raises
-  `max_beats`. The other choice is no limit unless the caller sets one.
-- **Should a `$` in a title be escaped?** It's written as it is. Some ABC programs may read `$1` as
-  a change of font, but others would print its escape, `$$`, as two signs.
+- **Does a key change in mid-bar cancel the accidentals before it?** The ticket says that readers
+  differ on a sign, and is silent on a `K:` line. The reader who carries an accidental past the sign
+  is taken to carry it into the new key too. The other reading would save an accidental there.
+- **Is it a change of groups to spell out the usual ones?** Not if the bars are written the same, so
+  `Meter(7, 8, [3, 2, 2])` may follow `Meter(7, 8)` in mid-bar. `Meter(6, 8, [3, 3])` may not follow
+  `Meter(6, 8)` there, since it ties notes that the other doesn't.
 
 ## Rules that must always hold
-1. Every bar adds up exactly, apart from an opening or closing partial bar that I declared.
+These hold for a melody, and for a tune in parts.
+1. Every bar adds up exactly, apart from an opening or closing partial bar that I declared. It does
+   on every pass, also where its two sides lie across a sign.
 2. The tied pieces of my note total its duration, and it starts when I said it would.
 3. Every written note reads back as the pitch that I gave.
 4. A duration that can't be notated is reported to me, and never rounded. Any other is written,
-   unless the melody is longer than my limit.
+   unless the music is longer than my limit, or a part is refused under rule 8.
 5. I can see the beat: notes are split at the important beats, no rest hides one, and triplets are
    grouped on the beats.
-6. A note that's in my key is spelled as the key spells it.
+6. A note that's in my key, or in its part's key, is spelled as that key spells it.
+7. Played as written, taking every repeat and ending, the text gives exactly my notes in playing
+   order, each with its pitch, start and duration.
+8. A part is never padded or trimmed to fit. It's refused, with its index and the reason, if:
+   - it's repeated and, with any first ending, isn't a whole number of bars long
+   - its endings don't start on a bar line
+   - it changes the meter, or the meter's groups, anywhere but on a bar line
+   - it, or one of its endings, has no notes or rests.
 
 ## Other rules that a user would notice
+- The notation is ABC 2.1. A `$` in a title isn't escaped.
+- A last bar that's short is filled with rests, unless it was declared partial. A repeat sign at the
+  very end declares it so.
+- Tuplets other than triplets are reported, and so are triplets inside triplets, 256ths, a triplet
+  that starts an odd number of 128ths into a bar, and rests that only make a writable length
+  together, such as 1/5 and 1/20.
+- Music of over 2,000,000 beats is reported, unless the caller raises `max_beats`. That counts the
+  notes and rests that were given, once, each part in its own meter.
 - A note crosses the middle of 4/4 only as a whole note, a dotted half on the first or second beat,
   or a half on the second. The same shapes are allowed at each smaller scale, and in 12/8.
 - In 3/4, a note crosses a beat only if it fills the bar, or is a half or a dotted quarter that
@@ -52,10 +62,24 @@
   But it's never a diminished interval above the tonic, so the raised fourth and a minor key's
   raised notes are always raised. Apart from that, the signature's next flat (B flat in C major) is
   always lowered. Double sharps and flats are used where the key calls for them.
+- In a tune in parts, the next pitch is the one that follows the first time that the note is played,
+  even if that's across a sign or in another key.
 - An accidental is written again on a note that's tied over a bar line, and in another octave of the
-  same bar. There are no other courtesy accidentals.
+  same bar. After a sign in mid-bar, one is written if a reader would need it on either pass,
+  whether or not they take the sign to cancel accidentals. There are no other courtesy accidentals.
 - A pickup of 0, or of a whole bar, means none. A melody that's shorter than its pickup is filled
   with rests to the pickup's length, unless its ending is partial.
-- An empty melody gives just the header.
-- A line has four bars, not counting a pickup. The unit length is always an eighth, and no clef or
-  tempo is written.
+- An empty melody, or a tune with no parts, gives just the header.
+- A line has four bars, not counting a pickup. They're counted afresh in each part, and in a second
+  ending, which starts on the line where the first one ends.
+- The unit length is always an eighth, and no clef or tempo is written.
+- Time runs on from one part to the next, so a part may start in mid-bar. The two sides of that sign
+  are written as a closing partial bar and a pickup: no tie, beam, triplet or joined rest crosses it.
+- Each part starts a new line. A repeated one reads `|: notes :|`, or with endings
+  `|: notes | [1 first :| [2 second`. A part that doesn't end in `:|` ends in `||`, or in `|]` if
+  it's the last.
+- A part keeps the key and meter of the one before, unless it brings its own. The header shows the
+  first part's, and the pickup is in that meter. The tune's own key or meter isn't checked if the
+  first part replaces it.
+- An `M:` line and then a `K:` line come before a part, each only if that field differs from its
+  last. So new groups get no line, and A minor after C major gets one.
