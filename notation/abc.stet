@@ -53,20 +53,32 @@ pub fn text(tune: Melody, written: Score) -> Text fails Problem {
   }
 
   var out = header(tune)
-  for at, bar in written.bars {
-    // The reader is just past a bar line, with no triplet open.
-    invariant after(out).is_ready() and after(out).bar.size == 0 and after(out).left_in_triplet == 0
-    invariant after(out).bars.size == at and are_bars(after(out).bars, written.bars)
-
-    // A pickup is bar 0, so that the lines after it still follow the phrases.
-    bar_number = if written.bars[0].pieces[0].start > 0 { at } else { at + 1 }
-    next_bar = written.bars.get(at + 1)
-    add_bar(edit out, bar, next_bar?.pieces.first()?.note, written.grid)
-    ends_line = bar_number > 0 and bar_number % bars_per_line == 0
-    add_bar_line(edit out, if next_bar is none { "]\n" } else if ends_line { "\n" } else { " " })
+  if not written.bars.is_empty() {
+    add_bars(edit out, written.bars, written.grid)
+    add_bar_line(edit out, "]\n")
   }
 
   out
+}
+
+// Leaves out the last bar line, which depends on what comes next.
+fn add_bars(edit out: Text, bars: [WrittenBar], grid: Grid) {
+  proved require every bar in bars { bar.fits(grid) }
+
+  for at, bar in bars {
+    // The reader is just past a bar line, with no triplet open.
+    invariant after(out).is_ready() and after(out).bar.size == 0 and after(out).left_in_triplet == 0
+    invariant after(out).bars.size == at and are_bars(after(out).bars, bars)
+
+    // A pickup is bar 0, so that the lines after it still follow the phrases.
+    bar_number = if bars[0].pieces[0].start > 0 { at } else { at + 1 }
+    next_bar = bars.get(at + 1)
+    add_bar(edit out, bar, next_bar?.pieces.first()?.note, grid)
+    ends_line = bar_number > 0 and bar_number % bars_per_line == 0
+    if next_bar is not none {
+      add_bar_line(edit out, if ends_line { "\n" } else { " " })
+    }
+  }
 }
 
 fn header(tune: Melody) -> Text fails Problem {

@@ -1,10 +1,10 @@
 // Checks a melody, and makes every decision about how it's written.
 
 import ./accidentals { Head }
-import ./bars { Bar, Sound }
+import ./bars { Bar, Ending, Sound }
 import ./keys { Mode, Pitch, Signature, Spelling }
 import ./melody { BadDuration, BadPitch, Melody, Note, Problem }
-import ./meter { Grid }
+import ./meter { Grid, Point }
 import ./promises { Heard }
 import ./rhythm { Piece }
 import ./ticks { Fraction }
@@ -77,16 +77,52 @@ pub fn write(tune: Melody, max_beats: Size) -> Score fails Problem {
   grid = tune.meter.grid() catch flaw { fail Problem.bad_meter(flaw) }
   signature = tune.key.signature() else fail Problem.no_key_signature
   start = start_of(tune.pickup, grid.length) catch flaw { fail Problem.bad_pickup(flaw) }
-  sounds = sounds_of(tune.notes, start)
-  spellings = spell_all(tune.notes, signature, tune.key.mode)
+  passage = check(tune.notes, start, signature, tune.key.mode) catch bad {
+    match bad {
+      BadDuration(duration) => fail Problem.bad_duration(duration)
+      BadPitch(pitch) => fail Problem.bad_pitch(pitch)
+    }
+  }
 
   // The work so far grows with the number of notes. From here on it grows with their durations too.
-  length = sounds.sum(sound => sound.length)
-  if i128(length) * tune.meter.unit > i128(max_beats) * ticks.whole {
+  if i128(passage.length) * tune.meter.unit > i128(max_beats) * ticks.whole {
     fail Problem.too_many_beats(max_beats)
   }
 
-  cut = bars.cut(sounds, grid.length, start, tune.ending)
+  Score { bars: passage.write(grid, tune.ending), grid }
+}
+
+// Notes that have been checked and spelled, and are written with only plain bar lines between them.
+// `start` is how far into a full bar they begin.
+pub type Passage {
+  pub readonly notes: ProofOnly<List<Note>>,
+  pub readonly signature: Signature,
+  pub readonly start: Point,
+  pub readonly length: Int,
+  sounds: List<Sound>,
+  spellings: List<Spelling?>,
+}
+  claim @length == bars.total(@sounds) == promises.length_of(@notes)
+  claim heard(bars.play(timeline.empty(), @sounds), @notes) == promises.given(@notes)
+  claim bars.are_writable(@sounds, @start)
+  claim every sound in @sounds { has_pitch(@notes, sound.note) }
+  claim @spellings.size == @notes.size
+    and every at, entry in @spellings { is_right(entry, @notes[at], @signature) }
+
+pub fn check(notes: [Note], start: Point, signature: Signature, mode: Mode) -> Passage
+    fails BadDuration | BadPitch {
+  proved require ticks.is_on_grid(start)
+
+  sounds = sounds_of(notes, start)
+  spellings = spell_all(notes, signature, mode)
+  length = sounds.sum(sound => sound.length)
+  Passage { notes: proof_only(notes), signature, start, length, sounds, spellings }
+}
+
+pub fn Passage.write(self, grid: Grid, ending: Ending) -> List<WrittenBar> {
+  require @start < grid.length
+
+  cut = bars.cut(@sounds, grid.length, @start, ending)
   var written = List<WrittenBar>()
   for done, bar in cut {
     invariant written.size == done
@@ -95,15 +131,15 @@ pub fn write(tune: Melody, max_beats: Size) -> Score fails Problem {
     }
 
     invariant play_all(written) == bars.play_all(cut[..done])
-    invariant every each in written { each.fits(grid) and reads_back(each, tune.notes, signature) }
-    invariant every each in written { accidentals.is_well_spelled(each.heads, signature) }
+    invariant every each in written { each.fits(grid) and reads_back(each, @notes, @signature) }
+    invariant every each in written { accidentals.is_well_spelled(each.heads, @signature) }
 
     pieces = rhythm.write(bar, grid)
-    heads = accidentals.mark(spellings_of(pieces, spellings), signature)
+    heads = accidentals.mark(spellings_of(pieces, @spellings), @signature)
     written.push(WrittenBar { pieces, heads })
   }
 
-  Score { grid, bars: written }
+  written
 }
 
 // Returns each piece's spelling, or none for a rest. `by_note` has one for each note of the melody.
@@ -139,7 +175,7 @@ spec fn has_pitch(notes: [Note], note: Size?) -> Bool {
   index < notes.size and notes[index].pitch is not none
 }
 
-fn sounds_of(notes: [Note], start: Int) -> List<Sound> fails Problem {
+fn sounds_of(notes: [Note], start: Int) -> List<Sound> fails BadDuration {
   proved require start >= 0
   claim if succeeds {
     heard(bars.play(timeline.empty(), result), notes) == promises.given(notes)
@@ -158,9 +194,7 @@ fn sounds_of(notes: [Note], start: Int) -> List<Sound> fails Problem {
     every index in 0..notes.size { promises.is_good_duration(notes, index, start) }
   }
 
-  claim if fails problem {
-    problem is :bad_duration(bad) and promises.is_first_bad(bad, notes, start)
-  }
+  claim if fails bad { promises.is_first_bad(bad, notes, start) }
 
   var sounds = List<Sound>(), position = start
   for index, note in notes {
@@ -175,7 +209,7 @@ fn sounds_of(notes: [Note], start: Int) -> List<Sound> fails Problem {
     invariant every done in 0..index { promises.is_good_duration(notes, done, start) }
 
     length = length_at(position, note.duration) catch flaw {
-      fail Problem.bad_duration(BadDuration { index, duration: note.duration, flaw })
+      fail BadDuration { index, duration: note.duration, flaw }
     }
 
     sounds.push(Sound { note: if note.pitch is none { none } else { index }, length })
@@ -204,7 +238,7 @@ spec fn is_right(entry: Spelling?, note: Note, signature: Signature) -> Bool {
 }
 
 // Returns each note's spelling, or none for a rest.
-fn spell_all(notes: [Note], signature: Signature, mode: Mode) -> List<Spelling?> fails Problem {
+fn spell_all(notes: [Note], signature: Signature, mode: Mode) -> List<Spelling?> fails BadPitch {
   claim if succeeds {
     result.size == notes.size
       and every at, entry in result { is_right(entry, notes[at], signature) }
@@ -214,17 +248,13 @@ fn spell_all(notes: [Note], signature: Signature, mode: Mode) -> List<Spelling?>
     every note in notes { promises.is_good_pitch(note) }
   }
 
-  claim if fails problem {
-    problem is :bad_pitch(bad) and promises.is_out_of_range(bad, notes)
-  }
+  claim if fails bad { promises.is_out_of_range(bad, notes) }
 
   var pitches = List<Pitch?>()
   for index, note in notes {
     invariant pitches.size == index and every at, entry in pitches { entry == notes[at].pitch }
 
-    pitches.push(note.pitch.map(pitch => {
-      Pitch.of(pitch) else fail Problem.bad_pitch(BadPitch { index, pitch })
-    }))
+    pitches.push(note.pitch.map(pitch => { Pitch.of(pitch) else fail BadPitch { index, pitch } }))
   }
 
   // A spelling depends on where the melody goes next, past any rests and repeats of the note.
