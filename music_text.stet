@@ -17,6 +17,7 @@ import ./notation/promises
 import ./notation/reading
 import ./notation/score
 import ./notation/ticks
+import ./notation/tune as tunes
 
 pub type Melody = melody.Melody
 pub type Note = melody.Note
@@ -27,11 +28,17 @@ pub type Mode = keys.Mode
 pub type Meter = meter.Meter
 pub type Ending = bars.Ending
 
+pub type Tune = tunes.Tune
+pub type Part = tunes.Part
+
 pub type Problem = melody.Problem
 pub type BadDuration = melody.BadDuration
 pub type BadPitch = melody.BadPitch
 pub type DurationFlaw = ticks.Flaw
 pub type MeterFlaw = meter.Flaw
+
+pub type PartProblem = tunes.PartProblem
+pub type PartFlaw = tunes.PartFlaw
 
 // At 120 beats a minute this is over eleven days of music, and writing it can take 500 MB.
 pub const default_max_beats: Size = 2_000_000
@@ -96,4 +103,15 @@ pub fn to_abc(tune: Melody, max_beats: Size = default_max_beats) -> Text fails P
     promises.sharps_in(tune.key),
   )
   text
+}
+
+// The same for a tune in parts. It fails with a PartProblem if one part is at fault, and otherwise
+// as `to_abc` does.
+pub fn tune_to_abc(tune: Tune, max_beats: Size = default_max_beats) -> Text
+    fails Problem | PartProblem {
+  if tune.parts.is_empty() {
+    to_abc(tunes.opening_of(tune))
+  } else {
+    abc.tune_text(tune, max_beats)
+  }
 }

@@ -6,11 +6,13 @@ import ./accidentals { Head }
 import ./keys { Alteration, Key, Letter, Mode, Octave }
 import ./melody { Melody, Problem }
 import ./meter { Grid }
+import ./parts { Writer, WrittenPart }
 import ./promises
 import ./reading { Reader, Symbol }
 import ./rhythm { Piece }
 import ./score { Score, WrittenBar }
 import ./ticks { Value }
+import ./tune as tunes { PartProblem, Tune }
 
 const bars_per_line = 4
 
@@ -55,10 +57,25 @@ pub fn text(tune: Melody, written: Score) -> Text fails Problem {
   var out = header(tune)
   if not written.bars.is_empty() {
     add_bars(edit out, written.bars, written.grid)
-    add_bar_line(edit out, "]\n")
+    add_bar_line(edit out, "|]\n")
   }
 
   out
+}
+
+// Each part is printed as soon as it's written, so that only one is in memory at a time.
+pub fn tune_text(tune: Tune, max_beats: Size) -> Text fails Problem | PartProblem {
+  var writer = Writer.new(tune, max_beats), out = header(tunes.opening_of(tune))
+  for index in 0..tune.parts.size {
+    add_part(edit out, writer.write(tune, index), index == tune.parts.size - 1)
+  }
+
+  out
+}
+
+fn add_part(edit out: Text, part: WrittenPart, is_last: Bool) {
+  add_bars(edit out, part.body, part.grid)
+  add_bar_line(edit out, if is_last { "|]\n" } else { "||\n" })
 }
 
 // Leaves out the last bar line, which depends on what comes next.
@@ -76,7 +93,7 @@ fn add_bars(edit out: Text, bars: [WrittenBar], grid: Grid) {
     add_bar(edit out, bar, next_bar?.pieces.first()?.note, grid)
     ends_line = bar_number > 0 and bar_number % bars_per_line == 0
     if next_bar is not none {
-      add_bar_line(edit out, if ends_line { "\n" } else { " " })
+      add_bar_line(edit out, if ends_line { "|\n" } else { "| " })
     }
   }
 }
@@ -188,14 +205,14 @@ fn add_space(edit out: Text) {
   out.push(' ')
 }
 
-fn add_bar_line(edit out: Text, ending: Str) {
-  proved require after(out).is_ready() and (ending == " " or ending == "\n" or ending == "]\n")
+fn add_bar_line(edit out: Text, line: Str) {
+  proved require after(out).is_ready()
+    and (line == "| " or line == "|\n" or line == "|]\n" or line == "||\n")
   claim after(out) == after(old out).past_bar_line()
 
   add_space(edit out)
-  out.push('|')
-  proof reading.reads_in_turn(reading.start(), out, ending)
-  out.add(ending)
+  proof reading.reads_in_turn(reading.start(), out, line)
+  out.add(line)
 }
 
 // `count` is the size of the triplet that this symbol opens, or 0.

@@ -162,7 +162,7 @@ fn spellings_of(pieces: [Piece], by_note: [Spelling?]) -> List<Spelling?> {
 }
 
 // Returns how far into a full bar the melody starts.
-fn start_of(pickup: Fraction, bar_length: Int) -> Int fails ticks.Flaw {
+pub fn start_of(pickup: Fraction, bar_length: Int) -> Int fails ticks.Flaw {
   length = ticks.from_fraction(pickup)
   if length == 0 { return 0 }
   if length > bar_length { fail :too_long }

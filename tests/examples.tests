@@ -3,7 +3,7 @@
 import music_text { Fraction, Key, Melody, Meter, Note, Problem, to_abc }
 
 // Reads notes such as "60:1/4 r:1/8".
-fn notes(text: Str) -> List<Note> {
+pub fn notes(text: Str) -> List<Note> {
   text.words().map(word => {
     [pitch, duration] = word.split(':').list() else panic("no duration in {word}")
     [top, bottom] = duration.split('/').filter_map(part => part.to_int()) else panic("bad {word}")

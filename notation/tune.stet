@@ -1,0 +1,56 @@
+// A tune in parts, as the caller supplies it, and what can be wrong with a part.
+
+import ./bars { Ending }
+import ./keys { Key }
+import ./melody { BadDuration, BadPitch, Melody, Note, Problem }
+import ./meter { Meter }
+import ./ticks { Fraction }
+
+pub data Part { notes: List<Note> }
+
+// Apart from `parts`, the fields are a melody's.
+pub data Tune {
+  parts: List<Part>,
+  key: Key,
+  meter: Meter,
+  pickup: Fraction = Fraction { numerator: 0, denominator: 1 },
+  ending: Ending = :fill_with_rests,
+  title: Text = "",
+  number: Size = 1,
+}
+
+// The empty melody that has this tune's header and pickup.
+pub fn opening_of(tune: Tune) -> Melody {
+  Melody {
+    notes: [],
+    key: tune.key,
+    meter: tune.meter,
+    pickup: tune.pickup,
+    title: tune.title,
+    number: tune.number,
+  }
+}
+
+// `part` is a position in the tune's parts, counted from 0.
+pub data PartProblem { part: Size, flaw: PartFlaw }
+
+pub type PartFlaw =
+  | bad_duration(BadDuration)
+  | bad_pitch(BadPitch)
+  | bad_meter(meter.Flaw)
+  | no_key_signature
+  | empty
+
+pub PartProblem is Shown {
+  fn text(self) -> Text {
+    reason = match @flaw {
+      :bad_duration(bad) => "{Problem.bad_duration(bad)}"
+      :bad_pitch(bad) => "{Problem.bad_pitch(bad)}"
+      :bad_meter(flaw) => "{Problem.bad_meter(flaw)}"
+      :no_key_signature => "{Problem.no_key_signature}"
+      :empty => "there are no notes or rests"
+    }
+
+    "in parts[{@part}], {reason}"
+  }
+}

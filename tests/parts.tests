@@ -1,0 +1,99 @@
+// Tunes in parts and the exact text that they should give, as a user of the package sees them.
+
+import music_text {
+  Ending, Fraction, Key, Melody, Meter, Part, PartProblem, Tune, to_abc, tune_to_abc,
+}
+import ./examples { notes }
+
+fn plain(text: Str) -> Part { Part { notes: notes(text) } }
+
+fn tune_of(take parts: List<Part>, take meter: Meter = Meter(2, 4), key: Key = Key(:c)) -> Tune {
+  Tune { parts, key, meter }
+}
+
+fn with_pickup(denominator: Int, tune: Tune) -> Tune {
+  Tune { ..tune, pickup: Fraction(1, denominator) }
+}
+
+// The lines after the header.
+fn music(tune: Tune) -> List<Text> { tune_to_abc(tune).lines()[5..].map(line => copy line) }
+
+fn refusal(tune: Tune) -> Text {
+  _ = tune_to_abc(tune) catch PartProblem(problem) { return "{problem}" }
+  "no problem"
+}
+
+test "no parts gives just the header" {
+  tune = Tune { ..tune_of([], Meter(6, 8), Key(:e, :minor)), title: "Jig & reel", number: 7 }
+  expect tune_to_abc(tune) == "X:7\nT:Jig \\& reel\nM:6/8\nL:1/8\nK:Em\n"
+}
+
+test "one plain part is written as a melody is" {
+  given = notes("67:1/4 72:11/4 r:1/12 61:1/6")
+  ending = each(Ending.all)
+  melody = Melody { notes: given, key: Key(:c), meter: Meter(2, 4), pickup: Fraction(1, 8), ending }
+  tune = Tune { ..with_pickup(8, tune_of([Part { notes: given }])), ending }
+  expect tune_to_abc(tune) == to_abc(melody)
+}
+
+test "a part starts a new line where the one before stopped, and only the last bar is filled" {
+  tune = tune_of([plain("60:3/4"), plain("62:1/8"), plain("64:1/4")])
+  expect music(tune) == ["C4- | C2 ||", "D ||", "E- | E z z2 |]"]
+  expect music(Tune { ..tune, ending: :partial_bar }) == ["C4- | C2 ||", "D ||", "E- | E |]"]
+}
+
+test "no tie, beam, triplet or joined rest crosses a sign" {
+  expect music(tune_of([plain("60:1/8"), plain("60:1/8 r:1/8"), plain("r:1/8")]))
+    == ["C ||", "C z ||", "z |]"]
+  expect music(tune_of([plain("60:1/12 62:1/12"), plain("64:1/12 65:1/4")]))
+    == ["(3:2:2CD ||", "(3:2:1E F2 |]"]
+}
+
+test "a line's four bars are counted afresh in each part, without its pickup" {
+  expect music(tune_of([plain("60:9/4"), plain("62:11/4")]))
+    == ["C4- | C4- | C4- | C4- |", "C2 ||", "D2- | D4- | D4- | D4- | D4- |", "D4 |]"]
+}
+
+test "a part with no notes or rests is refused" {
+  tune = tune_of([plain("60:1/1"), plain("")], Meter(4, 4))
+  expect tune_to_abc(tune) fails PartProblem { part: 1, flaw: :empty, .. }
+  expect refusal(tune) == "in parts[1], there are no notes or rests"
+}
+
+test "a bad duration or pitch names its part, and its index there" {
+  expect refusal(tune_of([plain("60:1/2"), plain("r:1/4 128:1/4")]))
+    == "in parts[1], the pitch 128 of notes[1] isn't from 0 to 127"
+
+  // A triplet 128th can be written, but not after the plain one that ends the first part.
+  expect tune_to_abc(tune_of([plain("60:1/128"), plain("62:1/192")])) fails PartProblem {
+    part: 1,
+    flaw: :bad_duration(bad),
+    ..,
+  }
+    and bad.index == 0
+    and bad.flaw == :misplaced
+}
+
+test "the tune's bad key or meter names the first part, if there is one" {
+  expect refusal(tune_of([plain("60:1/2")], key: Key(:g_sharp)))
+    == "in parts[0], the key would need more than seven sharps or flats"
+  expect refusal(tune_of([plain("60:1/2")], Meter(0, 4)))
+    == "in parts[0], can't write the meter: a bar has 1 to 255 beats"
+  expect tune_to_abc(tune_of([], key: Key(:g_sharp))) fails :no_key_signature
+  expect tune_to_abc(tune_of([], Meter(0, 4))) fails :bad_meter(:beats)
+}
+
+test "a bad pickup or title is reported as a melody's is" {
+  tune = tune_of(List.filled(each(0, 1), plain("60:1/2")))
+  expect tune_to_abc(with_pickup(1, tune)) fails :bad_pickup(:too_long)
+  expect tune_to_abc(Tune { ..tune, title: "Air\nK:G" }) fails :bad_title
+}
+
+test "the limit counts the beats of all the parts, and not the rests that fill the last bar" {
+  tune = tune_of([plain("60:3/8"), plain("r:3/8")])
+  expect tune_to_abc(tune, max_beats: 3) == tune_to_abc(tune)
+  expect tune_to_abc(tune, max_beats: 2) fails :too_many_beats(2)
+
+  huge = plain("60:20000000000000000/1")
+  expect tune_to_abc(tune_of([huge, huge])) fails :too_many_beats(2_000_000)
+}
