@@ -5,7 +5,7 @@ part proofs/abc
 import ./accidentals { Head }
 import ./keys { Alteration, Key, Letter, Mode, Octave }
 import ./melody { Melody, Problem }
-import ./meter { Grid }
+import ./meter { Grid, Meter }
 import ./parts { Writer, WrittenPart }
 import ./promises
 import ./reading { Reader, Symbol }
@@ -74,6 +74,8 @@ pub fn tune_text(tune: Tune, max_beats: Size) -> Text fails Problem | PartProble
 }
 
 fn add_part(edit out: Text, part: WrittenPart, is_last: Bool) {
+  if part.new_meter is some(meter) { out.add("M:{meter_name(meter)}\n") }
+  if part.new_key is some(key) { out.add("K:{key_name(key)}\n") }
   add_bars(edit out, part.body, part.grid)
   add_bar_line(edit out, if is_last { "|]\n" } else { "||\n" })
 }
@@ -108,7 +110,7 @@ fn header(tune: Melody) -> Text fails Problem {
   fields = [
     "X:{tune.number}",
     "T:{escaped(tune.title)}",
-    "M:{tune.meter.beats}/{tune.meter.unit}",
+    "M:{meter_name(tune.meter)}",
     "L:1/8",
     "K:{key_name(tune.key)}",
   ]
@@ -149,6 +151,8 @@ fn escaped(title: Str) -> Text fails Problem {
 
   out
 }
+
+fn meter_name(meter: Meter) -> Text { "{meter.beats}/{meter.unit}" }
 
 fn key_name(key: Key) -> Text {
   claim every byte in result.bytes { byte != '\n' }

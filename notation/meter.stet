@@ -91,7 +91,7 @@ internal fn Meter.grid(self) -> Grid fails Flaw {
   }
 
   unit = ticks.whole / @unit
-  groups = if @groups.is_empty() { usual_groups(@beats) } else { @groups }
+  groups = @grouping()
   var sections = List<Span>(), start = 0
   for done, group in groups {
     invariant start == groups[..done].sum() * unit and are_a_bar(sections, start)
@@ -102,6 +102,15 @@ internal fn Meter.grid(self) -> Grid fails Flaw {
   }
 
   Grid { length: @beats * unit, sections }
+}
+
+// Whether two meters have the same bars, in the same groups, whether or not those were spelled out.
+internal fn Meter.is_same_as(self, other: Meter) -> Bool {
+  @beats == other.beats and @unit == other.unit and @grouping() == other.grouping()
+}
+
+fn Meter.grouping(self) -> List<Int> {
+  if @groups.is_empty() { usual_groups(@beats) } else { @groups }
 }
 
 fn usual_groups(beats: Int) -> List<Int> {

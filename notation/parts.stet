@@ -8,7 +8,8 @@ import ./score { Passage, WrittenBar }
 import ./ticks
 import ./tune as tunes { Part, PartFlaw, PartProblem, Tune }
 
-pub data WrittenPart { grid: Grid, body: List<WrittenBar> }
+// `new_meter` and `new_key` are none unless their field differs from its last.
+pub data WrittenPart { new_meter: Meter?, new_key: Key?, grid: Grid, body: List<WrittenBar> }
 
 // What one part leaves for the next. `position` is how far into a bar it stopped.
 data Setting { key: Key, meter: Meter, position: Point }
@@ -33,16 +34,31 @@ pub fn Writer.write(edit self, tune: Tune, index: Size) -> WrittenPart fails Pro
 
   // Only the tune's last bar is filled. Any other goes on in the next part.
   ending: Ending = if index == tune.parts.size - 1 { tune.ending } else { :partial_bar }
-  @setting = checked.after
-  WrittenPart { body: checked.body.write(checked.grid, ending), grid: checked.grid }
+  body = checked.body.write(checked.grid, ending)
+
+  (before, after) = (replace(edit @setting, checked.after), checked.after)
+  is_new_meter = after.meter.beats != before.meter.beats or after.meter.unit != before.meter.unit
+  WrittenPart {
+    new_meter: if is_new_meter { after.meter } else { none },
+    new_key: if after.key != before.key { after.key } else { none },
+    grid: checked.grid,
+    body,
+  }
 }
 
 data CheckedPart { grid: Grid, body: Passage, after: Setting }
 
 fn check(part: Part, index: Size, before: Setting) -> CheckedPart fails PartProblem {
-  Setting { key, meter, position } = before
+  (key, meter) = (part.key else before.key, part.meter else before.meter)
   grid = grid_of(meter, index)
-  body = passage_of(part.notes, position, key) catch flaw { fail PartProblem { part: index, flaw } }
+  if before.position > 0 and not meter.is_same_as(before.meter) {
+    fail PartProblem { part: index, flaw: :meter_change_in_mid_bar }
+  }
+
+  body = passage_of(part.notes, before.position, key) catch flaw {
+    fail PartProblem { part: index, flaw }
+  }
+
   CheckedPart { after: Setting { key, meter, position: end_of(body, grid) }, grid, body }
 }
 

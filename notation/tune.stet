@@ -6,9 +6,10 @@ import ./melody { BadDuration, BadPitch, Melody, Note, Problem }
 import ./meter { Meter }
 import ./ticks { Fraction }
 
-pub data Part { notes: List<Note> }
+// A part keeps the key and the meter of the one before, unless it has its own.
+pub data Part { notes: List<Note>, key: Key? = none, meter: Meter? = none }
 
-// Apart from `parts`, the fields are a melody's.
+// Apart from `parts`, the fields are a melody's. The first part may replace `key` and `meter`.
 pub data Tune {
   parts: List<Part>,
   key: Key,
@@ -23,8 +24,8 @@ pub data Tune {
 pub fn opening_of(tune: Tune) -> Melody {
   Melody {
     notes: [],
-    key: tune.key,
-    meter: tune.meter,
+    key: tune.parts.first()?.key else tune.key,
+    meter: tune.parts.first()?.meter else tune.meter,
     pickup: tune.pickup,
     title: tune.title,
     number: tune.number,
@@ -40,6 +41,7 @@ pub type PartFlaw =
   | bad_meter(meter.Flaw)
   | no_key_signature
   | empty
+  | meter_change_in_mid_bar
 
 pub PartProblem is Shown {
   fn text(self) -> Text {
@@ -49,6 +51,7 @@ pub PartProblem is Shown {
       :bad_meter(flaw) => "{Problem.bad_meter(flaw)}"
       :no_key_signature => "{Problem.no_key_signature}"
       :empty => "there are no notes or rests"
+      :meter_change_in_mid_bar => "the meter or its groups change, and not on a bar line"
     }
 
     "in parts[{@part}], {reason}"

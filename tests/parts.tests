@@ -97,3 +97,70 @@ test "the limit counts the beats of all the parts, and not the rests that fill t
   huge = plain("60:20000000000000000/1")
   expect tune_to_abc(tune_of([huge, huge])) fails :too_many_beats(2_000_000)
 }
+
+fn in_key(key: Key, part: Part) -> Part { Part { ..part, key } }
+fn in_meter(take meter: Meter, part: Part) -> Part { Part { ..part, meter } }
+
+test "the header shows the first part's key and meter, and the pickup is in that meter" {
+  first = in_key(Key(:d), in_meter(Meter(3, 2), plain("66:1/1 66:3/2")))
+  tune = with_pickup(1, tune_of([first], each(Meter(2, 4), Meter(0, 0)), Key(each(:f, :g_sharp))))
+  expect tune_to_abc(tune) == "X:1\nT:\nM:3/2\nL:1/8\nK:D\nF8 | F12 |]\n"
+}
+
+test "a new meter and then a new key have their own lines, and last into the next part" {
+  second = in_key(Key(:g), in_meter(Meter(3, 8), plain("66:3/8")))
+  expect music(tune_of([plain("66:1/2"), second, plain("66:1/8")]))
+    == ["^F4 ||", "M:3/8", "K:G", "F3 ||", "F z z |]"]
+}
+
+test "a field is only written if it differs from its last" {
+  bar = plain("60:1/8 ".repeat(6))
+  parts = [
+    in_key(Key(:c), in_meter(Meter(6, 8), bar)),
+    in_meter(Meter(6, 8, [2, 4]), bar),
+    in_key(Key(:a, :minor), in_meter(Meter(3, 4), bar)),
+    in_key(Key(:c), bar),
+  ]
+
+  expect music(tune_of(parts))
+    == ["CCC CCC ||", "CC CC CC ||", "M:3/4", "K:Am", "CC CC CC ||", "K:C", "CC CC CC |]"]
+}
+
+test "a meter or its groups can only change on a bar line" {
+  (first, second) = each(
+    (Meter(4, 4), Meter(3, 4)),
+    (Meter(4, 4), Meter(2, 2)),
+    (Meter(7, 8), Meter(7, 8, [2, 2, 3])),
+    (Meter(6, 8), Meter(6, 8, [3, 3])),
+  )
+
+  tune = tune_of([plain("60:1/2"), in_meter(second, plain("62:3/4"))], first)
+  expect tune_to_abc(tune) fails PartProblem { part: 1, flaw: :meter_change_in_mid_bar, .. }
+  expect refusal(tune) == "in parts[1], the meter or its groups change, and not on a bar line"
+}
+
+test "in mid-bar, a part may change the key, and name the same meter again" {
+  second = in_key(Key(:f), in_meter(each(Meter(5, 8), Meter(5, 8, [3, 2])), plain("70:1/4")))
+  expect music(tune_of([plain("60:3/8"), second], Meter(5, 8))) == ["C3 ||", "K:F", "B2 |]"]
+}
+
+test "a part's own bad key or meter names that part" {
+  bar = plain("60:1/2")
+  expect tune_to_abc(tune_of([bar, bar, in_key(Key(:g_sharp), bar)])) fails PartProblem {
+    part: 2,
+    flaw: :no_key_signature,
+    ..,
+  }
+
+  expect tune_to_abc(tune_of([plain("60:1/4"), in_meter(Meter(2, 3), bar)])) fails PartProblem {
+    part: 1,
+    flaw: :bad_meter(:unit),
+    ..,
+  }
+}
+
+test "the limit counts each part in its own meter" {
+  tune = tune_of([plain("60:1/2"), in_meter(Meter(4, 8), plain("60:1/2"))])
+  expect tune_to_abc(tune, max_beats: 6) == tune_to_abc(tune)
+  expect tune_to_abc(tune, max_beats: 5) fails :too_many_beats(5)
+}
