@@ -30,6 +30,8 @@ pub type Ending = bars.Ending
 
 pub type Tune = tunes.Tune
 pub type Part = tunes.Part
+pub type Repeat = tunes.Repeat
+pub type Endings = tunes.Endings
 
 pub type Problem = melody.Problem
 pub type BadDuration = melody.BadDuration
@@ -39,6 +41,7 @@ pub type MeterFlaw = meter.Flaw
 
 pub type PartProblem = tunes.PartProblem
 pub type PartFlaw = tunes.PartFlaw
+pub type WhichEnding = tunes.WhichEnding
 
 // At 120 beats a minute this is over eleven days of music, and writing it can take 500 MB.
 pub const default_max_beats: Size = 2_000_000

@@ -76,12 +76,23 @@ pub fn tune_text(tune: Tune, max_beats: Size) -> Text fails Problem | PartProble
 fn add_part(edit out: Text, part: WrittenPart, is_last: Bool) {
   if part.new_meter is some(meter) { out.add("M:{meter_name(meter)}\n") }
   if part.new_key is some(key) { out.add("K:{key_name(key)}\n") }
+  if part.is_repeated { out.add("|: ") }
   add_bars(edit out, part.body, part.grid)
-  add_bar_line(edit out, if is_last { "|]\n" } else { "||\n" })
+  if part.endings is some((first, second)) {
+    add_plain_bar_line(edit out, count_of(part.body))
+    out.add("[1 ")
+    add_bars(edit out, first, part.grid, count_of(part.body))
+    out.add(" :| [2 ")
+    add_bars(edit out, second, part.grid)
+  }
+
+  ends_in_repeat = part.is_repeated and part.endings is none
+  add_bar_line(edit out, if ends_in_repeat { ":|\n" } else if is_last { "|]\n" } else { "||\n" })
 }
 
-// Leaves out the last bar line, which depends on what comes next.
-fn add_bars(edit out: Text, bars: [WrittenBar], grid: Grid) {
+// Leaves out the last bar line, which depends on what comes next. `counted` is how many bars before
+// these count toward their lines.
+fn add_bars(edit out: Text, bars: [WrittenBar], grid: Grid, counted: Int = 0) {
   proved require every bar in bars { bar.fits(grid) }
 
   for at, bar in bars {
@@ -89,15 +100,23 @@ fn add_bars(edit out: Text, bars: [WrittenBar], grid: Grid) {
     invariant after(out).is_ready() and after(out).bar.size == 0 and after(out).left_in_triplet == 0
     invariant after(out).bars.size == at and are_bars(after(out).bars, bars)
 
-    // A pickup is bar 0, so that the lines after it still follow the phrases.
-    bar_number = if bars[0].pieces[0].start > 0 { at } else { at + 1 }
     next_bar = bars.get(at + 1)
     add_bar(edit out, bar, next_bar?.pieces.first()?.note, grid)
-    ends_line = bar_number > 0 and bar_number % bars_per_line == 0
     if next_bar is not none {
-      add_bar_line(edit out, if ends_line { "|\n" } else { "| " })
+      add_plain_bar_line(edit out, counted + count_of(bars[..=at]))
     }
   }
+}
+
+// A pickup isn't counted, so that the lines after it still follow the phrases.
+fn count_of(bars: [WrittenBar]) -> Int {
+  has_pickup = bars.first()?.pieces.first() is some(piece) and piece.start > 0
+  bars.size - Int(has_pickup)
+}
+
+fn add_plain_bar_line(edit out: Text, counted: Int) {
+  ends_line = counted > 0 and counted % bars_per_line == 0
+  add_bar_line(edit out, if ends_line { "|\n" } else { "| " })
 }
 
 fn header(tune: Melody) -> Text fails Problem {
@@ -211,7 +230,7 @@ fn add_space(edit out: Text) {
 
 fn add_bar_line(edit out: Text, line: Str) {
   proved require after(out).is_ready()
-    and (line == "| " or line == "|\n" or line == "|]\n" or line == "||\n")
+    and (line == "| " or line == "|\n" or line == "|]\n" or line == "||\n" or line == ":|\n")
   claim after(out) == after(old out).past_bar_line()
 
   add_space(edit out)

@@ -6,10 +6,17 @@ import ./melody { BadDuration, BadPitch, Note, Problem }
 import ./meter { Grid, Meter, Point }
 import ./score { Passage, WrittenBar }
 import ./ticks
-import ./tune as tunes { Part, PartFlaw, PartProblem, Tune }
+import ./tune as tunes { Part, PartProblem, Tune, WhichEnding }
 
 // `new_meter` and `new_key` are none unless their field differs from its last.
-pub data WrittenPart { new_meter: Meter?, new_key: Key?, grid: Grid, body: List<WrittenBar> }
+pub data WrittenPart {
+  new_meter: Meter?,
+  new_key: Key?,
+  grid: Grid,
+  is_repeated: Bool,
+  body: List<WrittenBar>,
+  endings: (List<WrittenBar>, List<WrittenBar>)?,
+}
 
 // What one part leaves for the next. `position` is how far into a bar it stopped.
 data Setting { key: Key, meter: Meter, position: Point }
@@ -28,13 +35,14 @@ pub fn Writer.new(tune: Tune, max_beats: Size) -> Writer fails Problem | PartPro
 pub fn Writer.write(edit self, tune: Tune, index: Size) -> WrittenPart fails Problem | PartProblem {
   require index < tune.parts.size
 
-  checked = check(tune.parts[index], index, @setting)
-  @beats += i128(checked.body.length) * checked.after.meter.unit
+  part = tune.parts[index]
+  checked = check(part, index, @setting)
+  @beats += checked.length() * checked.after.meter.unit
   if @beats > i128(@max_beats) * ticks.whole { fail Problem.too_many_beats(@max_beats) }
 
-  // Only the tune's last bar is filled. Any other goes on in the next part.
-  ending: Ending = if index == tune.parts.size - 1 { tune.ending } else { :partial_bar }
-  body = checked.body.write(checked.grid, ending)
+  // Only the tune's last bar is filled, and not if a repeat sign ends it.
+  is_last = index == tune.parts.size - 1 and part.repeat is not :twice
+  (body, endings) = checked.write(if is_last { tune.ending } else { :partial_bar })
 
   (before, after) = (replace(edit @setting, checked.after), checked.after)
   is_new_meter = after.meter.beats != before.meter.beats or after.meter.unit != before.meter.unit
@@ -42,11 +50,29 @@ pub fn Writer.write(edit self, tune: Tune, index: Size) -> WrittenPart fails Pro
     new_meter: if is_new_meter { after.meter } else { none },
     new_key: if after.key != before.key { after.key } else { none },
     grid: checked.grid,
+    is_repeated: part.repeat is not :once,
     body,
+    endings,
   }
 }
 
-data CheckedPart { grid: Grid, body: Passage, after: Setting }
+data CheckedPart { grid: Grid, body: Passage, endings: (Passage, Passage)?, after: Setting }
+
+// The ticks that are written, each counted once.
+fn CheckedPart.length(self) -> i128 {
+  (first, second) = @endings else return @body.length
+  i128(@body.length) + first.length + second.length
+}
+
+// Returns the bars of the body and of any endings. `ending` is for the part's last bar.
+fn CheckedPart.write(
+  self,
+  ending: Ending,
+) -> (List<WrittenBar>, (List<WrittenBar>, List<WrittenBar>)?) {
+  (first, second) = @endings else return (@body.write(@grid, ending), none)
+  endings = (first.write(@grid, :partial_bar), second.write(@grid, ending))
+  (@body.write(@grid, :partial_bar), endings)
+}
 
 fn check(part: Part, index: Size, before: Setting) -> CheckedPart fails PartProblem {
   (key, meter) = (part.key else before.key, part.meter else before.meter)
@@ -55,24 +81,37 @@ fn check(part: Part, index: Size, before: Setting) -> CheckedPart fails PartProb
     fail PartProblem { part: index, flaw: :meter_change_in_mid_bar }
   }
 
-  body = passage_of(part.notes, before.position, key) catch flaw {
-    fail PartProblem { part: index, flaw }
+  body = passage_of(part.notes, before.position, key, index, none)
+  :with_endings(endings) = part.repeat else {
+    position = end_of(body, grid)
+    if part.repeat is :twice and position != body.start {
+      fail PartProblem { part: index, flaw: :not_whole_bars }
+    }
+
+    return CheckedPart { grid, body, endings: none, after: Setting { key, meter, position } }
   }
 
-  CheckedPart { after: Setting { key, meter, position: end_of(body, grid) }, grid, body }
+  if end_of(body, grid) > 0 { fail PartProblem { part: index, flaw: :endings_in_mid_bar } }
+  first = passage_of(endings.first, 0, key, index, :first)
+  if end_of(first, grid) != body.start { fail PartProblem { part: index, flaw: :not_whole_bars } }
+  second = passage_of(endings.second, 0, key, index, :second)
+  after = Setting { key, meter, position: end_of(second, grid) }
+  CheckedPart { grid, body, endings: (first, second), after }
 }
 
 fn grid_of(meter: Meter, index: Size) -> Grid fails PartProblem {
   meter.grid() catch flaw { fail PartProblem { part: index, flaw: :bad_meter(flaw) } }
 }
 
-fn passage_of(notes: [Note], start: Point, key: Key) -> Passage fails PartFlaw {
-  signature = key.signature() else fail :no_key_signature
-  if notes.is_empty() { fail :empty }
+// `part` and `ending` say where the notes are, for a problem to name.
+fn passage_of(notes: [Note], start: Point, key: Key, part: Size, ending: WhichEnding?) -> Passage
+    fails PartProblem {
+  signature = key.signature() else fail PartProblem { part, flaw: :no_key_signature }
+  if notes.is_empty() { fail PartProblem { part, ending, flaw: :empty } }
   score.check(notes, start, signature, key.mode) catch bad {
     match bad {
-      BadDuration(duration) => fail :bad_duration(duration)
-      BadPitch(pitch) => fail :bad_pitch(pitch)
+      BadDuration(duration) => fail PartProblem { part, ending, flaw: :bad_duration(duration) }
+      BadPitch(pitch) => fail PartProblem { part, ending, flaw: :bad_pitch(pitch) }
     }
   }
 }

@@ -1,11 +1,18 @@
 // Tunes in parts and the exact text that they should give, as a user of the package sees them.
 
 import music_text {
-  Ending, Fraction, Key, Melody, Meter, Part, PartProblem, Tune, to_abc, tune_to_abc,
+  Ending, Endings, Fraction, Key, Melody, Meter, Part, PartProblem, Tune, to_abc, tune_to_abc,
 }
 import ./examples { notes }
 
 fn plain(text: Str) -> Part { Part { notes: notes(text) } }
+
+fn repeated(text: Str) -> Part { Part { notes: notes(text), repeat: :twice } }
+
+fn with_endings(text: Str, first: Str, second: Str) -> Part {
+  endings = Endings { first: notes(first), second: notes(second) }
+  Part { notes: notes(text), repeat: :with_endings(endings) }
+}
 
 fn tune_of(take parts: List<Part>, take meter: Meter = Meter(2, 4), key: Key = Key(:c)) -> Tune {
   Tune { parts, key, meter }
@@ -163,4 +170,94 @@ test "the limit counts each part in its own meter" {
   tune = tune_of([plain("60:1/2"), in_meter(Meter(4, 8), plain("60:1/2"))])
   expect tune_to_abc(tune, max_beats: 6) == tune_to_abc(tune)
   expect tune_to_abc(tune, max_beats: 5) fails :too_many_beats(5)
+}
+
+test "a repeat sign at the very end declares the last bar partial" {
+  parts = [repeated("62:1/8 67:1/4 71:1/4 67:3/8"), repeated("74:1/8 79:1/4 78:1/4 79:3/8")]
+  expect music(with_pickup(8, tune_of(parts, key: Key(:g))))
+    == ["|: D | G2 B2 | G3 :|", "|: d | g2 f2 | g3 :|"]
+}
+
+test "a second ending starts on the line where the first one ends, and its last bar is filled" {
+  part = with_endings("60:1/2 62:1/2 64:1/2 65:1/2 67:1/2 69:1/2 71:1/2", "74:1/2", "72:1/4")
+  expect music(tune_of([part])) == ["|: C4 | D4 | E4 | F4 |", "G4 | A4 | B4 | [1 d4 :| [2 c2 z2 |]"]
+}
+
+test "a first ending's bars are counted with the part's, and a second's afresh" {
+  expect music(tune_of([with_endings("60:2/1", "62:5/2", "64:5/2")])) == [
+    "|: C4- | C4- | C4- | C4 |",
+    "[1 D4- | D4- | D4- | D4- |",
+    "D4 :| [2 E4- | E4- | E4- | E4- |",
+    "E4 |]",
+  ]
+
+  expect music(with_pickup(4, tune_of([with_endings("60:1/4", "60:1/4", "60:1/4")])))
+    == ["|: C2 | [1 C2 :| [2 C2 z2 |]"]
+}
+
+test "a repeated part can change the key and the meter, and the limit counts it once" {
+  second = in_key(Key(:f), in_meter(Meter(6, 8), repeated("70:1/2 66:1/8 67:1/8")))
+  parts = [plain("66:1/4 65:1/4 67:1/4"), second, in_key(Key(:f), plain("65:3/4"))]
+  tune = tune_of(parts, Meter(3, 4), Key(:g))
+  expect music(tune) == ["F2 =F2 G2 ||", "M:6/8", "K:F", "|: B3- B^FG :|", "F6 |]"]
+  expect tune_to_abc(tune, max_beats: 15) == tune_to_abc(tune)
+  expect tune_to_abc(tune, max_beats: 14) fails :too_many_beats(14)
+}
+
+test "the limit counts both endings" {
+  tune = tune_of([with_endings("60:1/2", "62:1/1", "64:1/4")])
+  expect tune_to_abc(tune, max_beats: 7) == tune_to_abc(tune)
+  expect tune_to_abc(tune, max_beats: 6) fails :too_many_beats(6)
+}
+
+test "the next part starts where a second ending stops" {
+  first = with_endings("69:1/4 74:1/1", "73:3/4", "74:1/2 r:1/4")
+  second = in_key(Key(:a), plain("r:1/8 80:1/8 81:1/1"))
+  expect music(with_pickup(4, tune_of([first, second], Meter(4, 4), Key(:d))))
+    == ["|: A2 | d8 | [1 c6 :| [2 d4 z2 ||", "K:A", "z g | a8 |]"]
+}
+
+test "a repeat sign can fall inside a triplet" {
+  expect music(with_pickup(12, tune_of([repeated("67:1/12 72:1/4 76:1/6")])))
+    == ["|: (3:2:1G | c2 (3:2:1e2 :|"]
+}
+
+fn after_a_bar(take part: Part) -> Tune { tune_of([plain("60:1/1"), part], Meter(4, 4)) }
+
+test "a repeat that isn't a whole number of bars is refused" {
+  tune = after_a_bar(each(repeated("62:3/4"), with_endings("62:1/1", "64:3/4", "65:1/1")))
+  expect tune_to_abc(tune) fails PartProblem { part: 1, ending: none, flaw: :not_whole_bars }
+  expect refusal(tune)
+    == "in parts[1], the repeat, with any first ending, isn't a whole number of bars long"
+
+  // This one ends on a bar line, but didn't start on one.
+  expect tune_to_abc(with_pickup(4, tune_of([repeated("60:3/4")]))) fails PartProblem {
+    part: 0,
+    flaw: :not_whole_bars,
+    ..,
+  }
+}
+
+test "endings that don't start on a bar line are refused" {
+  tune = after_a_bar(with_endings("62:1/2", "64:1/2", "65:1/2"))
+  expect tune_to_abc(tune) fails PartProblem { part: 1, ending: none, flaw: :endings_in_mid_bar }
+  expect refusal(tune) == "in parts[1], the endings don't start on a bar line"
+}
+
+test "a flaw in an ending names it, and the index there" {
+  tune = after_a_bar(with_endings("62:1/1", "64:1/1", "65:1/4 67:1/20"))
+  expect tune_to_abc(tune) fails PartProblem {
+    part: 1,
+    ending: some(:second),
+    flaw: :bad_duration(bad),
+  } and bad.index == 1
+
+  expect refusal(after_a_bar(with_endings("62:1/1", "-1:1/1", "65:1/1")))
+    == "in the first ending of parts[1], the pitch -1 of notes[0] isn't from 0 to 127"
+  expect refusal(after_a_bar(with_endings("62:1/1", "", "65:1/1")))
+    == "in the first ending of parts[1], there are no notes or rests"
+  expect refusal(after_a_bar(with_endings("62:1/1", "64:1/1", "")))
+    == "in the second ending of parts[1], there are no notes or rests"
+  expect refusal(after_a_bar(each(repeated(""), with_endings("", "64:1/1", "65:1/1"))))
+    == "in parts[1], there are no notes or rests"
 }
