@@ -96,7 +96,7 @@ pub spec fn follows_key(letter: Letter, pitch: Int, signature: Signature) -> Boo
 }
 
 // Spells a pitch. `next` is the next different pitch in the melody.
-pub fn spell(pitch: Pitch, next: Pitch?, signature: Signature, mode: Mode) -> Spelling {
+pub fn spell(pitch: Pitch, next: Int?, signature: Signature, mode: Mode) -> Spelling {
   claim pitch_of(result.letter, result.alteration, result.octave) == pitch
   claim follows_key(result.letter, pitch, signature)
   claim every letter: Letter {
@@ -114,7 +114,7 @@ pub fn spell(pitch: Pitch, next: Pitch?, signature: Signature, mode: Mode) -> Sp
 }
 
 // Whether a note outside the key is the scale note below it raised, and not the one above lowered.
-fn prefers_raised(lowered: Int, pitch: Pitch, next: Pitch?, mode: Mode) -> Bool {
+fn prefers_raised(lowered: Int, pitch: Pitch, next: Int?, mode: Mode) -> Bool {
   // These would be a lowered fifth, tonic or fourth. They're heard as the raised fourth, as a minor
   // key's leading note and as its major third, whichever way they move.
   if lowered < mode.tonic - 5 { return true }

@@ -4,7 +4,7 @@ import ./bars { Ending }
 import ./keys { Key, Signature }
 import ./melody { BadDuration, BadPitch, Note, Problem }
 import ./meter { Grid, Meter, Point }
-import ./score { Passage, WrittenBar }
+import ./score { Ahead, Passage, WrittenBar }
 import ./ticks
 import ./tune as tunes { Part, PartProblem, Tune, WhichEnding }
 
@@ -22,21 +22,21 @@ pub data WrittenPart {
 data Setting { key: Key, meter: Meter, position: Point }
 
 // Writes a tune's parts, one at a time and in order. `beats` counts those so far, in 384ths.
-pub type Writer { setting: Setting, beats: i128, max_beats: Size }
+pub type Writer { setting: Setting, beats: i128, max_beats: Size, aheads: List<Aheads> }
 
 pub fn Writer.new(tune: Tune, max_beats: Size) -> Writer fails Problem | PartProblem {
   opening = tunes.opening_of(tune)
   grid = grid_of(opening.meter, 0)
   position = score.start_of(tune.pickup, grid.length) catch flaw { fail Problem.bad_pickup(flaw) }
   setting = Setting { key: opening.key, meter: opening.meter, position }
-  Writer { setting, beats: 0, max_beats }
+  Writer { setting, beats: 0, max_beats, aheads: look_ahead(tune.parts) }
 }
 
 pub fn Writer.write(edit self, tune: Tune, index: Size) -> WrittenPart fails Problem | PartProblem {
-  require index < tune.parts.size
+  require index < tune.parts.size == @aheads.size
 
   part = tune.parts[index]
-  checked = check(part, index, @setting)
+  checked = check(part, index, @setting, @aheads[index])
   @beats += checked.length() * checked.after.meter.unit
   if @beats > i128(@max_beats) * ticks.whole { fail Problem.too_many_beats(@max_beats) }
 
@@ -54,6 +54,27 @@ pub fn Writer.write(edit self, tune: Tune, index: Size) -> WrittenPart fails Pro
     body,
     endings,
   }
+}
+
+// Where the music goes after a part's notes and after each ending, the first time they're played.
+data Aheads { body: Ahead, first: Ahead = Ahead {}, second: Ahead = Ahead {} }
+
+fn look_ahead(parts: [Part]) -> List<Aheads> {
+  var found = List.filled(parts.size, Aheads { body: Ahead {} }), after = Ahead {}
+  for index, part in reverse parts {
+    found[index] = match part.repeat {
+      :once => Aheads { body: after }
+      :twice => Aheads { body: after.from_start_of(part.notes) }
+      :with_endings(endings) => {
+        first = after.from_start_of(endings.second).from_start_of(part.notes)
+        Aheads { body: first.from_start_of(endings.first), first, second: after }
+      }
+    }
+
+    after = found[index].body.from_start_of(part.notes)
+  }
+
+  found
 }
 
 data CheckedPart { grid: Grid, body: Passage, endings: (Passage, Passage)?, after: Setting }
@@ -74,14 +95,15 @@ fn CheckedPart.write(
   (@body.write(@grid, :partial_bar), endings)
 }
 
-fn check(part: Part, index: Size, before: Setting) -> CheckedPart fails PartProblem {
+fn check(part: Part, index: Size, before: Setting, aheads: Aheads) -> CheckedPart
+    fails PartProblem {
   (key, meter) = (part.key else before.key, part.meter else before.meter)
   grid = grid_of(meter, index)
   if before.position > 0 and not meter.is_same_as(before.meter) {
     fail PartProblem { part: index, flaw: :meter_change_in_mid_bar }
   }
 
-  body = passage_of(part.notes, before.position, key, index, none)
+  body = passage_of(part.notes, before.position, key, aheads.body, index, none)
   :with_endings(endings) = part.repeat else {
     position = end_of(body, grid)
     if part.repeat is :twice and position != body.start {
@@ -92,9 +114,9 @@ fn check(part: Part, index: Size, before: Setting) -> CheckedPart fails PartProb
   }
 
   if end_of(body, grid) > 0 { fail PartProblem { part: index, flaw: :endings_in_mid_bar } }
-  first = passage_of(endings.first, 0, key, index, :first)
+  first = passage_of(endings.first, 0, key, aheads.first, index, :first)
   if end_of(first, grid) != body.start { fail PartProblem { part: index, flaw: :not_whole_bars } }
-  second = passage_of(endings.second, 0, key, index, :second)
+  second = passage_of(endings.second, 0, key, aheads.second, index, :second)
   after = Setting { key, meter, position: end_of(second, grid) }
   CheckedPart { grid, body, endings: (first, second), after }
 }
@@ -104,11 +126,17 @@ fn grid_of(meter: Meter, index: Size) -> Grid fails PartProblem {
 }
 
 // `part` and `ending` say where the notes are, for a problem to name.
-fn passage_of(notes: [Note], start: Point, key: Key, part: Size, ending: WhichEnding?) -> Passage
-    fails PartProblem {
+fn passage_of(
+  notes: [Note],
+  start: Point,
+  key: Key,
+  ahead: Ahead,
+  part: Size,
+  ending: WhichEnding?,
+) -> Passage fails PartProblem {
   signature = key.signature() else fail PartProblem { part, flaw: :no_key_signature }
   if notes.is_empty() { fail PartProblem { part, ending, flaw: :empty } }
-  score.check(notes, start, signature, key.mode) catch bad {
+  score.check(notes, start, signature, key.mode, ahead) catch bad {
     match bad {
       BadDuration(duration) => fail PartProblem { part, ending, flaw: :bad_duration(duration) }
       BadPitch(pitch) => fail PartProblem { part, ending, flaw: :bad_pitch(pitch) }

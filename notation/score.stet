@@ -109,12 +109,17 @@ pub type Passage {
   claim @spellings.size == @notes.size
     and every at, entry in @spellings { is_right(entry, @notes[at], @signature) }
 
-pub fn check(notes: [Note], start: Point, signature: Signature, mode: Mode) -> Passage
-    fails BadDuration | BadPitch {
+pub fn check(
+  notes: [Note],
+  start: Point,
+  signature: Signature,
+  mode: Mode,
+  ahead: Ahead = Ahead {},
+) -> Passage fails BadDuration | BadPitch {
   proved require ticks.is_on_grid(start)
 
   sounds = sounds_of(notes, start)
-  spellings = spell_all(notes, signature, mode)
+  spellings = spell_all(notes, signature, mode, ahead)
   length = sounds.sum(sound => sound.length)
   Passage { notes: proof_only(notes), signature, start, length, sounds, spellings }
 }
@@ -237,8 +242,30 @@ spec fn is_right(entry: Spelling?, note: Note, signature: Signature) -> Bool {
     and keys.follows_key(spelling.letter, pitch, signature)
 }
 
-// Returns each note's spelling, or none for a rest.
-fn spell_all(notes: [Note], signature: Signature, mode: Mode) -> List<Spelling?> fails BadPitch {
+// Where the music goes from some point: the first pitch, and the next one that's different.
+pub data Ahead { first: Int? = none, next: Int? = none }
+
+fn Ahead.from_pitch(self, pitch: Int) -> Ahead {
+  if @first == pitch { self } else { Ahead { first: pitch, next: @first } }
+}
+
+// What's ahead at the start of these notes, if this is what's ahead at their end.
+pub fn Ahead.from_start_of(self, notes: [Note]) -> Ahead {
+  var ahead = self
+  for note in reverse notes {
+    if note.pitch is some(pitch) { ahead = ahead.from_pitch(pitch) }
+  }
+
+  ahead
+}
+
+// Returns each note's spelling, or none for a rest. `after` is what's ahead at their end.
+fn spell_all(
+  notes: [Note],
+  signature: Signature,
+  mode: Mode,
+  after: Ahead = Ahead {},
+) -> List<Spelling?> fails BadPitch {
   claim if succeeds {
     result.size == notes.size
       and every at, entry in result { is_right(entry, notes[at], signature) }
@@ -259,12 +286,11 @@ fn spell_all(notes: [Note], signature: Signature, mode: Mode) -> List<Spelling?>
 
   // A spelling depends on where the melody goes next, past any rests and repeats of the note.
   var spellings = List<Spelling?>.filled(notes.size, none)
-  var following: Pitch? = none, next: Pitch? = none
+  var ahead = after
   for index, entry in reverse pitches {
     pitch = entry else continue
-    if following != pitch { next = following }
-    following = pitch
-    spellings[index] = keys.spell(pitch, next, signature, mode)
+    ahead = ahead.from_pitch(pitch)
+    spellings[index] = keys.spell(pitch, ahead.next, signature, mode)
   }
 
   spellings

@@ -261,3 +261,18 @@ test "a flaw in an ending names it, and the index there" {
   expect refusal(after_a_bar(each(repeated(""), with_endings("", "64:1/1", "65:1/1"))))
     == "in parts[1], there are no notes or rests"
 }
+
+test "a name goes by the pitch that follows the first time that the note is played" {
+  expect music(tune_of([repeated("64:1/4 63:1/4"), plain("62:1/2")])) == ["|: E2 ^D2 :|", "D4 |]"]
+  expect music(tune_of([plain("64:1/4 63:1/4"), plain("62:1/2")])) == ["E2 _E2 ||", "D4 |]"]
+
+  // The notes lead to the first ending, that leads back, and the second leads on.
+  part = with_endings("62:1/4 61:1/4", "60:1/4 63:1/4", "62:1/4 63:1/4")
+  expect music(tune_of([part, plain("64:1/2")]))
+    == ["|: D2 _D2 | [1 C2 _E2 :| [2 D2 ^D2 ||", "E4 |]"]
+}
+
+test "a name looks past repeats, endings and parts that have no other pitch" {
+  parts = [with_endings("63:1/2", "r:1/2", "63:1/2"), repeated("r:1/2"), plain("64:1/2")]
+  expect music(tune_of(parts)) == ["|: ^D4 | [1 z4 :| [2 ^D4 ||", "|: z4 :|", "E4 |]"]
+}
