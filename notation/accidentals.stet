@@ -83,43 +83,59 @@ spec fn follow_key(spellings: [Spelling?], signature: Signature) -> Bool {
   }
 }
 
+// The accidentals that a reader has in force, after reading `heads` from a bar line on.
+pub type InForce {
+  pub readonly heads: ProofOnly<List<Head?>>,
+  by_letter: Map<Letter, Alteration>,
+  by_octave: Map<(Letter, Int), Alteration>,
+}
+
+pub fn InForce.new() -> InForce {
+  InForce { heads: proof_only([]), by_letter: Map(), by_octave: Map() }
+}
+
+pub fn InForce.add(edit self, entry: Head?) {
+  @heads = proof_only(@heads + [entry])
+  if entry is some(head) and head.accidental is some(accidental) {
+    @by_letter[head.letter] = accidental
+    @by_octave[(head.letter, head.octave)] = accidental
+  }
+}
+
+// Whether a note would be read right without an accidental, however far those reach.
+fn InForce.implies(self, spelling: Spelling, signature: Signature) -> Bool {
+  Spelling { letter, alteration, octave } = spelling
+  usual = keys.alteration_in(signature, letter)
+  (@by_letter.get(letter) else usual) == alteration
+    and (@by_octave.get((letter, octave)) else usual) == alteration
+}
+
 // Returns the head for each spelling in one bar. A rest is none in both lists.
 //
 // A note that's tied over a bar line gets its accidental again, since readers disagree on whether a
-// tie carries one.
-pub fn mark(spellings: [Spelling?], signature: Signature) -> List<Head?> {
+// tie carries one. They also disagree on whether a sign in mid-bar cancels accidentals. If these
+// notes follow one, `carried` has what's in force there on each pass, for those who think not.
+pub fn mark(spellings: [Spelling?], signature: Signature, carried: [InForce] = []) -> List<Head?> {
   claim result.size == spellings.size
   claim every at, spelling in spellings { last_reads_as(result[..at + 1], spelling, signature) }
   claim if follow_key(spellings, signature) { is_well_spelled(result, signature) }
 
-  var heads = List<Head?>()
-  var by_letter = Map<Letter, Alteration>(), by_octave = Map<(Letter, Int), Alteration>()
-  for done, spelling in spellings {
+  var heads = List<Head?>(), own = InForce.new(), others = copy carried
+  for done, entry in spellings {
     invariant heads.size == done
     invariant every at in 0..done { last_reads_as(heads[..at + 1], spellings[at], signature) }
     invariant every at in 0..done { last_is_sparing(heads[..at + 1], signature) }
-    invariant every name: Letter {
-      every number: Int {
-        in_key = keys.alteration_in(signature, name)
-        in_force(heads, name, number, signature, :every_octave) == (by_letter.get(name) else in_key)
-          and in_force(heads, name, number, signature, :same_octave)
-            == (by_octave.get((name, number)) else in_key)
-      }
-    }
 
-    Spelling { letter, alteration, octave } = spelling else {
-      heads.push(none)
-      continue
-    }
+    head = entry.map(spelling => {
+      Spelling { letter, alteration, octave } = spelling
+      is_implied =
+        own.implies(spelling, signature) and others.all(other => other.implies(spelling, signature))
+      Head { letter, octave, accidental: if is_implied { none } else { alteration } }
+    })
 
-    usual = keys.alteration_in(signature, letter)
-    is_implied = (by_letter.get(letter) else usual) == alteration
-      and (by_octave.get((letter, octave)) else usual) == alteration
-    heads.push(Head { letter, octave, accidental: if is_implied { none } else { alteration } })
-    if not is_implied {
-      by_letter[letter] = alteration
-      by_octave[(letter, octave)] = alteration
-    }
+    heads.push(head)
+    own.add(head)
+    for edit other in others { other.add(head) }
   }
 
   heads

@@ -1,5 +1,6 @@
 // Checks each part of a tune where the one before it stopped, and decides how it's written.
 
+import ./accidentals { InForce }
 import ./bars { Ending }
 import ./keys { Key, Signature }
 import ./melody { BadDuration, BadPitch, Note, Problem }
@@ -22,14 +23,21 @@ pub data WrittenPart {
 data Setting { key: Key, meter: Meter, position: Point }
 
 // Writes a tune's parts, one at a time and in order. `beats` counts those so far, in 384ths.
-pub type Writer { setting: Setting, beats: i128, max_beats: Size, aheads: List<Aheads> }
+// `carried` is what's in force in the last one's last bar, if that isn't over.
+pub type Writer {
+  setting: Setting,
+  carried: InForce,
+  beats: i128,
+  max_beats: Size,
+  aheads: List<Aheads>,
+}
 
 pub fn Writer.new(tune: Tune, max_beats: Size) -> Writer fails Problem | PartProblem {
   opening = tunes.opening_of(tune)
   grid = grid_of(opening.meter, 0)
   position = score.start_of(tune.pickup, grid.length) catch flaw { fail Problem.bad_pickup(flaw) }
   setting = Setting { key: opening.key, meter: opening.meter, position }
-  Writer { setting, beats: 0, max_beats, aheads: look_ahead(tune.parts) }
+  Writer { setting, carried: InForce.new(), beats: 0, max_beats, aheads: look_ahead(tune.parts) }
 }
 
 pub fn Writer.write(edit self, tune: Tune, index: Size) -> WrittenPart fails Problem | PartProblem {
@@ -42,7 +50,7 @@ pub fn Writer.write(edit self, tune: Tune, index: Size) -> WrittenPart fails Pro
 
   // Only the tune's last bar is filled, and not if a repeat sign ends it.
   is_last = index == tune.parts.size - 1 and part.repeat is not :twice
-  (body, endings) = checked.write(if is_last { tune.ending } else { :partial_bar })
+  (body, endings) = checked.write(if is_last { tune.ending } else { :partial_bar }, edit @carried)
 
   (before, after) = (replace(edit @setting, checked.after), checked.after)
   is_new_meter = after.meter.beats != before.meter.beats or after.meter.unit != before.meter.unit
@@ -50,7 +58,7 @@ pub fn Writer.write(edit self, tune: Tune, index: Size) -> WrittenPart fails Pro
     new_meter: if is_new_meter { after.meter } else { none },
     new_key: if after.key != before.key { after.key } else { none },
     grid: checked.grid,
-    is_repeated: part.repeat is not :once,
+    is_repeated: checked.is_repeated,
     body,
     endings,
   }
@@ -77,7 +85,13 @@ fn look_ahead(parts: [Part]) -> List<Aheads> {
   found
 }
 
-data CheckedPart { grid: Grid, body: Passage, endings: (Passage, Passage)?, after: Setting }
+data CheckedPart {
+  grid: Grid,
+  is_repeated: Bool,
+  body: Passage,
+  endings: (Passage, Passage)?,
+  after: Setting,
+}
 
 // The ticks that are written, each counted once.
 fn CheckedPart.length(self) -> i128 {
@@ -85,14 +99,36 @@ fn CheckedPart.length(self) -> i128 {
   i128(@body.length) + first.length + second.length
 }
 
-// Returns the bars of the body and of any endings. `ending` is for the part's last bar.
+// Returns the bars of the body and of any endings, and moves `carried` past them. `ending` is for
+// the part's last bar.
 fn CheckedPart.write(
   self,
   ending: Ending,
+  edit carried: InForce,
 ) -> (List<WrittenBar>, (List<WrittenBar>, List<WrittenBar>)?) {
-  (first, second) = @endings else return (@body.write(@grid, ending), none)
-  endings = (first.write(@grid, :partial_bar), second.write(@grid, ending))
-  (@body.write(@grid, :partial_bar), endings)
+  var body = @body.write(@grid, if @endings is none { ending } else { :partial_bar })
+  if @endings is some((first, second)) {
+    endings = (first.write(@grid, :partial_bar), second.write(@grid, ending))
+    @body.mark_opening(edit body, [carried, carried_past(endings.0, end_of(first, @grid))])
+    carried = carried_past(endings.1, @after.position)
+    return (body, endings)
+  }
+
+  // A repeat that starts in mid-bar ends in a later bar, which marking the first doesn't change.
+  again = if @is_repeated { carried_past(body, @after.position) } else { carried }
+  @body.mark_opening(edit body, [carried, again])
+  carried = carried_past(body, @after.position, carried)
+  (body, none)
+}
+
+// What's in force after bars that stop at `end`, if `before` was carried into the first of them.
+fn carried_past(written: [WrittenBar], end: Point, before: InForce = InForce.new()) -> InForce {
+  require not written.is_empty()
+
+  if end == 0 { return InForce.new() }
+  var carried = if written.size == 1 { before } else { InForce.new() }
+  for head in written[written.size - 1].heads { carried.add(head) }
+  carried
 }
 
 fn check(part: Part, index: Size, before: Setting, aheads: Aheads) -> CheckedPart
@@ -103,14 +139,21 @@ fn check(part: Part, index: Size, before: Setting, aheads: Aheads) -> CheckedPar
     fail PartProblem { part: index, flaw: :meter_change_in_mid_bar }
   }
 
+  is_repeated = part.repeat is not :once
   body = passage_of(part.notes, before.position, key, aheads.body, index, none)
   :with_endings(endings) = part.repeat else {
     position = end_of(body, grid)
-    if part.repeat is :twice and position != body.start {
+    if is_repeated and position != body.start {
       fail PartProblem { part: index, flaw: :not_whole_bars }
     }
 
-    return CheckedPart { grid, body, endings: none, after: Setting { key, meter, position } }
+    return CheckedPart {
+      grid,
+      is_repeated,
+      body,
+      endings: none,
+      after: Setting { key, meter, position },
+    }
   }
 
   if end_of(body, grid) > 0 { fail PartProblem { part: index, flaw: :endings_in_mid_bar } }
@@ -118,7 +161,7 @@ fn check(part: Part, index: Size, before: Setting, aheads: Aheads) -> CheckedPar
   if end_of(first, grid) != body.start { fail PartProblem { part: index, flaw: :not_whole_bars } }
   second = passage_of(endings.second, 0, key, aheads.second, index, :second)
   after = Setting { key, meter, position: end_of(second, grid) }
-  CheckedPart { grid, body, endings: (first, second), after }
+  CheckedPart { grid, is_repeated, body, endings: (first, second), after }
 }
 
 fn grid_of(meter: Meter, index: Size) -> Grid fails PartProblem {

@@ -1,6 +1,6 @@
 // Checks a melody, and makes every decision about how it's written.
 
-import ./accidentals { Head }
+import ./accidentals { Head, InForce }
 import ./bars { Bar, Ending, Sound }
 import ./keys { Mode, Pitch, Signature, Spelling }
 import ./melody { BadDuration, BadPitch, Melody, Note, Problem }
@@ -145,6 +145,14 @@ pub fn Passage.write(self, grid: Grid, ending: Ending) -> List<WrittenBar> {
   }
 
   written
+}
+
+// Marks the first of a passage's bars again, now that what's carried into it is known.
+pub fn Passage.mark_opening(self, edit written: List<WrittenBar>, carried: [InForce]) {
+  require not written.is_empty()
+
+  written[0].heads =
+    accidentals.mark(spellings_of(written[0].pieces, @spellings), @signature, carried)
 }
 
 // Returns each piece's spelling, or none for a rest. `by_note` has one for each note of the melody.

@@ -276,3 +276,28 @@ test "a name looks past repeats, endings and parts that have no other pitch" {
   parts = [with_endings("63:1/2", "r:1/2", "63:1/2"), repeated("r:1/2"), plain("64:1/2")]
   expect music(tune_of(parts)) == ["|: ^D4 | [1 z4 :| [2 ^D4 ||", "|: z4 :|", "E4 |]"]
 }
+
+test "an accidental is written for a reader who carries one past a sign, and for one who doesn't" {
+  first = repeated("65:1/4 67:1/2 66:1/4")
+  expect music(with_pickup(4, tune_of([first, plain("66:1/4 67:1/2")])))
+    == ["|: =F2 | G4 | ^F2 :|", "^F2 | G4 |]"]
+  expect music(with_pickup(4, tune_of([first, plain("65:1/4 67:1/2")])))
+    == ["|: =F2 | G4 | ^F2 :|", "=F2 | G4 |]"]
+}
+
+test "a first ending's accidentals are carried back to the repeat, and not into the second" {
+  part = with_endings("65:1/4 67:1/2", "66:1/4", "65:1/4")
+  expect music(with_pickup(4, tune_of([part, plain("65:1/4")])))
+    == ["|: =F2 | G4 | [1 ^F2 :| [2 F2 ||", "F2 |]"]
+}
+
+test "an accidental is carried past several signs and into a new key, but not past a bar line" {
+  parts = [plain("66:1/8"), plain("60:1/8"), in_key(Key(:f), plain("77:1/8 65:1/8 65:1/2"))]
+  expect music(tune_of(parts)) == ["^F ||", "C ||", "K:F", "=f=F | F4 |]"]
+  expect music(tune_of([plain("66:1/2"), plain("65:1/2")])) == ["^F4 ||", "F4 |]"]
+}
+
+test "an old key's signature isn't carried past a sign" {
+  expect music(tune_of([plain("66:1/4"), in_key(Key(:c), plain("65:1/4"))], key: Key(:g)))
+    == ["F2 ||", "K:C", "F2 |]"]
+}
