@@ -6,13 +6,13 @@ import ./beat
 import ./reader { Symbol, Tune, is_one_symbol, read_tune, whole }
 import ./spelling
 
-data Heard { pitch: Int, start: Int, length: Int }
+pub data Heard { pitch: Int, start: Int, length: Int }
 
-fn length_of(fraction: Fraction) -> Int { whole * fraction.numerator / fraction.denominator }
+pub fn length_of(fraction: Fraction) -> Int { whole * fraction.numerator / fraction.denominator }
 
-fn notes_given(melody: Melody) -> List<Heard> {
+pub fn notes_given(notes: [Note]) -> List<Heard> {
   var heard = List<Heard>(), start = 0
-  for note in melody.notes {
+  for note in notes {
     length = length_of(note.duration)
     if note.pitch is some(pitch) { heard.push(Heard { pitch, start, length }) }
     start += length
@@ -21,7 +21,7 @@ fn notes_given(melody: Melody) -> List<Heard> {
   heard
 }
 
-fn notes_read(tune: Tune) -> List<Heard> {
+pub fn notes_read(tune: Tune) -> List<Heard> {
   var heard = List<Heard>(), is_tied = false
   for symbol in tune.bars.flat_map(bar => bar) {
     if is_tied {
@@ -81,35 +81,39 @@ fn check_lines(text: Str, has_pickup: Bool) {
 fn check(melody: Melody) {
   text = to_abc(melody)
   (tune, spread) = (read_tune(text, false), read_tune(text, true))
-  given = notes_given(melody)
+  given = notes_given(melody.notes)
   expect notes_read(tune) == given
   expect notes_read(spread) == given
   expect tune.bar_length * melody.meter.unit == whole * melody.meter.beats
   expect tune.bars.map(bar => bar.sum(symbol => symbol.length)) == bar_lengths(melody)
 
   check_lines(text, 0 < length_of(melody.pickup) < tune.bar_length)
-
-  offset = tune.bar_length - length_of(melody.pickup)
-  for symbol in tune.bars.flat_map(bar => bar) {
-    expect is_one_symbol(symbol.written)
-    expect shows_the_beat(symbol, offset + symbol.start, whole / melody.meter.unit)
-  }
-
-  for bar in beat.place(tune, length_of(melody.pickup)) {
-    beat.check_splits(bar, melody.meter)
-    beat.check_triplet_ties(bar, melody.meter)
-    beat.check_beams(bar, melody.meter)
-  }
-
+  check_beats(tune, length_of(melody.pickup), melody.meter)
   spelling.check_names(tune)
   spelling.check_accidentals(tune, spread)
 }
 
+pub fn check_beats(tune: Tune, pickup: Int, meter: Meter) {
+  offset = tune.bar_length - pickup - (tune.bars.first()?.first()?.start else 0)
+  for symbol in tune.bars.flat_map(bar => bar) {
+    expect is_one_symbol(symbol.written)
+    expect shows_the_beat(symbol, offset + symbol.start, whole / meter.unit)
+  }
+
+  for bar in beat.place(tune, pickup) {
+    beat.check_splits(bar, meter)
+    beat.check_triplet_ties(bar, meter)
+    beat.check_beams(bar, meter)
+  }
+}
+
 // Whether a point can be reached by 128ths, or by triplet 128ths.
-fn is_on_grid(position: Int) -> Bool { position * 128 % whole == 0 or position * 192 % whole == 0 }
+pub fn is_on_grid(position: Int) -> Bool {
+  position * 128 % whole == 0 or position * 192 % whole == 0
+}
 
 // Each melody draws its durations from one of these.
-const denominators: List<List<Int>> = [
+pub const denominators: List<List<Int>> = [
   [1, 2, 4, 8, 16],
   [4, 8, 12],
   [3, 6, 12, 24],
@@ -117,7 +121,7 @@ const denominators: List<List<Int>> = [
   [2, 16, 64, 96, 128, 192],
 ]
 
-fn random_key(edit rng: random.Rng) -> Key {
+pub fn random_key(edit rng: random.Rng) -> Key {
   // A mode's fifteen signatures have neighboring tonics.
   (mode, first) = [
     (Mode.lydian, 0),
@@ -132,7 +136,7 @@ fn random_key(edit rng: random.Rng) -> Key {
   Key(Tonic.all[first + rng.below(15)], mode)
 }
 
-fn random_meter(edit rng: random.Rng) -> Meter {
+pub fn random_meter(edit rng: random.Rng) -> Meter {
   unit = [1, 2, 4, 4, 4, 8, 8, 8, 16, 32, 64][rng.below(11)]
   if rng.below(4) > 0 {
     return Meter(1 + rng.below(if rng.below(2) == 0 { 6 } else { 25 }), unit)

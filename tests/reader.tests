@@ -35,7 +35,7 @@ pub fn is_one_symbol(written: Int) -> Bool {
 }
 
 // Reads a K: field, by building the mode's scale on its tonic.
-fn scale_of(field: Str) -> List<Name> {
+pub fn scale_of(field: Str) -> List<Name> {
   letter = "CDEFGAB".find(field[0]) else panic("bad key {field}")
   sign = match field.get(1) {
     some('#') => 1
@@ -82,30 +82,45 @@ fn Scanner.accidental(edit self) -> Int? {
   none
 }
 
+// Reads an M: field.
+pub fn bar_length_of(field: Str) -> Int {
+  [beats, unit] = field.split('/').filter_map(part => part.to_int()) else panic("bad M:")
+  whole * beats / unit
+}
+
+// The accidentals that have been written in a bar, by their letter and octave.
+pub type InForce = Map<(Int, Int), Int>
+
 // `spreads` says whether an accidental applies to every octave of its letter.
 pub fn read_tune(text: Str, spreads: Bool) -> Tune {
   lines = text.lines()
-  [beats, unit] = lines[2][2..].split('/').filter_map(part => part.to_int()) else panic("bad M:")
   if lines[3] != "L:1/8" { panic("bad L:") }
   scale = scale_of(lines[4][2..])
-  key = scale.sorted_by(name => name.letter).map(name => name.alteration)
 
   var bars = List<List<Symbol>>(), start = 0
   if lines.size > 5 {
     body = lines[5..].join(" ")
     for bar in (body.strip_suffix("|]") else panic("no final bar line")).split('|') {
-      symbols = read_bar(bar, start, key, spreads)
+      var in_force = InForce()
+      symbols = read_bar(bar, start, scale, spreads, edit in_force)
       start += symbols.sum(symbol => symbol.length)
       bars.push(symbols)
     }
   }
 
-  Tune { bar_length: whole * beats / unit, scale, bars }
+  Tune { bar_length: bar_length_of(lines[2][2..]), scale, bars }
 }
 
-fn read_bar(text: Str, bar_start: Int, key: [Int], spreads: Bool) -> List<Symbol> {
+pub fn read_bar(
+  text: Str,
+  bar_start: Int,
+  scale: [Name],
+  spreads: Bool,
+  edit in_force: InForce,
+) -> List<Symbol> {
+  key = scale.sorted_by(name => name.letter).map(name => name.alteration)
   var scanner = Scanner { text }, symbols = List<Symbol>(), start = bar_start
-  var in_force = Map<(Int, Int), Int>(), left_in_triplet = 0
+  var left_in_triplet = 0
   while scanner.at < text.size {
     if scanner.accept(" ") { continue }
     follows_space = scanner.at == 0 or text[scanner.at - 1] == ' '
@@ -132,7 +147,7 @@ fn read_bar(text: Str, bar_start: Int, key: [Int], spreads: Bool) -> List<Symbol
       scope = (letter, if spreads { 0 } else { octave })
       implied = in_force.get(scope) else key[letter]
       alteration = accidental else implied
-      in_force[scope] = alteration
+      if accidental is not none { in_force[scope] = alteration }
       needs_accidental = alteration != implied
       name = Name { letter, alteration }
       pitch = 60 + 12 * octave + semitones[letter] + alteration

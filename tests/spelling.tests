@@ -22,7 +22,7 @@ fn major_degree(scale: [Name], degree: Int) -> Int {
   panic("not a mode of the major scale")
 }
 
-fn name_of(pitch: Int, next: Int?, scale: [Name]) -> Name {
+pub fn name_of(pitch: Int, next: Int?, scale: [Name]) -> Name {
   if scale.first_where(name => (name.above_c() - pitch) % 12 == 0) is some(name) { return name }
 
   degree = scale.find_where(name => (name.above_c() - pitch - 1) % 12 == 0)
