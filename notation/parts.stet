@@ -122,7 +122,11 @@ fn CheckedPart.write(
 }
 
 // What's in force after bars that stop at `end`, if `before` was carried into the first of them.
-fn carried_past(written: [WrittenBar], end: Point, before: InForce = InForce.new()) -> InForce {
+fn carried_past(
+  written: [WrittenBar],
+  end: Point,
+  take before: InForce = InForce.new(),
+) -> InForce {
   require not written.is_empty()
 
   if end == 0 { return InForce.new() }

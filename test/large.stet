@@ -1,12 +1,27 @@
-// Writes a very long melody, a very long note and very crowded bars, in the built package.
+// Writes a very long melody, a very long note, very crowded bars and very many parts, in the built
+// package.
 
-import music_text { Fraction, Key, Melody, Meter, Note, default_max_beats, to_abc }
+import music_text {
+  Endings, Fraction, Key, Melody, Meter, Note, Part, Tune, default_max_beats, to_abc, tune_to_abc,
+}
 
 fn check(name: Str, take notes: List<Note>, take meter: Meter, bar_count: Int) {
   started = Clock.monotonic()
   text = to_abc(Melody { notes, key: Key(:e_flat), meter })
   if text.count("|") != bar_count { panic("{name}: the wrong number of bars") }
   Console.print("{name}: {text.size} bytes in {Clock.monotonic() - started}")
+}
+
+fn check_parts(name: Str, take parts: List<Part>, take meter: Meter, line_count: Int) {
+  started = Clock.monotonic()
+  text = tune_to_abc(Tune { parts, key: Key(:e_flat), meter })
+  if text.count("\n") != 5 + line_count { panic("{name}: the wrong number of lines") }
+  Console.print("{name}: {text.size} bytes in {Clock.monotonic() - started}")
+}
+
+// Parts of one note each, in all pitches.
+fn parts_of(count: Size, duration: Fraction) -> List<Part> {
+  run_of(count, duration).map(note => Part { notes: [note] })
 }
 
 fn run_of(count: Size, duration: Fraction) -> List<Note> {
@@ -23,4 +38,17 @@ fn main() {
     default_max_beats,
   )
   check("the most crowded bars", run_of(10 * 255 * 192, Fraction(1, 192)), Meter(255, 1), 10)
+
+  check_parts(
+    "the most parts in each bar",
+    parts_of(10 * 255 * 192, Fraction(1, 192)),
+    Meter(255, 1),
+    10 * 255 * 192,
+  )
+  bar = run_of(1, Fraction(1, 64))
+  repeat = Part { notes: bar, repeat: :with_endings(Endings { first: bar, second: bar }) }
+  count = default_max_beats / 3
+  check_parts("the most endings", List.filled(count, repeat), Meter(1, 64), count)
+  long = Part { notes: run_of(1, Fraction(default_max_beats, 64)), repeat: :twice }
+  check_parts("the longest repeat", [long], Meter(1, 64), default_max_beats / 4)
 }
