@@ -13,6 +13,7 @@ import ./notation/hearing
 import ./notation/keys
 import ./notation/melody
 import ./notation/meter
+import ./notation/part_promises
 import ./notation/promises
 import ./notation/reading
 import ./notation/score
@@ -93,7 +94,7 @@ pub fn to_abc(tune: Melody, max_beats: Size = default_max_beats) -> Text fails P
   // The key's own notes have the key's names, and no accidental is needless.
   claim if succeeds {
     reading.bars_of(result) is some(read) and every bar in read {
-      accidentals.is_well_spelled(hearing.heads_of(bar), promises.sharps_in(tune.key))
+      accidentals.is_well_spelled(hearing.heads_of(bar), promises.sharps_in(tune.key), [])
     }
   }
 
@@ -112,6 +113,14 @@ pub fn to_abc(tune: Melody, max_beats: Size = default_max_beats) -> Text fails P
 // as `to_abc` does.
 pub fn tune_to_abc(tune: Tune, max_beats: Size = default_max_beats) -> Text
     fails Problem | PartProblem {
+  // Every tune that can be written within the limit is, and any other is refused for a fault that
+  // it has.
+  claim succeeds == part_promises.can_be_written(tune, max_beats)
+  claim if fails Problem(problem) { part_promises.has_problem(tune, max_beats, problem) }
+  claim if fails PartProblem(problem) { part_promises.has_part_problem(tune, max_beats, problem) }
+  claim never panics except ["deep recursion"]
+  claim terminates
+
   if tune.parts.is_empty() {
     to_abc(tunes.opening_of(tune))
   } else {

@@ -6,6 +6,7 @@ import ./accidentals { Head }
 import ./keys { Alteration, Key, Letter, Mode, Octave }
 import ./melody { Melody, Problem }
 import ./meter { Grid, Meter }
+import ./part_promises
 import ./parts { Writer, WrittenPart }
 import ./promises
 import ./reading { Reader, Symbol }
@@ -65,8 +66,15 @@ pub fn text(tune: Melody, written: Score) -> Text fails Problem {
 
 // Each part is printed as soon as it's written, so that only one is in memory at a time.
 pub fn tune_text(tune: Tune, max_beats: Size) -> Text fails Problem | PartProblem {
+  proved require tune.parts.size > 0
+  claim succeeds == part_promises.can_be_written(tune, max_beats)
+  claim if fails Problem(problem) { part_promises.has_problem(tune, max_beats, problem) }
+  claim if fails PartProblem(problem) { part_promises.has_part_problem(tune, max_beats, problem) }
+
   var writer = Writer.new(tune, max_beats), out = header(tunes.opening_of(tune))
   for index in 0..tune.parts.size {
+    invariant writer.is_after(tune, index, max_beats)
+
     add_part(edit out, writer.write(tune, index), index == tune.parts.size - 1)
   }
 

@@ -56,10 +56,16 @@ pub spec fn last_is_sparing(heads: [Head?], signature: Signature) -> Bool {
     or in_force(earlier, head.letter, head.octave, signature, :every_octave) != accidental
 }
 
-// Whether a bar has no needless accidental, and the key's own notes have the key's names.
-pub spec fn is_well_spelled(heads: [Head?], signature: Signature) -> Bool {
+spec fn last_is_needed(heads: [Head?], signature: Signature, leads: [List<Head?>]) -> Bool {
+  last_is_sparing(heads, signature)
+    or any lead in leads { last_is_sparing(lead + heads, signature) }
+}
+
+// Whether a bar has no needless accidental, and the key's own notes have the key's names. After a
+// sign in mid-bar, `leads` has the heads that come before it in that bar, on each pass.
+pub spec fn is_well_spelled(heads: [Head?], signature: Signature, leads: [List<Head?>]) -> Bool {
   every at, entry in heads {
-    last_is_sparing(heads[..at + 1], signature)
+    last_is_needed(heads[..at + 1], signature, leads)
       and if entry is some(head) {
         alteration = in_force(heads[..at + 1], head.letter, head.octave, signature, :same_octave)
         keys.follows_key(
@@ -70,6 +76,21 @@ pub spec fn is_well_spelled(heads: [Head?], signature: Signature) -> Bool {
       }
   }
 }
+
+// Whether each note is the same to a reader who carries the accidentals of `lead` past a sign, as
+// to one who doesn't.
+pub spec fn is_unaffected(heads: [Head?], signature: Signature, lead: [Head?]) -> Bool {
+  every at, entry in heads {
+    if entry is some(head) {
+      every reach: Reach {
+        in_force(lead + heads[..at + 1], head.letter, head.octave, signature, reach)
+          == in_force(heads[..at + 1], head.letter, head.octave, signature, reach)
+      }
+    }
+  }
+}
+
+pub spec fn leads_of(carried: [InForce]) -> List<List<Head?>> { carried.map(each => each.heads) }
 
 spec fn follow_key(spellings: [Spelling?], signature: Signature) -> Bool {
   every entry in spellings {
@@ -89,12 +110,25 @@ pub type InForce {
   by_letter: Map<Letter, Alteration>,
   by_octave: Map<(Letter, Int), Alteration>,
 }
+  claim every signature: Signature {
+    every letter: Letter {
+      every octave: Int {
+        in_key = keys.alteration_in(signature, letter)
+        in_force(@heads, letter, octave, signature, :every_octave)
+            == (@by_letter.get(letter) else in_key)
+          and in_force(@heads, letter, octave, signature, :same_octave)
+            == (@by_octave.get((letter, octave)) else in_key)
+      }
+    }
+  }
 
 pub fn InForce.new() -> InForce {
   InForce { heads: proof_only([]), by_letter: Map(), by_octave: Map() }
 }
 
 pub fn InForce.add(edit self, entry: Head?) {
+  claim @heads == old @heads + [entry]
+
   @heads = proof_only(@heads + [entry])
   if entry is some(head) and head.accidental is some(accidental) {
     @by_letter[head.letter] = accidental
@@ -118,20 +152,34 @@ fn InForce.implies(self, spelling: Spelling, signature: Signature) -> Bool {
 pub fn mark(spellings: [Spelling?], signature: Signature, carried: [InForce] = []) -> List<Head?> {
   claim result.size == spellings.size
   claim every at, spelling in spellings { last_reads_as(result[..at + 1], spelling, signature) }
-  claim if follow_key(spellings, signature) { is_well_spelled(result, signature) }
+  claim if follow_key(spellings, signature) {
+    is_well_spelled(result, signature, leads_of(carried))
+  }
+
+  claim every each in carried { is_unaffected(result, signature, each.heads) }
 
   var heads = List<Head?>(), own = InForce.new(), others = copy carried
   for done, entry in spellings {
-    invariant heads.size == done
+    invariant heads.size == done and own.heads == heads and others.size == carried.size
+    invariant every pass, other in others { other.heads == carried[pass].heads + heads }
     invariant every at in 0..done { last_reads_as(heads[..at + 1], spellings[at], signature) }
-    invariant every at in 0..done { last_is_sparing(heads[..at + 1], signature) }
+    invariant every at in 0..done {
+      last_is_needed(heads[..at + 1], signature, leads_of(carried))
+    }
 
-    head = entry.map(spelling => {
-      Spelling { letter, alteration, octave } = spelling
-      is_implied =
-        own.implies(spelling, signature) and others.all(other => other.implies(spelling, signature))
-      Head { letter, octave, accidental: if is_implied { none } else { alteration } }
-    })
+    invariant every each in carried {
+      every at in 0..done {
+        last_reads_as(each.heads + heads[..at + 1], spellings[at], signature)
+      }
+    }
+
+    head = head_for(entry, signature, own, others)
+    spec leads = leads_of(carried)
+    prove every pass, other in others { other.heads + [head] == leads[pass] + (heads + [head]) }
+    prove last_is_needed(heads + [head], signature, leads)
+    prove every each in carried {
+      last_reads_as(each.heads + (heads + [head]), entry, signature)
+    }
 
     heads.push(head)
     own.add(head)
@@ -139,4 +187,17 @@ pub fn mark(spellings: [Spelling?], signature: Signature, carried: [InForce] = [
   }
 
   heads
+}
+
+fn head_for(entry: Spelling?, signature: Signature, own: InForce, others: [InForce]) -> Head? {
+  claim last_reads_as(own.heads + [result], entry, signature)
+  claim every other in others { last_reads_as(other.heads + [result], entry, signature) }
+  claim last_is_sparing(own.heads + [result], signature)
+    or any other in others { last_is_sparing(other.heads + [result], signature) }
+
+  spelling = try entry
+  is_implied =
+    own.implies(spelling, signature) and others.all(other => other.implies(spelling, signature))
+  Spelling { letter, alteration, octave } = spelling
+  Head { letter, octave, accidental: if is_implied { none } else { alteration } }
 }

@@ -1,5 +1,6 @@
 // A meter, and the beats that it divides a bar into.
 
+import ./part_promises
 import ./promises
 import ./ticks
 
@@ -83,6 +84,7 @@ spec fn are_a_bar(sections: [Span], length: Int) -> Bool {
 internal fn Meter.grid(self) -> Grid fails Flaw {
   claim succeeds == promises.is_good_meter(self)
   claim if succeeds { result.length * @unit == @beats * 384 }
+  claim if succeeds { result.length == part_promises.bar_length_of(self) }
 
   if not (1 <= @beats <= 255) { fail :beats }
   if @unit is not 1 | 2 | 4 | 8 | 16 | 32 | 64 { fail :unit }
@@ -106,10 +108,17 @@ internal fn Meter.grid(self) -> Grid fails Flaw {
 
 // Whether two meters have the same bars, in the same groups, whether or not those were spelled out.
 internal fn Meter.is_same_as(self, other: Meter) -> Bool {
+  proved require promises.is_good_meter(self) and promises.is_good_meter(other)
+
   @beats == other.beats and @unit == other.unit and @grouping() == other.grouping()
 }
 
 fn Meter.grouping(self) -> List<Int> {
+  proved require promises.is_good_meter(self)
+  claim result == part_promises.groups_in(self)
+  claim result.sum() == @beats
+  claim every group in result { group is 1 | 2 | 3 | 4 | 6 | 8 | 9 | 12 | 16 | 24 }
+
   if @groups.is_empty() { usual_groups(@beats) } else { @groups }
 }
 

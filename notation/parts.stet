@@ -1,10 +1,14 @@
 // Checks each part of a tune where the one before it stopped, and decides how it's written.
 
+part proofs/parts
+
 import ./accidentals { InForce }
 import ./bars { Ending }
 import ./keys { Key, Signature }
 import ./melody { BadDuration, BadPitch, Note, Problem }
 import ./meter { Grid, Meter, Point }
+import ./part_promises { Progress }
+import ./promises
 import ./score { Ahead, Passage, WrittenBar }
 import ./ticks
 import ./tune as tunes { Part, PartProblem, Tune, WhichEnding }
@@ -22,6 +26,15 @@ pub data WrittenPart {
 // What one part leaves for the next. `position` is how far into a bar it stopped.
 data Setting { key: Key, meter: Meter, position: Point }
 
+spec fn Setting.is_at(self, progress: Progress) -> Bool {
+  @key == progress.key
+    and @meter == progress.meter
+    and @position == progress.position
+    and promises.is_good_meter(@meter)
+    and @position < part_promises.bar_length_of(@meter)
+    and ticks.is_on_grid(@position)
+}
+
 // Writes a tune's parts, one at a time and in order. `beats` counts those so far, in 384ths.
 // `carried` is what's in force in the last one's last bar, if that isn't over.
 pub type Writer {
@@ -32,7 +45,26 @@ pub type Writer {
   aheads: List<Aheads>,
 }
 
+// Whether it has written just the first `count` parts of this tune.
+pub spec fn Writer.is_after(self, tune: Tune, count: Int, max_beats: Int) -> Bool {
+  progress = part_promises.progress_after(tune, count)
+  @setting.is_at(progress)
+    and @beats == progress.beats
+    and 0 <= @beats <= max_beats * 384
+    and @max_beats == max_beats
+    and @aheads.size == tune.parts.size
+    and part_promises.are_good_parts(tune, count, max_beats)
+}
+
 pub fn Writer.new(tune: Tune, max_beats: Size) -> Writer fails Problem | PartProblem {
+  spec first = part_promises.opening_of(tune)
+
+  proved require tune.parts.size > 0
+  claim succeeds == (promises.is_good_meter(first.meter) and promises.is_good_pickup(first))
+  claim if succeeds { result.is_after(tune, 0, max_beats) }
+  claim if fails Problem(problem) { part_promises.has_problem(tune, max_beats, problem) }
+  claim if fails PartProblem(problem) { part_promises.has_part_problem(tune, max_beats, problem) }
+
   opening = tunes.opening_of(tune)
   grid = grid_of(opening.meter, 0)
   position = score.start_of(tune.pickup, grid.length) catch flaw { fail Problem.bad_pickup(flaw) }
@@ -42,6 +74,12 @@ pub fn Writer.new(tune: Tune, max_beats: Size) -> Writer fails Problem | PartPro
 
 pub fn Writer.write(edit self, tune: Tune, index: Size) -> WrittenPart fails Problem | PartProblem {
   require index < tune.parts.size == @aheads.size
+  proved require @is_after(tune, index, @max_beats)
+  claim succeeds == part_promises.are_good_parts(tune, index + 1, @max_beats)
+  claim if succeeds { @is_after(tune, index + 1, old @max_beats) }
+  claim if fails Problem(problem) { part_promises.has_problem(tune, @max_beats, problem) }
+  claim if fails PartProblem(problem) { part_promises.has_part_problem(tune, @max_beats, problem) }
+  claim @max_beats == old @max_beats
 
   part = tune.parts[index]
   checked = check(part, index, @setting, @aheads[index])
@@ -50,7 +88,8 @@ pub fn Writer.write(edit self, tune: Tune, index: Size) -> WrittenPart fails Pro
 
   // Only the tune's last bar is filled, and not if a repeat sign ends it.
   is_last = index == tune.parts.size - 1 and part.repeat is not :twice
-  (body, endings) = checked.write(if is_last { tune.ending } else { :partial_bar }, edit @carried)
+  (body, endings) =
+    checked.write(proof_only(part), if is_last { tune.ending } else { :partial_bar }, edit @carried)
 
   (before, after) = (replace(edit @setting, checked.after), checked.after)
   is_new_meter = after.meter.beats != before.meter.beats or after.meter.unit != before.meter.unit
@@ -68,6 +107,8 @@ pub fn Writer.write(edit self, tune: Tune, index: Size) -> WrittenPart fails Pro
 data Aheads { body: Ahead, first: Ahead = Ahead {}, second: Ahead = Ahead {} }
 
 fn look_ahead(parts: [Part]) -> List<Aheads> {
+  claim result.size == parts.size
+
   var found = List.filled(parts.size, Aheads { body: Ahead {} }), after = Ahead {}
   for index, part in reverse parts {
     found[index] = match part.repeat {
@@ -93,6 +134,34 @@ data CheckedPart {
   after: Setting,
 }
 
+// Whether it holds a part's notes, with each passage starting where the one before it stops.
+spec fn CheckedPart.is_of(self, part: Part, start: Int) -> Bool {
+  @grid.length == part_promises.bar_length_of(@after.meter)
+    and @is_repeated == (part.repeat is not :once)
+    and @holds(@body, part.notes, start)
+    and match (@endings, part.repeat) {
+      (none, :once) => stop_of(@body, @grid) == @after.position
+      (none, :twice) => stop_of(@body, @grid) == @after.position == start
+      (some((first, second)), :with_endings(given)) => @holds(first, given.first, 0)
+        and @holds(second, given.second, 0)
+        and stop_of(@body, @grid) == 0
+        and stop_of(first, @grid) == start
+        and stop_of(second, @grid) == @after.position
+      else => false
+    }
+}
+
+spec fn CheckedPart.holds(self, passage: Passage, notes: [Note], start: Int) -> Bool {
+  passage.notes == notes
+    and passage.length > 0
+    and passage.start == start < @grid.length
+    and passage.signature == promises.sharps_in(@after.key)
+}
+
+spec fn stop_of(passage: Passage, grid: Grid) -> Int {
+  (passage.start + passage.length) % grid.length
+}
+
 // The ticks that are written, each counted once.
 fn CheckedPart.length(self) -> i128 {
   (first, second) = @endings else return @body.length
@@ -103,9 +172,12 @@ fn CheckedPart.length(self) -> i128 {
 // the part's last bar.
 fn CheckedPart.write(
   self,
+  part: ProofOnly<Part>,
   ending: Ending,
   edit carried: InForce,
 ) -> (List<WrittenBar>, (List<WrittenBar>, List<WrittenBar>)?) {
+  proved require @is_of(part, @body.start)
+
   var body = @body.write(@grid, if @endings is none { ending } else { :partial_bar })
   if @endings is some((first, second)) {
     endings = (first.write(@grid, :partial_bar), second.write(@grid, ending))
@@ -137,6 +209,23 @@ fn carried_past(
 
 fn check(part: Part, index: Size, before: Setting, aheads: Aheads) -> CheckedPart
     fails PartProblem {
+  spec progress = Progress {
+    key: before.key,
+    meter: before.meter,
+    position: before.position,
+    beats: 0,
+  }
+
+  proved require before.is_at(progress)
+  claim succeeds == part_promises.is_good_part(part, progress)
+  claim if fails problem {
+    problem.part == index and part_promises.has_flaw(part, progress, problem)
+  }
+
+  claim if succeeds {
+    result.after.is_at(progress.then(part)) and result.is_of(part, before.position)
+  }
+
   (key, meter) = (part.key else before.key, part.meter else before.meter)
   grid = grid_of(meter, index)
   if before.position > 0 and not meter.is_same_as(before.meter) {
@@ -147,6 +236,7 @@ fn check(part: Part, index: Size, before: Setting, aheads: Aheads) -> CheckedPar
   body = passage_of(part.notes, before.position, key, aheads.body, index, none)
   :with_endings(endings) = part.repeat else {
     position = end_of(body, grid)
+    proof comes_round(body.start, body.length, grid.length)
     if is_repeated and position != body.start {
       fail PartProblem { part: index, flaw: :not_whole_bars }
     }
@@ -162,6 +252,8 @@ fn check(part: Part, index: Size, before: Setting, aheads: Aheads) -> CheckedPar
 
   if end_of(body, grid) > 0 { fail PartProblem { part: index, flaw: :endings_in_mid_bar } }
   first = passage_of(endings.first, 0, key, aheads.first, index, :first)
+  proof comes_round(body.start, body.length + first.length, grid.length)
+  proof skips_whole_bars(body.start + body.length, first.length, grid.length)
   if end_of(first, grid) != body.start { fail PartProblem { part: index, flaw: :not_whole_bars } }
   second = passage_of(endings.second, 0, key, aheads.second, index, :second)
   after = Setting { key, meter, position: end_of(second, grid) }
@@ -181,6 +273,16 @@ fn passage_of(
   part: Size,
   ending: WhichEnding?,
 ) -> Passage fails PartProblem {
+  proved require ticks.is_on_grid(start)
+  claim succeeds == (promises.is_good_key(key) and part_promises.are_good_notes(notes, start))
+  claim if succeeds {
+    result.notes == notes and result.start == start and result.signature == promises.sharps_in(key)
+  }
+
+  claim if succeeds {
+    result.length > 0 and ticks.is_on_grid(start + result.length)
+  }
+
   signature = key.signature() else fail PartProblem { part, flaw: :no_key_signature }
   if notes.is_empty() { fail PartProblem { part, ending, flaw: :empty } }
   score.check(notes, start, signature, key.mode, ahead) catch bad {

@@ -55,13 +55,13 @@ pub spec fn is_good_meter(meter: Meter) -> Bool {
 // The key's sharps, or minus its flats.
 pub spec fn sharps_in(key: Key) -> Int { key.tonic.fifths - key.mode.tonic }
 
-spec fn is_good_key(key: Key) -> Bool { -7 <= sharps_in(key) <= 7 }
+pub spec fn is_good_key(key: Key) -> Bool { -7 <= sharps_in(key) <= 7 }
 
 spec fn needs_no_rounding(fraction: Fraction) -> Bool {
   ticks.is_exactly(ticks.count_of(fraction), fraction)
 }
 
-spec fn is_good_pickup(tune: Melody) -> Bool {
+pub spec fn is_good_pickup(tune: Melody) -> Bool {
   length = ticks.count_of(tune.pickup)
   needs_no_rounding(tune.pickup)
     and 0 <= length <= ticks.count_of(full_bar(tune))

@@ -70,7 +70,8 @@ pub fn write(tune: Melody, max_beats: Size) -> Score fails Problem {
 
   claim if succeeds {
     tune.key.signature() is some(signature) and every bar in result.bars {
-      reads_back(bar, tune.notes, signature) and accidentals.is_well_spelled(bar.heads, signature)
+      reads_back(bar, tune.notes, signature)
+        and accidentals.is_well_spelled(bar.heads, signature, [])
     }
   }
 
@@ -103,6 +104,7 @@ pub type Passage {
   spellings: List<Spelling?>,
 }
   claim @length == bars.total(@sounds) == promises.length_of(@notes)
+    and @length <= Int.max_value() - @start
   claim heard(bars.play(timeline.empty(), @sounds), @notes) == promises.given(@notes)
   claim bars.are_writable(@sounds, @start)
   claim every sound in @sounds { has_pitch(@notes, sound.note) }
@@ -117,6 +119,19 @@ pub fn check(
   ahead: Ahead = Ahead {},
 ) -> Passage fails BadDuration | BadPitch {
   proved require ticks.is_on_grid(start)
+  claim succeeds == every index, note in notes {
+    promises.is_good_pitch(note) and promises.is_good_duration(notes, index, start)
+  }
+
+  claim if fails BadDuration(bad) { promises.is_first_bad(bad, notes, start) }
+  claim if fails BadPitch(bad) { promises.is_out_of_range(bad, notes) }
+  claim if succeeds {
+    result.notes == notes and result.start == start and result.signature == signature
+  }
+
+  claim if succeeds and notes.size > 0 {
+    result.length > 0 and ticks.is_on_grid(start + result.length)
+  }
 
   sounds = sounds_of(notes, start)
   spellings = spell_all(notes, signature, mode, ahead)
@@ -124,8 +139,24 @@ pub fn check(
   Passage { notes: proof_only(notes), signature, start, length, sounds, spellings }
 }
 
+// Whether these bars add up, and hold the passage's notes and nothing but any filling.
+pub spec fn Passage.is_written_as(self, written: [WrittenBar], grid: Grid, ending: Ending) -> Bool {
+  heard(play_all(written), @notes) == promises.given(@notes)
+    and bars.is_filled(play_all(written).time, @length, grid.length, ending)
+    and every at, bar in written {
+      from = if at == 0 { @start } else { 0 }
+      end = from + rhythm.total(bar.pieces)
+      may_be_short = at == written.size - 1 and ending == :partial_bar
+      bar.fits(grid)
+        and reads_back(bar, @notes, @signature)
+        and (end == grid.length or may_be_short and from < end < grid.length)
+    }
+}
+
 pub fn Passage.write(self, grid: Grid, ending: Ending) -> List<WrittenBar> {
   require @start < grid.length
+  claim @is_written_as(result, grid, ending)
+  claim every bar in result { accidentals.is_well_spelled(bar.heads, @signature, []) }
 
   cut = bars.cut(@sounds, grid.length, @start, ending)
   var written = List<WrittenBar>()
@@ -137,7 +168,7 @@ pub fn Passage.write(self, grid: Grid, ending: Ending) -> List<WrittenBar> {
 
     invariant play_all(written) == bars.play_all(cut[..done])
     invariant every each in written { each.fits(grid) and reads_back(each, @notes, @signature) }
-    invariant every each in written { accidentals.is_well_spelled(each.heads, @signature) }
+    invariant every each in written { accidentals.is_well_spelled(each.heads, @signature, []) }
 
     pieces = rhythm.write(bar, grid)
     heads = accidentals.mark(spellings_of(pieces, @spellings), @signature)
@@ -150,6 +181,13 @@ pub fn Passage.write(self, grid: Grid, ending: Ending) -> List<WrittenBar> {
 // Marks the first of a passage's bars again, now that what's carried into it is known.
 pub fn Passage.mark_opening(self, edit written: List<WrittenBar>, carried: [InForce]) {
   require not written.is_empty()
+  proved require reads_back(written[0], @notes, @signature)
+  claim written.size == (old written).size and written[1..] == (old written)[1..]
+  claim written[0].pieces == (old written)[0].pieces and reads_back(written[0], @notes, @signature)
+  claim accidentals.is_well_spelled(written[0].heads, @signature, accidentals.leads_of(carried))
+  claim every each in carried {
+    accidentals.is_unaffected(written[0].heads, @signature, each.heads)
+  }
 
   written[0].heads =
     accidentals.mark(spellings_of(written[0].pieces, @spellings), @signature, carried)
@@ -200,7 +238,7 @@ fn sounds_of(notes: [Note], start: Int) -> List<Sound> fails BadDuration {
   }
 
   claim if succeeds {
-    bars.total(result) == promises.length_of(notes) <= Int.max_value()
+    bars.total(result) == promises.length_of(notes) <= Int.max_value() - start
   }
 
   claim if succeeds {
