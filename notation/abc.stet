@@ -7,9 +7,9 @@ import ./keys { Alteration, Key, Letter, Mode, Octave }
 import ./melody { Melody, Problem }
 import ./meter { Grid, Meter }
 import ./part_promises
-import ./parts { Writer, WrittenPart }
+import ./parts { Writer, WrittenEndings, WrittenPart }
 import ./promises
-import ./reading { Reader, Symbol }
+import ./reading { ReadPart, Reader, Symbol }
 import ./rhythm { Piece }
 import ./score { Score, WrittenBar }
 import ./ticks { Value }
@@ -24,13 +24,15 @@ pub spec fn is_bar(symbols: [Symbol], bar: WrittenBar, note_after: Size?) -> Boo
 }
 
 spec fn are_pieces(symbols: [Symbol], bar: WrittenBar, note_after: Size?) -> Bool {
-  symbols.size <= bar.pieces.size == bar.heads.size and every at, symbol in symbols {
-    piece = bar.pieces[at]
-    next_note = if at + 1 < bar.pieces.size { bar.pieces[at + 1].note } else { note_after }
-    symbol.head == bar.heads[at]
-      and symbol.length == rhythm.sounding(piece)
-      and symbol.is_tied == (piece.note is not none and piece.note == next_note)
-  }
+  symbols.size <= bar.pieces.size == bar.heads.size
+    and every at, symbol in symbols { symbol == symbol_at(bar, at, note_after) }
+}
+
+spec fn symbol_at(bar: WrittenBar, at: Int, note_after: Size?) -> Symbol {
+  piece = bar.pieces.get(at) else return Symbol { head: none, length: 0, is_tied: false }
+  next_note = if at + 1 < bar.pieces.size { bar.pieces[at + 1].note } else { note_after }
+  is_tied = piece.note is not none and piece.note == next_note
+  Symbol { head: bar.heads.get(at) else none, length: rhythm.sounding(piece), is_tied }
 }
 
 pub spec fn first_note(written: [WrittenBar], at: Int) -> Size? {
@@ -44,8 +46,42 @@ pub spec fn are_bars(read: [List<Symbol>], written: [WrittenBar]) -> Bool {
     and every at, symbols in read { is_bar(symbols, written[at], first_note(written, at + 1)) }
 }
 
-// A reader who has come to the end of a text, and takes its last symbol to be over.
-spec fn after(printed: [u8]) -> Reader { reading.read(reading.start(), printed).closed() }
+// What these bars are read as, once they're printed.
+pub spec fn symbols_of(written: [WrittenBar]) -> List<List<Symbol>> {
+  claim result.size == written.size
+  claim if every bar in written { bar.heads.size == bar.pieces.size } { are_bars(result, written) }
+
+  range_list(0, written.size).map(at => symbols_in(written[at], first_note(written, at + 1)))
+}
+
+spec fn symbols_in(bar: WrittenBar, note_after: Size?) -> List<Symbol> {
+  range_list(0, bar.pieces.size).map(at => symbol_at(bar, at, note_after))
+}
+
+pub spec fn passages_of(body: [WrittenBar], endings: WrittenEndings?) -> List<List<List<Symbol>>> {
+  (first, second) = endings else return [symbols_of(body)]
+  [symbols_of(body), symbols_of(first), symbols_of(second)]
+}
+
+// What a part is read as, by a reader who has come to its start.
+spec fn read_as(part: WrittenPart, reader: Reader) -> ReadPart {
+  ReadPart {
+    meter: if part.new_meter is some(meter) {
+      reading.field_for(meter.beats, meter.unit)
+    } else {
+      reader.meter
+    },
+    signature: if part.new_key is some(key) { promises.sharps_in(key) } else { reader.signature },
+    is_repeated: part.is_repeated,
+    passages: passages_of(part.body, part.endings),
+  }
+}
+
+// A reader who has come to the end of a text.
+spec fn reader_at(printed: [u8]) -> Reader { reading.read(reading.start(), printed) }
+
+// The same reader, taking the last symbol to be over.
+spec fn after(printed: [u8]) -> Reader { reader_at(printed).closed() }
 
 pub fn text(tune: Melody, written: Score) -> Text fails Problem {
   proved require every bar in written.bars { bar.fits(written.grid) }
@@ -58,7 +94,7 @@ pub fn text(tune: Melody, written: Score) -> Text fails Problem {
   var out = header(tune)
   if not written.bars.is_empty() {
     add_bars(edit out, written.bars, written.grid)
-    add_bar_line(edit out, "|]\n")
+    add_bar_line(edit out, "|]", '\n')
   }
 
   out
@@ -73,7 +109,7 @@ pub fn tune_text(tune: Tune, max_beats: Size) -> Text fails Problem | PartProble
 
   var writer = Writer.new(tune, max_beats), out = header(tunes.opening_of(tune))
   for index in 0..tune.parts.size {
-    invariant writer.is_after(tune, index, max_beats)
+    invariant writer.is_after(tune, index, max_beats) and reader_at(out).is_between_parts()
 
     add_part(edit out, writer.write(tune, index), index == tune.parts.size - 1)
   }
@@ -82,31 +118,46 @@ pub fn tune_text(tune: Tune, max_beats: Size) -> Text fails Problem | PartProble
 }
 
 fn add_part(edit out: Text, part: WrittenPart, is_last: Bool) {
-  if part.new_meter is some(meter) { out.add("M:{meter_name(meter)}\n") }
-  if part.new_key is some(key) { out.add("K:{key_name(key)}\n") }
-  if part.is_repeated { out.add("|: ") }
+  spec was = reader_at(old out)
+  spec read = read_as(part, was)
+
+  proved require reader_at(out).is_between_parts() and part.can_be_printed()
+  claim reader_at(out)
+    == Reader { ..was, parts: was.parts + [read], meter: read.meter, signature: read.signature }
+
+  if part.new_meter is some(meter) { add_word(edit out, "M:{meter_name(meter)}", '\n') }
+  if part.new_key is some(key) { add_word(edit out, "K:{key_name(key)}", '\n') }
+  if part.is_repeated { add_word(edit out, "|:", ' ') }
   add_bars(edit out, part.body, part.grid)
   if part.endings is some((first, second)) {
     add_plain_bar_line(edit out, count_of(part.body))
-    out.add("[1 ")
+    add_word(edit out, "[1", ' ')
     add_bars(edit out, first, part.grid, count_of(part.body))
-    out.add(" :| [2 ")
+    add_bar_line(edit out, ":|", ' ')
+    add_word(edit out, "[2", ' ')
     add_bars(edit out, second, part.grid)
   }
 
   ends_in_repeat = part.is_repeated and part.endings is none
-  add_bar_line(edit out, if ends_in_repeat { ":|\n" } else if is_last { "|]\n" } else { "||\n" })
+  add_bar_line(edit out, if ends_in_repeat { ":|" } else if is_last { "|]" } else { "||" }, '\n')
 }
 
 // Leaves out the last bar line, which depends on what comes next. `counted` is how many bars before
 // these count toward their lines.
-fn add_bars(edit out: Text, bars: [WrittenBar], grid: Grid, counted: Int = 0) {
-  proved require every bar in bars { bar.fits(grid) }
+fn add_bars(edit out: Text, bars: [WrittenBar], grid: Grid, counted: Size = 0) {
+  proved require score.fit(bars, grid)
+  proved require after(out).is_at_a_sign()
+  claim after(out) == Reader { ..after(old out), bars: after(out).bars, bar: after(out).bar }
+  claim after(out).bars + [after(out).bar] == symbols_of(bars)
 
   for at, bar in bars {
-    // The reader is just past a bar line, with no triplet open.
-    invariant after(out).is_ready() and after(out).bar.size == 0 and after(out).left_in_triplet == 0
-    invariant after(out).bars.size == at and are_bars(after(out).bars, bars)
+    // Until the last bar is printed, the reader is just past a bar line.
+    invariant after(out) == Reader { ..after(old out), bars: after(out).bars, bar: after(out).bar }
+    invariant if at < bars.size {
+      after(out).bar.size == 0 and after(out).bars == symbols_of(bars)[..at]
+    } else {
+      after(out).bars + [after(out).bar] == symbols_of(bars)
+    }
 
     next_bar = bars.get(at + 1)
     add_bar(edit out, bar, next_bar?.pieces.first()?.note, grid)
@@ -117,21 +168,24 @@ fn add_bars(edit out: Text, bars: [WrittenBar], grid: Grid, counted: Int = 0) {
 }
 
 // A pickup isn't counted, so that the lines after it still follow the phrases.
-fn count_of(bars: [WrittenBar]) -> Int {
+fn count_of(bars: [WrittenBar]) -> Size {
   has_pickup = bars.first()?.pieces.first() is some(piece) and piece.start > 0
   bars.size - Int(has_pickup)
 }
 
 fn add_plain_bar_line(edit out: Text, counted: Int) {
+  proved require after(out).is_ready()
+  claim reader_at(out) == after(old out).past_bar_line()
+
   ends_line = counted > 0 and counted % bars_per_line == 0
-  add_bar_line(edit out, if ends_line { "|\n" } else { "| " })
+  add_bar_line(edit out, "|", if ends_line { '\n' } else { ' ' })
 }
 
 fn header(tune: Melody) -> Text fails Problem {
   claim succeeds == promises.is_good_title(tune.title)
   claim if fails problem { problem is :bad_title }
   claim if succeeds {
-    after(result) == Reader { ..reading.start(), header_lines_left: 0 }
+    reader_at(result) == Reader { ..reading.start(), header_lines_left: 0 }
   }
 
   fields = [
@@ -179,10 +233,16 @@ fn escaped(title: Str) -> Text fails Problem {
   out
 }
 
-fn meter_name(meter: Meter) -> Text { "{meter.beats}/{meter.unit}" }
+fn meter_name(meter: Meter) -> Text {
+  claim result == reading.field_for(meter.beats, meter.unit)
+  claim every byte in result.bytes { byte is not ' ' | '\n' }
+
+  "{meter.beats}/{meter.unit}"
+}
 
 fn key_name(key: Key) -> Text {
-  claim every byte in result.bytes { byte != '\n' }
+  claim every byte in result.bytes { byte is not ' ' | '\n' }
+  claim if promises.is_good_key(key) { reading.signature_in(result) == promises.sharps_in(key) }
 
   (letter, alteration) = keys.name_at(key.tonic.fifths)
   "{letter.name.upper_ascii()}{["b", "", "#"][alteration + 1]}{mode_suffix(key.mode)}"
@@ -205,7 +265,7 @@ fn add_bar(edit out: Text, bar: WrittenBar, note_after: Size?, grid: Grid) {
     and after(out).bar.size == 0
     and after(out).left_in_triplet == 0
   claim after(out) == Reader { ..after(old out), bar: after(out).bar }
-  claim is_bar(after(out).bar, bar, note_after)
+  claim after(out).bar == symbols_in(bar, note_after)
 
   for at, piece in bar.pieces {
     invariant after(out).is_ready() and after(out).bars == after(old out).bars
@@ -231,19 +291,29 @@ spec fn finishes_triplet(pieces: [Piece], at: Int, count: Int) -> Bool {
 }
 
 fn add_space(edit out: Text) {
-  claim if after(old out).is_ready() { after(out) == after(old out) }
+  claim if after(old out).is_ready() { reader_at(out) == after(old out) }
 
   out.push(' ')
 }
 
-fn add_bar_line(edit out: Text, line: Str) {
-  proved require after(out).is_ready()
-    and (line == "| " or line == "|\n" or line == "|]\n" or line == "||\n" or line == ":|\n")
-  claim after(out) == after(old out).past_bar_line()
+fn add_bar_line(edit out: Text, sign: Str, space: u8) {
+  proved require after(out).is_ready() and reading.is_word(sign) and space is ' ' | '\n'
+  claim reader_at(out) == after(old out).past_word(sign)
 
   add_space(edit out)
-  proof reading.reads_in_turn(reading.start(), out, line)
-  out.add(line)
+  add_word(edit out, sign, space)
+}
+
+// Adds a sign or a field, and the space or the line break that ends it.
+fn add_word(edit out: Text, word: Str, space: u8) {
+  require space is ' ' | '\n'
+  proved require reader_at(out).is_ready() and reading.is_word(word)
+  claim reader_at(out) == reader_at(old out).past_word(word)
+
+  proof reading.reads_a_word(reader_at(out), word, space)
+  proof reading.reads_in_turn(reading.start(), out, word.bytes + [space])
+  out.add(word)
+  out.push(space)
 }
 
 // `count` is the size of the triplet that this symbol opens, or 0.

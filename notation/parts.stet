@@ -20,7 +20,20 @@ pub data WrittenPart {
   grid: Grid,
   is_repeated: Bool,
   body: List<WrittenBar>,
-  endings: (List<WrittenBar>, List<WrittenBar>)?,
+  endings: WrittenEndings?,
+}
+
+pub type WrittenEndings = (List<WrittenBar>, List<WrittenBar>)
+
+pub spec fn WrittenPart.can_be_printed(self) -> Bool {
+  all_fit(@body, @endings, @grid)
+    and (@endings is none or @is_repeated)
+    and if @new_key is some(key) { promises.is_good_key(key) }
+}
+
+spec fn all_fit(body: [WrittenBar], endings: WrittenEndings?, grid: Grid) -> Bool {
+  score.fit(body, grid)
+    and if endings is some((first, second)) { score.fit(first, grid) and score.fit(second, grid) }
 }
 
 // What one part leaves for the next. `position` is how far into a bar it stopped.
@@ -76,7 +89,10 @@ pub fn Writer.write(edit self, tune: Tune, index: Size) -> WrittenPart fails Pro
   require index < tune.parts.size == @aheads.size
   proved require @is_after(tune, index, @max_beats)
   claim succeeds == part_promises.are_good_parts(tune, index + 1, @max_beats)
-  claim if succeeds { @is_after(tune, index + 1, old @max_beats) }
+  claim if succeeds {
+    @is_after(tune, index + 1, old @max_beats) and result.can_be_printed()
+  }
+
   claim if fails Problem(problem) { part_promises.has_problem(tune, @max_beats, problem) }
   claim if fails PartProblem(problem) { part_promises.has_part_problem(tune, @max_beats, problem) }
   claim @max_beats == old @max_beats
@@ -175,8 +191,9 @@ fn CheckedPart.write(
   part: ProofOnly<Part>,
   ending: Ending,
   edit carried: InForce,
-) -> (List<WrittenBar>, (List<WrittenBar>, List<WrittenBar>)?) {
+) -> (List<WrittenBar>, WrittenEndings?) {
   proved require @is_of(part, @body.start)
+  claim all_fit(result.0, result.1, @grid) and (result.1 is none) == (@endings is none)
 
   var body = @body.write(@grid, if @endings is none { ending } else { :partial_bar })
   if @endings is some((first, second)) {

@@ -1,5 +1,6 @@
-// Says how the bytes of an ABC tune are read as bars of notes and rests. Only proofs use this. It's
-// written from the ABC standard, and refuses any syntax that the package has no need for.
+// Says how the bytes of an ABC tune are read as parts, and bars of notes and rests. Only proofs use
+// this. It's written from the ABC standard, and refuses any syntax that the package has no need
+// for.
 
 part proofs/reading
 
@@ -9,10 +10,29 @@ import ./keys { Alteration, Letter, Octave }
 // A note head or a rest, and the ticks that it sounds for.
 pub spec data Symbol { head: Head?, length: Int, is_tied: Bool }
 
-// Returns the symbols in each bar, or none if the text isn't well formed.
+// `meter` and `signature` come from the latest M: and K: lines, and are none while the header's
+// hold. `passages` has the bars of the part's notes, and then those of its two endings if it has
+// them.
+pub spec data ReadPart {
+  meter: List<u8>?,
+  signature: Int?,
+  is_repeated: Bool,
+  passages: List<List<List<Symbol>>>,
+}
+
+// Returns none if the text isn't well formed.
+pub spec fn parts_of(text: [u8]) -> List<ReadPart>? {
+  reader = read(start(), text)
+  if reader.is_between_parts() { reader.parts } else { none }
+}
+
+// Returns the symbols in each bar of a melody, which has no signs or changes.
 pub spec fn bars_of(text: [u8]) -> List<List<Symbol>>? {
-  reader = read(start(), text).closed()
-  if reader.is_ready() and reader.bar.size == 0 { reader.bars } else { none }
+  parts = try parts_of(text)
+  only = parts.first() else return List<List<Symbol>>()
+  is_melody =
+    parts.size == 1 and only.meter is none and only.signature is none and not only.is_repeated
+  if is_melody { only.passages.first() } else { none }
 }
 
 // ## The parts of a symbol
@@ -120,32 +140,115 @@ pub spec fn Draft.symbol(self) -> Symbol? {
   Symbol { head: try head_in(@accidental, @letter[0], @octave), length, is_tied: @tie.size == 1 }
 }
 
+// ## Signs and fields
+
+// The M: field of a meter.
+pub spec fn field_for(beats: Int, unit: Int) -> List<u8> {
+  signed_decimal(beats) + "/" + signed_decimal(unit)
+}
+
+// The signature that a K: field such as "F#m" names.
+pub spec fn signature_in(field: [u8]) -> Int? {
+  letter = try letter_in(try field.first())
+  sign = if field.get(1) == '#' { 1 } else if field.get(1) == 'b' { -1 } else { 0 }
+  modes: List<List<u8>> = ["Lyd", "", "Mix", "Dor", "m", "Phr", "Loc"]
+  mode = try modes.find_where(name => name == field[if sign == 0 { 1 } else { 2 }..])
+  sharps = letter.fifths + 7 * sign + 1 - mode
+  if -7 <= sharps <= 7 { sharps } else { none }
+}
+
+// Where a reader is in "|: repeat | [1 first_ending :| before_second [2 second_ending".
+pub type Stage = plain | repeat | first_ending | before_second | second_ending
+
+pub spec fn Reader.past_passage(self, stage: Stage) -> Reader {
+  Reader { ..self, passages: @passages + [@bars], bars: [], stage }
+}
+
+pub spec fn Reader.past_part(self) -> Reader {
+  passages = @passages + [@bars]
+  part = ReadPart { meter: @meter, signature: @signature, is_repeated: @stage != :plain, passages }
+  Reader { ..self, parts: @parts + [part], passages: [], bars: [], stage: :plain }
+}
+
+pub spec fn Reader.past_field(self, field: [u8]) -> Reader {
+  if field.size < 2 or field[1] != ':' or not @is_between_parts() { return @malformed() }
+  if field[0] == 'M' { return Reader { ..self, meter: field[2..] } }
+  signature = signature_in(field[2..]) else return @malformed()
+  Reader { ..self, signature }
+}
+
+pub spec fn Reader.past_word(self, word: [u8]) -> Reader {
+  if word.first() is some('M' | 'K') { return @past_field(word) }
+  if word == "|" { return @past_bar_line() }
+  if word == "|:" and @is_between_parts() { return Reader { ..self, stage: :repeat } }
+  if word == "[1" and @stage == :repeat and @bar.size == 0 { return @past_passage(:first_ending) }
+  if word == ":|" and @stage == :first_ending {
+    return @past_bar_line().past_passage(:before_second)
+  }
+
+  if word == "[2" and @stage == :before_second and @bars.size + @bar.size == 0 {
+    return Reader { ..self, stage: :second_ending }
+  }
+
+  // The thickness of a double bar doesn't change what's played.
+  ends_part = if @stage == :repeat {
+    word == ":|"
+  } else {
+    @stage is :plain | :second_ending and (word == "||" or word == "|]")
+  }
+
+  if ends_part { @past_bar_line().past_part() } else { @malformed() }
+}
+
 // ## A byte at a time
 
 pub spec data Reader {
   header_lines_left: Int,
+  parts: List<ReadPart>,
+  meter: List<u8>?,
+  signature: Int?,
+  stage: Stage,
+  // The part's finished passages, and the bars since then.
+  passages: List<List<List<Symbol>>>,
   bars: List<List<Symbol>>,
   bar: List<Symbol>,
   // How many more symbols the latest triplet's mark covers.
   left_in_triplet: Int,
   draft: Draft,
+  // The sign or the field that's being read.
+  word: List<u8>,
   is_malformed: Bool,
 }
 
 pub spec fn start() -> Reader {
   Reader {
     header_lines_left: 5,
+    parts: [],
+    meter: none,
+    signature: none,
+    stage: :plain,
+    passages: [],
     bars: [],
     bar: [],
     left_in_triplet: 0,
     draft: blank(),
+    word: [],
     is_malformed: false,
   }
 }
 
 // Whether it's in the music, between two symbols.
 pub spec fn Reader.is_ready(self) -> Bool {
-  @header_lines_left == 0 and @draft == blank() and not @is_malformed
+  @header_lines_left == 0 and @draft == blank() and @word.size == 0 and not @is_malformed
+}
+
+// Whether it's ready, and has read no music since the last sign.
+pub spec fn Reader.is_at_a_sign(self) -> Bool {
+  @is_ready() and @bars.size == 0 and @bar.size == 0 and @left_in_triplet == 0
+}
+
+pub spec fn Reader.is_between_parts(self) -> Bool {
+  @is_at_a_sign() and @stage == :plain and @passages.size == 0
 }
 
 spec fn Reader.malformed(self) -> Reader { Reader { ..self, is_malformed: true } }
@@ -180,9 +283,14 @@ pub spec fn Reader.step(self, byte: u8) -> Reader {
     return Reader { ..self, header_lines_left: @header_lines_left - Int(byte == '\n') }
   }
 
-  // Beams, line breaks and the thickness of a bar line don't change what's played.
-  if byte is ' ' | '\n' | ']' { return @closed() }
-  if byte == '|' { return @closed().past_bar_line() }
+  // Beams and line breaks don't change what's played.
+  if byte is ' ' | '\n' {
+    return if @word.size == 0 { @closed() } else { Reader { ..self, word: [] }.past_word(@word) }
+  }
+
+  if @word.size > 0 or @draft == blank() and byte is '|' | ':' | '[' | 'M' | 'K' {
+    return Reader { ..self, word: @word + [byte] }
+  }
 
   part = part_of(byte, @draft.reached) else return @malformed()
   begins_another = @draft.letter.size > 0 and part is :triplet | :accidental | :letter

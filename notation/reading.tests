@@ -27,18 +27,66 @@ test "accidentals, letters and octaves are read" {
 test "what isn't well formed is refused" {
   music = each(
     "C",
-    "(3CD | E |",
-    "(3C(3DEF |",
-    "(5CDEFG |",
-    "z- |",
-    "^z |",
-    "C2, |",
-    "C -|",
-    "^_C |",
-    "C0 |",
-    "C/5 |",
-    "H |",
+    "(3CD | E |]\n",
+    "(3C(3DEF |]\n",
+    "(5CDEFG |]\n",
+    "z- |]\n",
+    "^z |]\n",
+    "C2, |]\n",
+    "C -|]\n",
+    "C |\n",
+    "^_C |]\n",
+    "C0 |]\n",
+    "C/5 |]\n",
+    "H |]\n",
   )
   text = header + music
   claim bars_of(text) is none
+}
+
+test "signs and fields are read" {
+  text = header + "C4 ||\nM:6/8\nK:F#m\n|: D6 :|\n|: E6 | F6 | [1 G3 :| [2 A6 | B6 | c6 |]\n"
+  sizes: List<List<Int>> = [[1], [1], [2, 1, 3]]
+  claim bars_of(text) is none
+  claim parts_of(text) is some(parts) and parts.size == 3 and every at, part in parts {
+    part.passages.map(bars => bars.size) == sizes[at]
+      and part.is_repeated == (at > 0)
+      and (part.meter is none) == (at == 0)
+      and part.signature == [none, some(3), some(3)][at]
+  }
+
+  claim parts_of(text)?.last()?.meter == field_for(6, 8)
+}
+
+test "a key's field gives its signature" {
+  (field, sharps) = each(
+    ("C", 0),
+    ("Bb", -2),
+    ("Bbm", -5),
+    ("EDor", 2),
+    ("FbLyd", -7),
+    ("B#Loc", 7),
+    ("AMix", 2),
+    ("EPhr", 0),
+  )
+  claim signature_in(field) == sharps
+  claim signature_in("G#") is none and signature_in("Cmaj") is none
+}
+
+test "signs that are out of place are refused" {
+  music = each(
+    "C :|",
+    "|: C ||",
+    "C | |: D :|",
+    "C | [1 D :| [2 E |]",
+    "|: C [1 D :| [2 E |]",
+    "|: C | [1 D :|",
+    "|: C | [1 D :| E | [2 F |]",
+    "|: C | [1 D :| [2 E :|",
+    "|: (3CD :|",
+    "|: C |\nK:G\nD :|",
+    "K:H\nC |]",
+  )
+  text = header + music + "\n"
+  claim parts_of(text) is none
 }

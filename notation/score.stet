@@ -23,6 +23,10 @@ pub spec fn WrittenBar.fits(self, grid: Grid) -> Bool {
   }
 }
 
+pub spec fn fit(written: [WrittenBar], grid: Grid) -> Bool {
+  written.size > 0 and every bar in written { bar.fits(grid) }
+}
+
 pub spec fn play_all(written: [WrittenBar]) -> Timeline {
   last = written.last() else return timeline.empty()
   rhythm.play(play_all(written[..written.size - 1]), last.pieces)

@@ -12,7 +12,8 @@ pub spec fn is_part(text: [u8], part: Part) -> Bool {
 }
 
 proof fn reads_a_part(reader: Reader, part: Part, text: [u8]) {
-  require reader.header_lines_left == 0 and is_part(text, part)
+  require reader.header_lines_left == 0 and reader.word.size == 0 and is_part(text, part)
+  require if reader.draft == blank() { part is :triplet | :accidental | :letter }
   require if reader.draft.reached is some(reached) { Int(reached) < Int(part) }
   require if part is :triplet | :accidental | :letter { reader.draft.letter.size == 0 }
   require if part is :letter { text.size == 1 }
@@ -79,4 +80,24 @@ pub proof fn reads_a_header_line(reader: Reader, line: [u8]) {
   claim read(reader, line) == reader
   claim read(reader, line + "\n")
     == Reader { ..reader, header_lines_left: reader.header_lines_left - 1 }
+}
+
+// Whether a text is read as one sign or field.
+pub spec fn is_word(text: [u8]) -> Bool {
+  text.first() is some('|' | ':' | '[' | 'M' | 'K')
+    and every byte in text { byte is not ' ' | '\n' }
+}
+
+proof fn begins_a_word(reader: Reader, word: [u8]) {
+  require reader.is_ready() and is_word(word)
+  claim read(reader, word) == Reader { ..reader, word }
+
+  if word.size > 1 { begins_a_word(reader, word[..word.size - 1]) }
+}
+
+pub proof fn reads_a_word(reader: Reader, word: [u8], space: u8) {
+  require reader.is_ready() and is_word(word) and space is ' ' | '\n'
+  claim read(reader, word + [space]) == reader.past_word(word)
+
+  begins_a_word(reader, word)
 }
