@@ -2,12 +2,14 @@
 
 part proofs/parts
 
+import ./abc
 import ./accidentals { InForce }
 import ./bars { Ending }
 import ./keys { Key, Signature }
 import ./melody { BadDuration, BadPitch, Note, Problem }
 import ./meter { Grid, Meter, Point }
 import ./part_promises { Progress }
+import ./playing { Frame, Place }
 import ./promises
 import ./score { Ahead, Passage, WrittenBar }
 import ./ticks
@@ -192,22 +194,42 @@ fn CheckedPart.write(
   ending: Ending,
   edit carried: InForce,
 ) -> (List<WrittenBar>, WrittenEndings?) {
-  proved require @is_of(part, @body.start)
-  claim all_fit(result.0, result.1, @grid) and (result.1 is none) == (@endings is none)
+  spec place = Place { position: @body.start, heads: (old carried).heads }
 
-  var body = @body.write(@grid, if @endings is none { ending } else { :partial_bar })
-  if @endings is some((first, second)) {
-    endings = (first.write(@grid, :partial_bar), second.write(@grid, ending))
-    @body.mark_opening(edit body, [carried, carried_past(endings.0, end_of(first, @grid))])
-    carried = carried_past(endings.1, @after.position)
-    return (body, endings)
+  proved require @is_of(part, @body.start) and (part.repeat is not :twice or ending == :partial_bar)
+  claim all_fit(result.0, result.1, @grid) and (result.1 is none) == (@endings is none)
+  claim playing.plays_part(abc.passages_of(result.0, result.1), part, place, Frame {
+    signature: @body.signature,
+    bar_length: @grid.length,
+    ending,
+  })
+
+  claim if ending == :partial_bar {
+    place.past_part(abc.passages_of(result.0, result.1), @is_repeated, @grid.length)
+      == Place { position: @after.position, heads: carried.heads }
   }
 
-  // A repeat that starts in mid-bar ends in a later bar, which marking the first doesn't change.
-  again = if @is_repeated { carried_past(body, @after.position) } else { carried }
-  @body.mark_opening(edit body, [carried, again])
-  carried = carried_past(body, @after.position, carried)
-  (body, none)
+  var body = @body.write(@grid, if @endings is none { ending } else { :partial_bar })
+  endings = @endings.map(
+    ((first, second)) => (first.write(@grid, :partial_bar), second.write(@grid, ending))
+  )
+  if @is_repeated {
+    // A repeat that starts in mid-bar ends in a later bar, which marking the first doesn't change.
+    proof stops_with(@body, body, @grid, place)
+    again = carried_past(if endings is some((first, _)) { first } else { body }, @body.start)
+    @body.mark_opening(edit body, [carried, again])
+  } else {
+    @body.mark_opening(edit body, [carried])
+  }
+
+  proof plays_as_a_part(self, part, body, endings, ending, place)
+  if endings is some((_, second)) {
+    carried = carried_past(second, @after.position)
+  } else {
+    carried = carried_past(body, @after.position, carried)
+  }
+
+  (body, endings)
 }
 
 // What's in force after bars that stop at `end`, if `before` was carried into the first of them.
@@ -217,6 +239,7 @@ fn carried_past(
   take before: InForce = InForce.new(),
 ) -> InForce {
   require not written.is_empty()
+  claim result.heads == left_open(written, end, (old before).heads)
 
   if end == 0 { return InForce.new() }
   var carried = if written.size == 1 { before } else { InForce.new() }

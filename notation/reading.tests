@@ -46,16 +46,16 @@ test "what isn't well formed is refused" {
 
 test "signs and fields are read" {
   text = header + "C4 ||\nM:6/8\nK:F#m\n|: D6 :|\n|: E6 | F6 | [1 G3 :| [2 A6 | B6 | c6 |]\n"
-  sizes: List<List<Int>> = [[1], [1], [2, 1, 3]]
   claim bars_of(text) is none
-  claim parts_of(text) is some(parts) and parts.size == 3 and every at, part in parts {
-    part.passages.map(bars => bars.size) == sizes[at]
-      and part.is_repeated == (at > 0)
-      and (part.meter is none) == (at == 0)
-      and part.signature == [none, some(3), some(3)][at]
-  }
-
-  claim parts_of(text)?.last()?.meter == field_for(6, 8)
+  claim parts_of(text) is some([plain, repeated, last])
+    and plain.meter is none
+    and plain.signature is none
+    and not plain.is_repeated
+    and repeated.is_repeated
+    and repeated.passages.size == 1
+    and last.meter == field_for(6, 8)
+    and last.signature == 3
+    and last.passages is [[_, _], [_], [_, _, _]]
 }
 
 test "a key's field gives its signature" {

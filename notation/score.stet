@@ -160,7 +160,7 @@ pub spec fn Passage.is_written_as(self, written: [WrittenBar], grid: Grid, endin
 pub fn Passage.write(self, grid: Grid, ending: Ending) -> List<WrittenBar> {
   require @start < grid.length
   claim @is_written_as(result, grid, ending)
-  claim every bar in result { accidentals.is_well_spelled(bar.heads, @signature, []) }
+  claim are_marked(result, @signature, [])
 
   cut = bars.cut(@sounds, grid.length, @start, ending)
   var written = List<WrittenBar>()
@@ -182,19 +182,38 @@ pub fn Passage.write(self, grid: Grid, ending: Ending) -> List<WrittenBar> {
   written
 }
 
+// Whether the bars have just the accidentals that they need, if `leads` are carried into the first.
+pub spec fn are_marked(written: [WrittenBar], signature: Signature, leads: [List<Head?>]) -> Bool {
+  every at, bar in written {
+    accidentals.is_well_spelled(bar.heads, signature, if at == 0 { leads } else { [] })
+      and (at > 0 or every lead in leads { accidentals.is_unaffected(bar.heads, signature, lead) })
+  }
+}
+
 // Marks the first of a passage's bars again, now that what's carried into it is known.
 pub fn Passage.mark_opening(self, edit written: List<WrittenBar>, carried: [InForce]) {
   require not written.is_empty()
-  proved require reads_back(written[0], @notes, @signature)
+  proved require reads_back(written[0], @notes, @signature) and are_marked(written, @signature, [])
   claim written.size == (old written).size and written[1..] == (old written)[1..]
-  claim written[0].pieces == (old written)[0].pieces and reads_back(written[0], @notes, @signature)
-  claim accidentals.is_well_spelled(written[0].heads, @signature, accidentals.leads_of(carried))
-  claim every each in carried {
-    accidentals.is_unaffected(written[0].heads, @signature, each.heads)
+  claim are_marked(written, @signature, accidentals.leads_of(carried))
+  claim every grid: Grid {
+    every ending: Ending {
+      if @is_written_as(old written, grid, ending) { @is_written_as(written, grid, ending) }
+    }
   }
 
   written[0].heads =
     accidentals.mark(spellings_of(written[0].pieces, @spellings), @signature, carried)
+  proof heads_take_no_time(old written, written)
+}
+
+proof fn heads_take_no_time(one: [WrittenBar], other: [WrittenBar]) {
+  require one.size == other.size and every at, bar in one { bar.pieces == other[at].pieces }
+  claim play_all(one) == play_all(other)
+
+  if one.size > 0 {
+    heads_take_no_time(one[..one.size - 1], other[..one.size - 1])
+  }
 }
 
 // Returns each piece's spelling, or none for a rest. `by_note` has one for each note of the melody.

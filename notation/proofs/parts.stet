@@ -1,5 +1,8 @@
 part of parts
 
+import ../accidentals { Head }
+import ../rhythm
+
 // A stretch is a whole number of bars just if it stops as far into a bar as it started.
 proof fn comes_round(start: Int, length: Int, bar_length: Int) {
   require 0 <= start < bar_length and length >= 0
@@ -9,4 +12,141 @@ proof fn comes_round(start: Int, length: Int, bar_length: Int) {
 proof fn skips_whole_bars(whole_bars: Int, rest: Int, bar_length: Int) {
   require bar_length > 0 and whole_bars >= 0 and rest >= 0 and whole_bars % bar_length == 0
   claim (whole_bars + rest) % bar_length == rest % bar_length
+}
+
+// The heads in the bar that's left open by bars that stop at `end`, after `lead` in the first.
+spec fn left_open(written: [WrittenBar], end: Int, lead: [Head?]) -> List<Head?> {
+  if end == 0 or written.size == 0 { return [] }
+  (if written.size == 1 { lead } else { [] }) + written[written.size - 1].heads
+}
+
+// All the bars before the last are full.
+proof fn fills_its_bars(written: [WrittenBar], start: Int, bar_length: Int) {
+  require bar_length > 0 and written.size > 0
+  require every at in 0..written.size - 1 {
+    (if at == 0 { start } else { 0 }) + rhythm.total(written[at].pieces) == bar_length
+  }
+
+  claim start + score.play_all(written).time
+    == (written.size - 1) * bar_length
+      + (if written.size == 1 { start } else { 0 })
+      + rhythm.total(written[written.size - 1].pieces)
+
+  if written.size > 1 {
+    fills_its_bars(written[..written.size - 1], start, bar_length)
+  }
+}
+
+proof fn leaves_the_rest(count: Int, rest: Int, bar_length: Int) {
+  require count >= 0 and 0 < rest <= bar_length
+  claim (count * bar_length + rest) % bar_length == if rest == bar_length { 0 } else { rest }
+}
+
+// A player comes out of a passage's bars where the passage stops.
+proof fn stops_with(passage: Passage, written: [WrittenBar], grid: Grid, place: Place) {
+  require passage.is_written_as(written, grid, :partial_bar) and passage.length > 0
+  require place.position == passage.start < grid.length
+  claim place.past(abc.symbols_of(written), grid.length) == Place {
+    position: stop_of(passage, grid),
+    heads: left_open(written, stop_of(passage, grid), place.heads),
+  }
+
+  claim written.size > 1 or stop_of(passage, grid) == 0 or stop_of(passage, grid) > passage.start
+
+  abc.sounds_like_the_score(abc.symbols_of(written), written, passage.notes, passage.signature)
+  fills_its_bars(written, passage.start, grid.length)
+  from = if written.size == 1 { passage.start } else { 0 }
+  leaves_the_rest(
+    written.size - 1,
+    from + rhythm.total(written[written.size - 1].pieces),
+    grid.length,
+  )
+}
+
+proof fn plays_as(
+  passage: Passage,
+  written: [WrittenBar],
+  grid: Grid,
+  ending: Ending,
+  places: [Place],
+) {
+  require passage.is_written_as(written, grid, ending) and passage.length > 0
+  require score.are_marked(written, passage.signature, playing.leads_of(places))
+  require every place in places { place.position == passage.start }
+  claim playing.plays(abc.symbols_of(written), passage.notes, places, Frame {
+    signature: passage.signature,
+    bar_length: grid.length,
+    ending,
+  })
+
+  abc.sounds_like_the_score(abc.symbols_of(written), written, passage.notes, passage.signature)
+}
+
+proof fn plays_as_a_part(
+  checked: CheckedPart,
+  part: Part,
+  body: [WrittenBar],
+  endings: WrittenEndings?,
+  ending: Ending,
+  place: Place,
+) {
+  spec grid = checked.grid
+  spec passages = abc.passages_of(body, endings)
+  spec again = left_open(if endings is some((first, _)) { first } else { body }, place.position, [])
+
+  require checked.is_of(part, place.position)
+    and (part.repeat is not :twice or ending == :partial_bar)
+  require checked.body.is_written_as(
+    body,
+    grid,
+    if endings is none { ending } else { :partial_bar },
+  )
+  require score.are_marked(
+    body,
+    checked.body.signature,
+    if checked.is_repeated { [place.heads, again] } else { [place.heads] },
+  )
+  require (endings is none) == (checked.endings is none)
+  require if checked.endings is some((first, second)) and endings is some(written) {
+    first.is_written_as(written.0, grid, :partial_bar)
+      and second.is_written_as(written.1, grid, ending)
+      and score.are_marked(written.0, first.signature, [])
+      and score.are_marked(written.1, second.signature, [])
+  }
+
+  claim playing.plays_part(passages, part, place, Frame {
+    signature: checked.body.signature,
+    bar_length: grid.length,
+    ending,
+  })
+
+  claim if ending == :partial_bar {
+    position = checked.after.position
+    heads = if endings is some((_, second)) {
+      left_open(second, position, [])
+    } else {
+      left_open(body, position, place.heads)
+    }
+
+    place.past_part(passages, checked.is_repeated, grid.length) == Place { position, heads }
+  }
+
+  back = Place { position: place.position, heads: again }
+  if not checked.is_repeated {
+    prove playing.leads_of([place]) == [place.heads]
+    plays_as(checked.body, body, grid, ending, [place])
+    if ending == :partial_bar { stops_with(checked.body, body, grid, place) }
+  } else {
+    prove playing.leads_of([place, back]) == [place.heads, again]
+    plays_as(checked.body, body, grid, :partial_bar, [place, back])
+    stops_with(checked.body, body, grid, place)
+    stops_with(checked.body, body, grid, back)
+  }
+
+  if checked.endings is some((first, second)) and endings is some(written) {
+    plays_as(first, written.0, grid, :partial_bar, [playing.bar_line()])
+    plays_as(second, written.1, grid, ending, [playing.bar_line()])
+    stops_with(first, written.0, grid, playing.bar_line())
+    if ending == :partial_bar { stops_with(second, written.1, grid, playing.bar_line()) }
+  }
 }
