@@ -14,6 +14,7 @@ import ./notation/keys
 import ./notation/melody
 import ./notation/meter
 import ./notation/part_promises
+import ./notation/playing
 import ./notation/promises
 import ./notation/reading
 import ./notation/score
@@ -120,6 +121,15 @@ pub fn tune_to_abc(tune: Tune, max_beats: Size = default_max_beats) -> Text
   claim if fails PartProblem(problem) { part_promises.has_part_problem(tune, max_beats, problem) }
   claim never panics except ["deep recursion"]
   claim terminates
+
+  // Read back from the text, the parts are the tune's, with their repeats, endings, keys and
+  // meters. On every pass each bar adds up, and the notes have their pitches, starts and durations.
+  // The key's own notes have the key's names, and no accidental is needless.
+  claim if succeeds {
+    reading.parts_of(result) is some(read)
+      and read.size == tune.parts.size
+      and playing.are_parts(read, tune)
+  }
 
   if tune.parts.is_empty() {
     to_abc(tunes.opening_of(tune))

@@ -63,18 +63,18 @@ pub spec fn passages_of(body: [WrittenBar], endings: WrittenEndings?) -> List<Li
   [symbols_of(body), symbols_of(first), symbols_of(second)]
 }
 
-// What a part is read as, by a reader who has come to its start.
-spec fn read_as(part: WrittenPart, reader: Reader) -> ReadPart {
-  ReadPart {
-    meter: if part.new_meter is some(meter) {
-      reading.field_for(meter.beats, meter.unit)
-    } else {
-      reader.meter
-    },
-    signature: if part.new_key is some(key) { promises.sharps_in(key) } else { reader.signature },
-    is_repeated: part.is_repeated,
-    passages: passages_of(part.body, part.endings),
+// Where a reader gets to by reading a part, once it's printed.
+spec fn past(reader: Reader, part: WrittenPart) -> Reader {
+  meter = if part.new_meter is some(new) {
+    reading.field_for(new.beats, new.unit)
+  } else {
+    reader.meter
   }
+
+  signature = if part.new_key is some(new) { promises.sharps_in(new) } else { reader.signature }
+  passages = passages_of(part.body, part.endings)
+  read = ReadPart { meter, signature, is_repeated: part.is_repeated, passages }
+  Reader { ..reader, parts: reader.parts + [read], meter, signature }
 }
 
 // A reader who has come to the end of a text.
@@ -106,24 +106,30 @@ pub fn tune_text(tune: Tune, max_beats: Size) -> Text fails Problem | PartProble
   claim succeeds == part_promises.can_be_written(tune, max_beats)
   claim if fails Problem(problem) { part_promises.has_problem(tune, max_beats, problem) }
   claim if fails PartProblem(problem) { part_promises.has_part_problem(tune, max_beats, problem) }
+  claim if succeeds {
+    reading.parts_of(result) is some(read)
+      and read.size == tune.parts.size
+      and playing.are_parts(read, tune)
+  }
 
   var writer = Writer.new(tune, max_beats), out = header(tunes.opening_of(tune))
   for index in 0..tune.parts.size {
-    invariant writer.is_after(tune, index, max_beats) and reader_at(out).is_between_parts()
+    invariant writer.is_after(tune, index, max_beats)
+    invariant has_played(reader_at(out), tune, index, writer.place())
 
-    add_part(edit out, writer.write(tune, index), index == tune.parts.size - 1)
+    spec reader = reader_at(out)
+    spec from = writer.place()
+    part = writer.write(tune, index)
+    add_part(edit out, part, index == tune.parts.size - 1)
+    proof plays_one_more(reader, part, tune, index, from, writer.place())
   }
 
   out
 }
 
 fn add_part(edit out: Text, part: WrittenPart, is_last: Bool) {
-  spec was = reader_at(old out)
-  spec read = read_as(part, was)
-
   proved require reader_at(out).is_between_parts() and part.can_be_printed()
-  claim reader_at(out)
-    == Reader { ..was, parts: was.parts + [read], meter: read.meter, signature: read.signature }
+  claim reader_at(out) == past(reader_at(old out), part)
 
   if part.new_meter is some(meter) { add_word(edit out, "M:{meter_name(meter)}", '\n') }
   if part.new_key is some(key) { add_word(edit out, "K:{key_name(key)}", '\n') }

@@ -33,6 +33,20 @@ pub spec fn WrittenPart.can_be_printed(self) -> Bool {
     and if @new_key is some(key) { promises.is_good_key(key) }
 }
 
+// Whether it's `tune.parts[index]`, and takes a player from one place to the other.
+pub spec fn WrittenPart.is_part(self, tune: Tune, index: Int, from: Place, to: Place) -> Bool {
+  (before, due) =
+    (part_promises.progress_after(tune, index), part_promises.progress_after(tune, index + 1))
+  passages = abc.passages_of(@body, @endings)
+  meter = @new_meter else before.meter
+  meter.beats == due.meter.beats
+    and meter.unit == due.meter.unit
+    and (@new_key else before.key) == due.key
+    and playing.plays_part_at(passages, @is_repeated, tune, index, from)
+    and (index == tune.parts.size - 1
+      or from.past_part(passages, @is_repeated, part_promises.bar_length_of(due.meter)) == to)
+}
+
 spec fn all_fit(body: [WrittenBar], endings: WrittenEndings?, grid: Grid) -> Bool {
   score.fit(body, grid)
     and if endings is some((first, second)) { score.fit(first, grid) and score.fit(second, grid) }
@@ -71,12 +85,20 @@ pub spec fn Writer.is_after(self, tune: Tune, count: Int, max_beats: Int) -> Boo
     and part_promises.are_good_parts(tune, count, max_beats)
 }
 
+// Where a player is who has played the parts so far.
+pub spec fn Writer.place(self) -> Place {
+  Place { position: @setting.position, heads: @carried.heads }
+}
+
 pub fn Writer.new(tune: Tune, max_beats: Size) -> Writer fails Problem | PartProblem {
   spec first = part_promises.opening_of(tune)
 
   proved require tune.parts.size > 0
   claim succeeds == (promises.is_good_meter(first.meter) and promises.is_good_pickup(first))
-  claim if succeeds { result.is_after(tune, 0, max_beats) }
+  claim if succeeds {
+    result.is_after(tune, 0, max_beats) and result.place().heads == []
+  }
+
   claim if fails Problem(problem) { part_promises.has_problem(tune, max_beats, problem) }
   claim if fails PartProblem(problem) { part_promises.has_part_problem(tune, max_beats, problem) }
 
@@ -98,6 +120,7 @@ pub fn Writer.write(edit self, tune: Tune, index: Size) -> WrittenPart fails Pro
   claim if fails Problem(problem) { part_promises.has_problem(tune, @max_beats, problem) }
   claim if fails PartProblem(problem) { part_promises.has_part_problem(tune, @max_beats, problem) }
   claim @max_beats == old @max_beats
+  claim if succeeds { result.is_part(tune, index, (old self).place(), @place()) }
 
   part = tune.parts[index]
   checked = check(part, index, @setting, @aheads[index])

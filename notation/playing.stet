@@ -119,24 +119,34 @@ pub spec fn are_fields(meter: List<u8>?, signature: Int?, header: Progress, due:
     and (signature else promises.sharps_in(header.key)) == promises.sharps_in(due.key)
 }
 
-// Whether what was read is `tune.parts[index]`, to a player who comes to it at `place`.
-pub spec fn is_part(read: ReadPart, tune: Tune, index: Int, place: Place) -> Bool {
+// Whether these passages are `tune.parts[index]`, to a player who comes to them at `place`.
+pub spec fn plays_part_at(
+  passages: [List<List<Symbol>>],
+  is_repeated: Bool,
+  tune: Tune,
+  index: Int,
+  place: Place,
+) -> Bool {
   part = tune.parts.get(index) else return false
   (before, due) = (progress_after(tune, index), progress_after(tune, index + 1))
-  signature = promises.sharps_in(due.key)
+  (signature, bar_length) = (promises.sharps_in(due.key), bar_length_of(due.meter))
   ending: Ending = if index == tune.parts.size - 1 { tune.ending } else { :partial_bar }
-  read.is_repeated == (part.repeat is not :once)
-    and are_fields(read.meter, read.signature, progress_after(tune, 0), due)
-    and (place.position == 0 or bar_length_of(due.meter) == bar_length_of(before.meter))
+  is_repeated == (part.repeat is not :once)
+    and (place.position == 0 or bar_length == bar_length_of(before.meter))
     and -7 <= signature <= 7
-    and plays_part(read.passages, part, place, Frame {
-      signature,
-      bar_length: bar_length_of(due.meter),
-      ending,
-    })
+    and plays_part(passages, part, place, Frame { signature, bar_length, ending })
 }
 
 // Whether these are the first parts of the tune.
 pub spec fn are_parts(read: [ReadPart], tune: Tune) -> Bool {
-  every index, part in read { is_part(part, tune, index, place_after(read[..index], tune)) }
+  every index, part in read {
+    are_fields(part.meter, part.signature, progress_after(tune, 0), progress_after(tune, index + 1))
+      and plays_part_at(
+        part.passages,
+        part.is_repeated,
+        tune,
+        index,
+        place_after(read[..index], tune),
+      )
+  }
 }

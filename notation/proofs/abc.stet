@@ -6,6 +6,7 @@ import ../accidentals { Reach }
 import ../hearing { Listener }
 import ../keys { Signature }
 import ../melody { Note }
+import ../playing { Place }
 import ../timeline { Timeline }
 
 // Whether a listener has heard a timeline, and expects a tie just if its last note comes `next`.
@@ -118,4 +119,26 @@ pub proof fn sounds_like_the_score(
   lasts_as_long(read, written)
   hears_the_bars(read, written, notes, signature, :same_octave)
   hears_the_bars(read, written, notes, signature, :every_octave)
+}
+
+// Whether a reader has read just the first `count` parts of a tune, which lead on to `place`.
+spec fn has_played(reader: Reader, tune: Tune, count: Int, place: Place) -> Bool {
+  (header, due) = (part_promises.progress_after(tune, 0), part_promises.progress_after(tune, count))
+  reader.is_between_parts()
+    and reader.parts.size == count
+    and playing.are_parts(reader.parts, tune)
+    and playing.are_fields(reader.meter, reader.signature, header, due)
+    and (count == tune.parts.size or playing.place_after(reader.parts, tune) == place)
+}
+
+proof fn plays_one_more(
+  reader: Reader,
+  part: WrittenPart,
+  tune: Tune,
+  index: Int,
+  from: Place,
+  to: Place,
+) {
+  require has_played(reader, tune, index, from) and part.is_part(tune, index, from, to)
+  claim has_played(past(reader, part), tune, index + 1, to)
 }
