@@ -115,6 +115,8 @@ pub fn tune_text(tune: Tune, max_beats: Size) -> Text fails Problem | PartProble
   var writer = Writer.new(tune, max_beats), out = header(tunes.opening_of(tune))
   for index in 0..tune.parts.size {
     invariant writer.is_after(tune, index, max_beats)
+
+    // The text so far plays as the parts so far, and stops where the writer has.
     invariant has_played(reader_at(out), tune, index, writer.place())
 
     spec reader = reader_at(out)

@@ -167,6 +167,7 @@ pub fn mark(spellings: [Spelling?], signature: Signature, carried: [InForce] = [
       last_is_needed(heads[..at + 1], signature, leads_of(carried))
     }
 
+    // Those who carry accidentals past the sign read the same notes.
     invariant every each in carried {
       every at in 0..done {
         last_reads_as(each.heads + heads[..at + 1], spellings[at], signature)
@@ -174,13 +175,6 @@ pub fn mark(spellings: [Spelling?], signature: Signature, carried: [InForce] = [
     }
 
     head = head_for(entry, signature, own, others)
-    spec leads = leads_of(carried)
-    prove every pass, other in others { other.heads + [head] == leads[pass] + (heads + [head]) }
-    prove last_is_needed(heads + [head], signature, leads)
-    prove every each in carried {
-      last_reads_as(each.heads + (heads + [head]), entry, signature)
-    }
-
     heads.push(head)
     own.add(head)
     for edit other in others { other.add(head) }

@@ -133,14 +133,11 @@ proof fn plays_as_a_part(
 
   back = Place { position: place.position, heads: again }
   if not checked.is_repeated {
-    prove playing.leads_of([place]) == [place.heads]
     plays_as(checked.body, body, grid, ending, [place])
     if ending == :partial_bar { stops_with(checked.body, body, grid, place) }
   } else {
-    prove playing.leads_of([place, back]) == [place.heads, again]
     plays_as(checked.body, body, grid, :partial_bar, [place, back])
     stops_with(checked.body, body, grid, place)
-    stops_with(checked.body, body, grid, back)
   }
 
   if checked.endings is some((first, second)) and endings is some(written) {
