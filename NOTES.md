@@ -83,3 +83,5 @@ These hold for a melody, and for a tune in parts.
   first part replaces it.
 - An `M:` line and then a `K:` line come before a part, each only if that field differs from its
   last. So new groups get no line, and A minor after C major gets one.
+- Parts are checked in order, and the limit after each, so a tune that's over the limit is refused
+  for that even if a later part has a flaw.

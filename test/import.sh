@@ -15,7 +15,7 @@ cat added.txt
 if grep -E 'unproved|NOT PROVED|may not terminate|call of `panic`' added.txt; then exit 1; fi
 
 cat > src/main.stet <<'END'
-import local/music_text { Fraction, Key, Melody, Meter, Note, to_abc }
+import local/music_text { Fraction, Key, Melody, Meter, Note, Part, Tune, to_abc, tune_to_abc }
 
 fn written(tune: Melody) -> Text {
   claim never panics except ["deep recursion"]
@@ -23,11 +23,20 @@ fn written(tune: Melody) -> Text {
   to_abc(tune)
 }
 
+fn written_in_parts(tune: Tune) -> Text {
+  claim never panics except ["deep recursion"]
+
+  tune_to_abc(tune)
+}
+
 fn main() {
   tune = Melody { key: Key(:d), meter: Meter(2, 4), notes: [Note(65, Fraction(3, 4))] }
   Console.print(written(tune))
+  parts: List<Part> = [Part { notes: tune.notes, repeat: :twice }]
+  Console.print(written_in_parts(Tune { parts, key: Key(:d), meter: Meter(3, 4) }))
 }
 END
 
 stet release
 out/main | grep -Fx '=F4- | =F2 z2 |]'
+out/main | grep -Fx '|: =F6 :|'

@@ -301,3 +301,10 @@ test "an old key's signature isn't carried past a sign" {
   expect music(tune_of([plain("66:1/4"), in_key(Key(:c), plain("65:1/4"))], key: Key(:g)))
     == ["F2 ||", "K:C", "F2 |]"]
 }
+
+test "the README's tune" {
+  first = with_endings("62:1/4 67:1/4 71:1/4", "69:1/4", "67:1/4 67:1/4")
+  second = in_key(Key(:d), in_meter(Meter(3, 4), repeated("74:1/4 73:1/4 74:1/4")))
+  expect music(with_pickup(4, tune_of([first, second], key: Key(:g))))
+    == ["|: D2 | G2 B2 | [1 A2 :| [2 G2 G2 ||", "M:3/4", "K:D", "|: d2 c2 d2 :|"]
+}
