@@ -47,22 +47,8 @@ pub spec fn WrittenPart.is_part(self, tune: Tune, index: Int, from: Place, to: P
       or from.past_part(passages, @is_repeated, part_promises.bar_length_of(due.meter)) == to)
 }
 
-spec fn all_fit(body: [WrittenBar], endings: WrittenEndings?, grid: Grid) -> Bool {
-  score.fit(body, grid)
-    and if endings is some((first, second)) { score.fit(first, grid) and score.fit(second, grid) }
-}
-
 // What one part leaves for the next. `position` is how far into a bar it stopped.
 data Setting { key: Key, meter: Meter, position: Point }
-
-spec fn Setting.is_at(self, progress: Progress) -> Bool {
-  @key == progress.key
-    and @meter == progress.meter
-    and @position == progress.position
-    and promises.is_good_meter(@meter)
-    and @position < part_promises.bar_length_of(@meter)
-    and ticks.is_on_grid(@position)
-}
 
 // Writes a tune's parts, one at a time and in order. `beats` counts those so far, in 384ths.
 // `carried` is what's in force in the last one's last bar, if that isn't over.
@@ -173,34 +159,6 @@ data CheckedPart {
   body: Passage,
   endings: (Passage, Passage)?,
   after: Setting,
-}
-
-// Whether it holds a part's notes, with each passage starting where the one before it stops.
-spec fn CheckedPart.is_of(self, part: Part, start: Int) -> Bool {
-  @grid.length == part_promises.bar_length_of(@after.meter)
-    and @is_repeated == (part.repeat is not :once)
-    and @holds(@body, part.notes, start)
-    and match (@endings, part.repeat) {
-      (none, :once) => stop_of(@body, @grid) == @after.position
-      (none, :twice) => stop_of(@body, @grid) == @after.position == start
-      (some((first, second)), :with_endings(given)) => @holds(first, given.first, 0)
-        and @holds(second, given.second, 0)
-        and stop_of(@body, @grid) == 0
-        and stop_of(first, @grid) == start
-        and stop_of(second, @grid) == @after.position
-      else => false
-    }
-}
-
-spec fn CheckedPart.holds(self, passage: Passage, notes: [Note], start: Int) -> Bool {
-  passage.notes == notes
-    and passage.length > 0
-    and passage.start == start < @grid.length
-    and passage.signature == promises.sharps_in(@after.key)
-}
-
-spec fn stop_of(passage: Passage, grid: Grid) -> Int {
-  (passage.start + passage.length) % grid.length
 }
 
 // The ticks that are written, each counted once.

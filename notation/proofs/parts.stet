@@ -1,7 +1,51 @@
+// Shows that the bars which are written for a checked part play as that part.
+
 part of parts
 
 import ../accidentals { Head }
 import ../rhythm
+
+spec fn Setting.is_at(self, progress: Progress) -> Bool {
+  @key == progress.key
+    and @meter == progress.meter
+    and @position == progress.position
+    and promises.is_good_meter(@meter)
+    and @position < part_promises.bar_length_of(@meter)
+    and ticks.is_on_grid(@position)
+}
+
+// Whether it holds a part's notes, with each passage starting where the one before it stops.
+spec fn CheckedPart.is_of(self, part: Part, start: Int) -> Bool {
+  @grid.length == part_promises.bar_length_of(@after.meter)
+    and @is_repeated == (part.repeat is not :once)
+    and @holds(@body, part.notes, start)
+    and match (@endings, part.repeat) {
+      (none, :once) => stop_of(@body, @grid) == @after.position
+      (none, :twice) => stop_of(@body, @grid) == @after.position == start
+      (some((first, second)), :with_endings(given)) => @holds(first, given.first, 0)
+        and @holds(second, given.second, 0)
+        and stop_of(@body, @grid) == 0
+        and stop_of(first, @grid) == start
+        and stop_of(second, @grid) == @after.position
+      else => false
+    }
+}
+
+spec fn CheckedPart.holds(self, passage: Passage, notes: [Note], start: Int) -> Bool {
+  passage.notes == notes
+    and passage.length > 0
+    and passage.start == start < @grid.length
+    and passage.signature == promises.sharps_in(@after.key)
+}
+
+spec fn stop_of(passage: Passage, grid: Grid) -> Int {
+  (passage.start + passage.length) % grid.length
+}
+
+spec fn all_fit(body: [WrittenBar], endings: WrittenEndings?, grid: Grid) -> Bool {
+  score.fit(body, grid)
+    and if endings is some((first, second)) { score.fit(first, grid) and score.fit(second, grid) }
+}
 
 // A stretch is a whole number of bars just if it stops as far into a bar as it started.
 proof fn comes_round(start: Int, length: Int, bar_length: Int) {
