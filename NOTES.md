@@ -1,12 +1,10 @@
 # Notes
 
 ## Open questions about the spec
-- **Does a key change in mid-bar cancel the accidentals before it?** The ticket says that readers
-  differ on a sign, and is silent on a `K:` line. The reader who carries an accidental past the sign
-  is taken to carry it into the new key too. The other reading would save an accidental there.
-- **Is it a change of groups to spell out the usual ones?** Not if the bars are written the same, so
-  `Meter(7, 8, [3, 2, 2])` may follow `Meter(7, 8)` in mid-bar. `Meter(6, 8, [3, 3])` may not follow
-  `Meter(6, 8)` there, since it ties notes that the other doesn't.
+- **Should a mark rename a note that's in the key?** The ticket's "nearest scale note below it"
+  would make a raised 65 in C major an E sharp. Rule 6 says that it's F, and the ticket doesn't name
+  that rule, so the rule is kept and the mark does nothing there. The cost is that C sharp major's
+  triad, in C major, comes out as `^C F ^G` however it's marked.
 
 ## Rules that must always hold
 These hold for a melody, and for a tune in parts.
@@ -26,6 +24,8 @@ These hold for a melody, and for a tune in parts.
    - its endings don't start on a bar line
    - it changes the meter, or the meter's groups, anywhere but on a bar line
    - it, or one of its endings, has no notes or rests.
+9. Marking a note as raised or lowered never changes a pitch, a start or a duration, on any pass,
+   and never makes a melody or a tune fail.
 
 ## Other rules that a user would notice
 - The notation is ABC 2.1. A `$` in a title isn't escaped.
@@ -57,16 +57,22 @@ These hold for a melody, and for a tune in parts.
   a triplet, notes are split as in a bar of 3/4. No triplet is longer than a breve.
 - Beams join the notes of one beat, or of one triplet, and stop at a rest. Where the meter counts
   eighths or less, a beat is two or three of them, or a group of one.
-- A note outside the key is raised if the next different pitch is a semitone up, lowered if it's a
-  semitone down, and otherwise takes the name nearer to the key, or is raised if they're as near.
-  But it's never a diminished interval above the tonic, so the raised fourth and a minor key's
-  raised notes are always raised. Apart from that, the signature's next flat (B flat in C major) is
-  always lowered. Double sharps and flats are used where the key calls for them.
+- A note outside the key that's marked as raised takes the letter of the nearest scale note below
+  it, and one that's marked as lowered that of the nearest above, whatever pitch comes next. The
+  scale is that of the key signature where the note is written.
+- A mark holds for all of its note's tied pieces, and changes no other note's name, even one with
+  the same pitch. It does nothing on a note that's in the key, or if it's put on a rest.
+- Without a mark, a note outside the key is raised if the next different pitch is a semitone up,
+  lowered if it's a semitone down, and otherwise takes the name nearer to the key, or is raised if
+  they're as near. But it's never a diminished interval above the tonic, so the raised fourth and a
+  minor key's raised notes are always raised. Apart from that, the signature's next flat (B flat in
+  C major) is always lowered. Double sharps and flats are used where the key calls for them.
 - In a tune in parts, the next pitch is the one that follows the first time that the note is played,
   even if that's across a sign or in another key.
 - An accidental is written again on a note that's tied over a bar line, and in another octave of the
   same bar. After a sign in mid-bar, one is written if a reader would need it on either pass,
   whether or not they take the sign to cancel accidentals. There are no other courtesy accidentals.
+- A reader who carries an accidental past a sign in mid-bar carries it into a new key too.
 - A pickup of 0, or of a whole bar, means none. A melody that's shorter than its pickup is filled
   with rests to the pickup's length, unless its ending is partial.
 - An empty melody, or a tune with no parts, gives just the header.
@@ -81,6 +87,9 @@ These hold for a melody, and for a tune in parts.
 - A part keeps the key and meter of the one before, unless it brings its own. The header shows the
   first part's, and the pickup is in that meter. The tune's own key or meter isn't checked if the
   first part replaces it.
+- Spelling out a meter's usual groups is a change only if its bars are then written differently. So
+  `Meter(7, 8, [3, 2, 2])` may follow `Meter(7, 8)` in mid-bar, and `Meter(6, 8, [3, 3])` may not
+  follow `Meter(6, 8)` there.
 - An `M:` line and then a `K:` line come before a part, each only if that field differs from its
   last. So new groups get no line, and A minor after C major gets one.
 - Parts are checked in order, and the limit after each, so a tune that's over the limit is refused
