@@ -23,6 +23,7 @@ import ./notation/tune as tunes
 
 pub type Melody = melody.Melody
 pub type Note = melody.Note
+pub type Mark = keys.Mark
 pub type Fraction = ticks.Fraction
 pub type Key = keys.Key
 pub type Tonic = keys.Tonic

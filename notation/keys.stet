@@ -95,8 +95,12 @@ pub spec fn follows_key(letter: Letter, pitch: Int, signature: Signature) -> Boo
   }
 }
 
-// Spells a pitch. `next` is the next different pitch in the melody.
-pub fn spell(pitch: Pitch, next: Int?, signature: Signature, mode: Mode) -> Spelling {
+// Names a note outside the key after the scale note below it, or after the one above.
+pub type Mark = raised | lowered
+
+// Spells a pitch. `next` is the next different pitch in the melody. A note that's in the key has
+// the key's name, whatever its mark.
+pub fn spell(pitch: Pitch, mark: Mark?, next: Int?, signature: Signature, mode: Mode) -> Spelling {
   claim pitch_of(result.letter, result.alteration, result.octave) == pitch
   claim follows_key(result.letter, pitch, signature)
   claim every letter: Letter {
@@ -108,12 +112,14 @@ pub fn spell(pitch: Pitch, next: Int?, signature: Signature, mode: Mode) -> Spel
   // Counted from the signature, the key's own notes are at -1 to 5, and the other five are either
   // lowered, at -6 to -2, or raised, 12 further on.
   place = (7 * pitch - signature + 6).floor_mod(12) - 6
-  is_raised = place < -1 and prefers_raised(place, pitch, next, mode)
+  is_raised = place < -1
+    and if mark is none { prefers_raised(place, pitch, next, mode) } else { mark == :raised }
   (letter, alteration) = name_at(signature + place + if is_raised { 12 } else { 0 })
   Spelling { letter, alteration, octave: (pitch - alteration).floor_div(12) - 1 }
 }
 
-// Whether a note outside the key is the scale note below it raised, and not the one above lowered.
+// Guesses whether a note outside the key is the scale note below it raised, and not the one above
+// lowered.
 fn prefers_raised(lowered: Int, pitch: Pitch, next: Int?, mode: Mode) -> Bool {
   // These would be a lowered fifth, tonic or fourth. They're heard as the raised fourth, as a minor
   // key's leading note and as its major third, whichever way they move.

@@ -1,5 +1,5 @@
-fn name(pitch: Pitch, key: Key, next: Pitch? = none) -> Text {
-  spelling = spell(pitch, next, key.signature() else panic("no signature"), key.mode)
+fn name(pitch: Pitch, key: Key, next: Pitch? = none, mark: Mark? = none) -> Text {
+  spelling = spell(pitch, mark, next, key.signature() else panic("no signature"), key.mode)
   sign = ["bb", "b", "", "#", "##"][spelling.alteration + 2]
   "{spelling.letter.name.upper_ascii()}{sign}{spelling.octave}"
 }
@@ -54,4 +54,11 @@ test "a minor key's leading note is always the raised seventh" {
 test "the lowest and highest pitches are spelled" {
   expect name(0, Key(:c_sharp)) == "B#-2"
   expect name(127, Key(:c)) == "G9"
+}
+
+test "a mark can take the lowest and highest pitches to another letter" {
+  expect name(0, Key(:d), mark: :raised) == "B#-2"
+  expect name(0, Key(:g_flat), mark: :lowered) == "Dbb-1"
+  expect name(127, Key(:a), mark: :raised) == "F##9"
+  expect name(127, Key(:g_flat), mark: :lowered) == "Abb9"
 }

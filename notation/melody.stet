@@ -1,14 +1,17 @@
 // What the caller supplies, and what can be wrong with it.
 
 import ./bars { Ending }
-import ./keys { Key }
+import ./keys { Key, Mark }
 import ./meter { Meter }
 import ./ticks { Fraction }
 
 // `pitch` is a MIDI note number from 0 to 127, where middle C is 60. It's none for a rest.
-pub data Note { pitch: Int?, duration: Fraction }
+// `mark` chooses the name of a note outside the key, and does nothing for any other note or a rest.
+pub data Note { pitch: Int?, duration: Fraction, mark: Mark? = none }
 
-pub fn Note.new(pitch: Int, duration: Fraction) -> Note { Note { pitch, duration } }
+pub fn Note.new(pitch: Int, duration: Fraction, mark: Mark? = none) -> Note {
+  Note { pitch, duration, mark }
+}
 
 pub fn Note.rest(duration: Fraction) -> Note { Note { pitch: none, duration } }
 

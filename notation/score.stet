@@ -359,7 +359,7 @@ fn spell_all(
   for index, entry in reverse pitches {
     pitch = entry else continue
     ahead = ahead.from_pitch(pitch)
-    spellings[index] = keys.spell(pitch, ahead.next, signature, mode)
+    spellings[index] = keys.spell(pitch, notes[index].mark, ahead.next, signature, mode)
   }
 
   spellings

@@ -1,13 +1,15 @@
 // Melodies and the exact text that they should give, as a user of the package sees them.
 
-import music_text { Fraction, Key, Melody, Meter, Note, Problem, to_abc }
+import music_text { Fraction, Key, Mark, Melody, Meter, Note, Problem, to_abc }
 
-// Reads notes such as "60:1/4 r:1/8".
+// Reads notes such as "60:1/4 r:1/8 68:1/8:lowered".
 pub fn notes(text: Str) -> List<Note> {
   text.words().map(word => {
-    [pitch, duration] = word.split(':').list() else panic("no duration in {word}")
+    fields = word.split(':').list()
+    [pitch, duration, ..] = fields else panic("no duration in {word}")
     [top, bottom] = duration.split('/').filter_map(part => part.to_int()) else panic("bad {word}")
-    Note { pitch: pitch.to_int(), duration: Fraction(top, bottom) }
+    mark = fields.get(2).map(name => { Mark.from_name(name) else panic("bad mark in {word}") })
+    Note { pitch: pitch.to_int(), duration: Fraction(top, bottom), mark }
   })
 }
 
@@ -66,6 +68,45 @@ test "an accidental lasts to the bar line, and is written again after a tie" {
     == "^F2 F2 =F2 ^F2- | ^F2 F2 =F4 |]"
   expect music(melody("65:1/2 66:1/2 66:1/1", key: Key(:g))) == "=F4 ^F4 | F8 |]"
   expect music(melody("67:1/2 68:1/2", key: Key(:g_sharp, :minor))) == "^^F4 G4 |]"
+}
+
+test "marks write F minor and B major in thirds" {
+  triads = "65:1/4 68:1/4:lowered 72:1/4 71:1/4 75:1/4:raised 78:1/4:raised"
+  expect music(melody(triads, Meter(3, 4))) == "F2 _A2 c2 | B2 ^d2 ^f2 |]"
+}
+
+test "a mark can ask for a name that's never guessed" {
+  expect music(melody("60:1/8 63:1/8 66:1/4:lowered 70:1/2:raised", Meter(2, 4)))
+    == "C_E _G2 | ^A4 |]"
+  expect music(melody("60:1/8 63:1/8 66:1/4 70:1/2", Meter(2, 4))) == "C_E ^F2 | _B4 |]"
+}
+
+test "a mark can give a note another octave's letter, or a double flat" {
+  expect music(melody("72:1/4:raised 73:1/4", Meter(2, 4), Key(:d))) == "^B2 c2 |]"
+  expect music(melody("71:1/4:lowered 69:1/4:lowered", Meter(2, 4), Key(:e_flat))) == "_c2 __B2 |]"
+}
+
+test "a mark holds for its note's tied pieces, and not for another note with the same pitch" {
+  expect music(melody("68:1/4 68:1/2:lowered 69:1/4", Meter(2, 4))) == "^G2 _A2- | _A2 =A2 |]"
+  expect music(melody("68:1/4 68:1/2 69:1/4", Meter(2, 4))) == "^G2 G2- | ^G2 A2 |]"
+  expect music(melody("68:1/12:lowered r:1/12 68:1/12 67:1/4", Meter(2, 4), Key(:a, :minor)))
+    == "(3_A z ^G =G2 |]"
+}
+
+test "a mark does nothing on a note that's in the key, or on a rest" {
+  mark = each(Mark.all).name
+  expect music(melody("64:1/4:{mark} 65:1/4:{mark} r:1/4:{mark} 67:1/4:{mark}")) == "E2 F2 z2 G2 |]"
+}
+
+test "a marked note that can't be written has the same problem as without its mark" {
+  mark = each(Mark.all)
+  pitch = each(-1, 128)
+  expect to_abc(Melody {
+    ..melody(""),
+    notes: [Note(pitch, Fraction(1, 4), mark)],
+  }) fails :bad_pitch(bad) and bad.pitch == pitch
+
+  expect to_abc(melody("68:1/20:{mark.name}")) fails :bad_duration(bad) and bad.flaw == :too_fine
 }
 
 test "only a declared partial bar is short" {

@@ -302,6 +302,19 @@ test "an old key's signature isn't carried past a sign" {
     == ["F2 ||", "K:C", "F2 |]"]
 }
 
+test "a marked note's accidental is carried back to the repeat, and a mark goes by its part's key" {
+  first = repeated("69:1/4 67:1/2 68:1/4:lowered")
+  second = in_key(Key(:g), plain("65:1/4:raised 66:1/2"))
+  expect music(with_pickup(4, tune_of([first, second])))
+    == ["|: =A2 | G4 | _A2 :|", "K:G", "^E2 | F4 |]"]
+}
+
+test "each ending has its own marks" {
+  part = with_endings("68:1/2", "68:1/2:lowered", "70:1/2:raised")
+  expect music(tune_of([part, in_key(Key(:f), plain("70:1/2:raised"))]))
+    == ["|: ^G4 | [1 _A4 :| [2 ^A4 ||", "K:F", "B4 |]"]
+}
+
 test "the README's tune" {
   first = with_endings("62:1/4 67:1/4 71:1/4", "69:1/4", "67:1/4 67:1/4")
   second = in_key(Key(:d), in_meter(Meter(3, 4), repeated("74:1/4 73:1/4 74:1/4")))
