@@ -5,7 +5,7 @@ import music_text {
 }
 import random
 import ./player { Habits, Pass, play, symbols_in }
-import ./read_back { denominators, is_on_grid, length_of, random_key, random_meter }
+import ./read_back { denominators, is_on_grid, length_of, random_key, random_meter, with_marks }
 import ./reader { whole }
 import ./spelling
 
@@ -54,14 +54,15 @@ fn check_sound(tune: Tune, passes: [Pass]) {
 }
 
 // A note is named for the first time that it's played.
-fn check_names(passes: [Pass]) {
+fn check_names(passes: [Pass], given: [Given]) {
   for number, pass in passes {
     if passes[..number].any(earlier => earlier.place == pass.place) { continue }
     onward = symbols_in(passes[number..])
+    marks = spelling.marks_of(symbols_in([pass]), given[number].notes)
     for at, symbol in symbols_in([pass]) {
       pitch = symbol.pitch else continue
       next = onward[at..].first_where(later => later.pitch is some(other) and other != pitch)?.pitch
-      expect symbol.name == spelling.name_of(pitch, next, pass.tune.scale)
+      expect symbol.name == spelling.name_of(pitch, marks[at], next, pass.tune.scale)
     }
   }
 }
@@ -137,7 +138,7 @@ fn check(tune: Tune) {
 
   check_accidentals(readings)
   passes = readings[..readings.size / 4]
-  check_names(passes)
+  check_names(passes, in_playing_order(tune))
   expect text.lines().map(line => with_dots(line) + "\n").join("") == layout_of(tune, passes)
   for at, given in in_playing_order(tune) {
     read_back.check_beats(passes[at].tune, bar_of(given.meter) - passes[at].position, given.meter)
@@ -209,4 +210,20 @@ fn random_tune(seed: u64) -> Tune {
 
 test "any tune plays back with its notes, bars, beats, names and lines" (seed: u64) {
   for more in u64(0)..5 { check(random_tune(seed +% more)) }
+}
+
+test "any tune with marks plays back too, with the names that they ask for" (seed: u64) {
+  var rng = random.new(seed)
+  for more in u64(0)..5 {
+    var tune = random_tune(seed +% more)
+    for edit part in tune.parts {
+      part.notes = with_marks(part.notes, edit rng)
+      if edit part.repeat is :with_endings(endings) {
+        endings.first = with_marks(endings.first, edit rng)
+        endings.second = with_marks(endings.second, edit rng)
+      }
+    }
+
+    check(tune)
+  }
 }

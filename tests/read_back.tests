@@ -1,6 +1,6 @@
 // Writes many melodies, reads the text back, and compares it with what went in.
 
-import music_text { Ending, Fraction, Key, Melody, Meter, Mode, Note, Tonic, to_abc }
+import music_text { Ending, Fraction, Key, Mark, Melody, Meter, Mode, Note, Tonic, to_abc }
 import random
 import ./beat
 import ./reader { Symbol, Tune, is_one_symbol, read_tune, whole }
@@ -89,7 +89,7 @@ fn check(melody: Melody) {
 
   check_lines(text, 0 < length_of(melody.pickup) < tune.bar_length)
   check_beats(tune, length_of(melody.pickup), melody.meter)
-  spelling.check_names(tune)
+  spelling.check_names(tune, melody.notes)
   spelling.check_accidentals(tune, spread)
 }
 
@@ -170,6 +170,19 @@ fn random_melody(edit rng: random.Rng) -> Melody {
 test "any melody reads back with its bars, durations and pitches" (seed: u64) {
   var rng = random.new(seed)
   for _ in 0..10 { check(random_melody(edit rng)) }
+}
+
+// Marks about half of the notes, and of the rests too.
+pub fn with_marks(notes: [Note], edit rng: random.Rng) -> List<Note> {
+  notes.map(note => Note { ..note, mark: Mark.all.get(rng.below(4)) })
+}
+
+test "any melody with marks reads back too, with the names that they ask for" (seed: u64) {
+  var rng = random.new(seed)
+  for _ in 0..10 {
+    melody = random_melody(edit rng)
+    check(Melody { ..melody, notes: with_marks(melody.notes, edit rng) })
+  }
 }
 
 test "every rhythm of three notes in a short bar is written exactly, or reported" {
@@ -291,7 +304,7 @@ test "every pitch has its name in every key, wherever the melody goes next" {
 
       melody = Melody { notes, key: Key(tonic, mode), meter: Meter(2, 4) }
       text = to_abc(melody) catch :no_key_signature { continue }
-      spelling.check_names(read_tune(text, false))
+      spelling.check_names(read_tune(text, false), notes)
 
       // The field is the key's own name, and not that of another with the same signature.
       letter = tonic.name[..1].upper_ascii()
@@ -303,6 +316,18 @@ test "every pitch has its name in every key, wherever the melody goes next" {
       }
 
       expect text.lines()[4] == "K:{letter}{sign}{suffix}"
+    }
+  }
+}
+
+test "every pitch can have either mark in every key, wherever the melody goes next" {
+  mark = each(Mark.all)
+  rising = List.filled_by(128, pitch => Note(pitch, Fraction(1, 16), mark))
+  for tonic in Tonic.all {
+    for mode in Mode.all {
+      melody = Melody { notes: [], key: Key(tonic, mode), meter: Meter(4, 4) }
+      _ = to_abc(melody) catch :no_key_signature { continue }
+      check(Melody { ..melody, notes: rising + rising.reversed() })
     }
   }
 }

@@ -1,7 +1,8 @@
 // Judges the names and accidentals of a tune that was read back. It's written from the rules in
 // NOTES.md, and works in scale steps, where the package counts fifths.
 
-import ./reader { Name, Tune }
+import music_text { Mark, Note }
+import ./reader { Name, Symbol, Tune }
 
 fn semitones_between(low: Name, high: Name) -> Int {
   (high.above_c() - low.above_c()).floor_mod(12)
@@ -22,7 +23,7 @@ fn major_degree(scale: [Name], degree: Int) -> Int {
   panic("not a mode of the major scale")
 }
 
-pub fn name_of(pitch: Int, next: Int?, scale: [Name]) -> Name {
+pub fn name_of(pitch: Int, mark: Mark?, next: Int?, scale: [Name]) -> Name {
   if scale.first_where(name => (name.above_c() - pitch) % 12 == 0) is some(name) { return name }
 
   degree = scale.find_where(name => (name.above_c() - pitch - 1) % 12 == 0)
@@ -31,6 +32,8 @@ pub fn name_of(pitch: Int, next: Int?, scale: [Name]) -> Name {
   raised = Name { ..below, alteration: below.alteration + 1 }
   lowered = Name { ..above, alteration: above.alteration - 1 }
 
+  if mark == :raised { return raised }
+  if mark == :lowered { return lowered }
   if semitones_between(scale[0], above) - 1 < undiminished[degree] { return raised }
   if major_degree(scale, degree) == 7 { return lowered }
   if next == pitch + 1 { return raised }
@@ -40,12 +43,25 @@ pub fn name_of(pitch: Int, next: Int?, scale: [Name]) -> Name {
   if major_degree(scale, degree) == 3 { lowered } else { raised }
 }
 
-pub fn check_names(tune: Tune) {
+// Returns the mark of the note that each symbol is a piece of.
+pub fn marks_of(symbols: [Symbol], notes: [Note]) -> List<Mark?> {
+  sounded = notes.filter(note => note.pitch is not none)
+  var marks = List<Mark?>(), finished = 0
+  for symbol in symbols {
+    marks.push(if symbol.pitch is none { none } else { sounded[finished].mark })
+    if symbol.pitch is not none and not symbol.is_tied { finished += 1 }
+  }
+
+  marks
+}
+
+pub fn check_names(tune: Tune, notes: [Note]) {
   symbols = tune.bars.flat_map(bar => bar)
+  marks = marks_of(symbols, notes)
   for at, symbol in symbols {
     pitch = symbol.pitch else continue
     next = symbols[at..].first_where(later => later.pitch is some(other) and other != pitch)?.pitch
-    expect symbol.name == name_of(pitch, next, tune.scale)
+    expect symbol.name == name_of(pitch, marks[at], next, tune.scale)
   }
 }
 
