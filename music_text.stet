@@ -100,6 +100,17 @@ pub fn to_abc(tune: Melody, max_beats: Size = default_max_beats) -> Text fails P
     }
   }
 
+  // Each piece of a marked note outside the key has the letter that the mark asks for.
+  claim if succeeds {
+    reading.bars_of(result) is some(read)
+      and hearing.has_marks(read, promises.marks_in(tune.notes), promises.sharps_in(tune.key))
+  }
+
+  // An empty melody is just a header.
+  claim if succeeds and tune.notes.is_empty() {
+    reading.parts_of(result) is some(read) and read.size == 0
+  }
+
   written = score.write(tune, max_beats)
   text = abc.text(tune, written)
   proof abc.sounds_like_the_score(
@@ -108,6 +119,11 @@ pub fn to_abc(tune: Melody, max_beats: Size = default_max_beats) -> Text fails P
     tune.notes,
     promises.sharps_in(tune.key),
   )
+
+  // No bar is empty, so there are none if they take no time.
+  spec read = reading.bars_of(text) else []
+  prove every bar in read { hearing.length_of(bar) > 0 }
+  prove read.size == 0 or read.sum(bar => hearing.length_of(bar)) > 0
   text
 }
 
@@ -125,7 +141,8 @@ pub fn tune_to_abc(tune: Tune, max_beats: Size = default_max_beats) -> Text
 
   // Read back from the text, the parts are the tune's, with their repeats, endings, keys and
   // meters. On every pass each bar adds up, and the notes have their pitches, starts and durations.
-  // The key's own notes have the key's names, and no accidental is needless.
+  // The key's own notes have the key's names, the others follow their marks, and no accidental is
+  // needless.
   claim if succeeds {
     reading.parts_of(result) is some(read)
       and read.size == tune.parts.size

@@ -91,6 +91,10 @@ pub fn text(tune: Melody, written: Score) -> Text fails Problem {
       and are_bars(read, written.bars)
   }
 
+  claim if succeeds and written.bars.is_empty() {
+    reading.parts_of(result) is some(read) and read.size == 0
+  }
+
   var out = header(tune)
   if not written.bars.is_empty() {
     add_bars(edit out, written.bars, written.grid)

@@ -2,7 +2,7 @@
 // proofs use this.
 
 import ./accidentals { Head, Reach }
-import ./keys { Signature }
+import ./keys { Letter, Mark, Signature }
 import ./promises { Heard }
 import ./reading { Symbol }
 
@@ -16,12 +16,43 @@ pub spec fn notes_in(bars: [List<Symbol>], signature: Signature, reach: Reach) -
   if listener.has_bad_tie or listener.is_tied { none } else { listener.notes }
 }
 
+// Whether each piece of each note has the letter that its mark asks for. `marks` has one entry for
+// each note that's heard.
+pub spec fn has_marks(bars: [List<Symbol>], marks: [Mark?], signature: Signature) -> Bool {
+  every reach: Reach {
+    follow_marks(hear_all(bars, signature, reach).names, marks, signature)
+  }
+}
+
+pub spec fn follow_marks(names: [Name], marks: [Mark?], signature: Signature) -> Bool {
+  every name in names {
+    0 <= name.note < marks.size
+      and keys.follows_mark(name.letter, name.pitch, marks[name.note], signature)
+  }
+}
+
+// How one piece of a note is written. `note` is that note's index among those that are heard.
+pub spec data Name { note: Int, pitch: Int, letter: Letter }
+
 // `is_tied` says whether the last of the notes goes on into the next symbol.
-pub spec data Listener { notes: List<Heard>, time: Int, is_tied: Bool, has_bad_tie: Bool }
+pub spec data Listener {
+  notes: List<Heard>,
+  names: List<Name>,
+  time: Int,
+  is_tied: Bool,
+  has_bad_tie: Bool,
+}
 
 // `pitch` is none for a rest.
 pub spec fn Listener.then(self, symbol: Symbol, pitch: Int?) -> Listener {
-  next = Listener { ..self, time: @time + symbol.length, is_tied: symbol.is_tied }
+  names = if symbol.head is some(head) and pitch is some(sounded) {
+    note = if @is_tied { @notes.size - 1 } else { @notes.size }
+    @names + [Name { note, pitch: sounded, letter: head.letter }]
+  } else {
+    @names
+  }
+
+  next = Listener { ..self, names, time: @time + symbol.length, is_tied: symbol.is_tied }
   if not @is_tied {
     attacked = pitch else return next
     return Listener {
@@ -52,6 +83,8 @@ pub spec fn hear(before: Listener, bar: [Symbol], signature: Signature, reach: R
 }
 
 pub spec fn hear_all(bars: [List<Symbol>], signature: Signature, reach: Reach) -> Listener {
-  last = bars.last() else return Listener { notes: [], time: 0, is_tied: false, has_bad_tie: false }
+  last = bars.last()
+    else return Listener { notes: [], names: [], time: 0, is_tied: false, has_bad_tie: false }
+
   hear(hear_all(bars[..bars.size - 1], signature, reach), last, signature, reach)
 }

@@ -98,11 +98,25 @@ pub spec fn follows_key(letter: Letter, pitch: Int, signature: Signature) -> Boo
 // Names a note outside the key after the scale note below it, or after the one above.
 pub type Mark = raised | lowered
 
+// Whether a pitch has the letter that its mark asks for, if it's outside the key. The nearest scale
+// notes are then a semitone away on each side.
+pub spec fn follows_mark(letter: Letter, pitch: Int, mark: Mark?, signature: Signature) -> Bool {
+  asked = mark else return true
+  neighbor = if asked == :raised { pitch - 1 } else { pitch + 1 }
+  is_scale_note(letter, neighbor, signature)
+    or any own: Letter { is_scale_note(own, pitch, signature) }
+}
+
+spec fn is_scale_note(letter: Letter, pitch: Int, signature: Signature) -> Bool {
+  (letter.semitones + alteration_in(signature, letter) - pitch) % 12 == 0
+}
+
 // Spells a pitch. `next` is the next different pitch in the melody. A note that's in the key has
 // the key's name, whatever its mark.
 pub fn spell(pitch: Pitch, mark: Mark?, next: Int?, signature: Signature, mode: Mode) -> Spelling {
   claim pitch_of(result.letter, result.alteration, result.octave) == pitch
   claim follows_key(result.letter, pitch, signature)
+  claim follows_mark(result.letter, pitch, mark, signature)
   claim every letter: Letter {
     if (letter.semitones + alteration_in(signature, letter) - pitch) % 12 == 0 {
       result.letter == letter and result.alteration == alteration_in(signature, letter)

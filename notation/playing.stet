@@ -50,6 +50,7 @@ pub spec fn plays(read: [List<Symbol>], notes: [Note], places: [Place], frame: F
     and (every reach: Reach {
       hearing.notes_in(read, signature, reach) == promises.given(notes)
     })
+    and hearing.has_marks(read, promises.marks_in(notes), signature)
     and (every place in places {
       adds_up(read, place, frame)
         and accidentals.is_unaffected(heads_of(first), signature, place.heads)

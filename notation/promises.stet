@@ -1,7 +1,7 @@
 // The terms that the package's claims are stated in. They describe the caller's melody, and know
 // nothing of how it's written. Times are in ticks, of which a whole note has 384.
 
-import ./keys { Key }
+import ./keys { Key, Mark }
 import ./melody { BadDuration, BadPitch, Melody, Note, Problem }
 import ./meter { Meter }
 import ./ticks { Fraction }
@@ -18,6 +18,11 @@ pub spec fn given(notes: [Note]) -> List<Heard> {
   pitch = last.pitch else return given(earlier)
   given(earlier)
     + [Heard { pitch, start: length_of(earlier), length: ticks.count_of(last.duration) }]
+}
+
+// The mark of each note that's heard, which leaves out the rests.
+pub spec fn marks_in(notes: [Note]) -> List<Mark?> {
+  notes.filter(note => note.pitch is not none).map(note => note.mark)
 }
 
 spec fn full_bar(tune: Melody) -> Fraction {

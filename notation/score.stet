@@ -2,7 +2,7 @@
 
 import ./accidentals { Head, InForce }
 import ./bars { Bar, Ending, Sound }
-import ./keys { Mode, Pitch, Signature, Spelling }
+import ./keys { Mark, Mode, Pitch, Signature, Spelling }
 import ./melody { BadDuration, BadPitch, Melody, Note, Problem }
 import ./meter { Grid, Point }
 import ./promises { Heard }
@@ -40,13 +40,26 @@ pub spec fn heard(played: Timeline, notes: [Note]) -> List<Heard> {
   played.notes.map(held => with_pitch(held, notes))
 }
 
-// Whether each piece is read as the pitch of the note that it came from, or else is a rest.
+pub spec fn marks_of(played: Timeline, notes: [Note]) -> List<Mark?> {
+  played.notes.map(held => notes.get(held.note)?.mark)
+}
+
+// Whether a timeline has just these notes, each with its pitch, start, duration and mark.
+pub spec fn is_of(played: Timeline, notes: [Note]) -> Bool {
+  heard(played, notes) == promises.given(notes)
+    and marks_of(played, notes) == promises.marks_in(notes)
+}
+
+// Whether each piece is read as the pitch of the note that it came from, and follows that note's
+// mark, or else is a rest.
 pub spec fn reads_back(bar: WrittenBar, notes: [Note], signature: Signature) -> Bool {
   bar.heads.size == bar.pieces.size and every at, piece in bar.pieces {
     match piece.note {
       some(index) => index < notes.size
         and notes[index].pitch is some(pitch)
         and accidentals.last_sounds_as(bar.heads[..at + 1], pitch, signature)
+        and bar.heads[at] is some(head)
+        and keys.follows_mark(head.letter, pitch, notes[index].mark, signature)
       none => bar.heads[at] is none
     }
   }
@@ -66,10 +79,7 @@ pub fn write(tune: Melody, max_beats: Size) -> Score fails Problem {
   }
 
   // A note's pieces are neighbors, start when it does, and total its duration.
-  claim if succeeds {
-    heard(play_all(result.bars), tune.notes) == promises.given(tune.notes)
-  }
-
+  claim if succeeds { is_of(play_all(result.bars), tune.notes) }
   claim if succeeds { promises.ends_in_time(tune, play_all(result.bars).time) }
 
   claim if succeeds {
@@ -109,7 +119,7 @@ pub type Passage {
 }
   claim @length == bars.total(@sounds) == promises.length_of(@notes)
     and @length <= Int.max_value() - @start
-  claim heard(bars.play(timeline.empty(), @sounds), @notes) == promises.given(@notes)
+  claim is_of(bars.play(timeline.empty(), @sounds), @notes)
   claim bars.are_writable(@sounds, @start)
   claim every sound in @sounds { has_pitch(@notes, sound.note) }
   claim @spellings.size == @notes.size
@@ -145,7 +155,7 @@ pub fn check(
 
 // Whether these bars add up, and hold the passage's notes and nothing but any filling.
 pub spec fn Passage.is_written_as(self, written: [WrittenBar], grid: Grid, ending: Ending) -> Bool {
-  heard(play_all(written), @notes) == promises.given(@notes)
+  is_of(play_all(written), @notes)
     and bars.is_filled(play_all(written).time, @length, grid.length, ending)
     and every at, bar in written {
       from = if at == 0 { @start } else { 0 }
@@ -251,10 +261,7 @@ spec fn has_pitch(notes: [Note], note: Size?) -> Bool {
 
 fn sounds_of(notes: [Note], start: Int) -> List<Sound> fails BadDuration {
   proved require start >= 0
-  claim if succeeds {
-    heard(bars.play(timeline.empty(), result), notes) == promises.given(notes)
-  }
-
+  claim if succeeds { is_of(bars.play(timeline.empty(), result), notes) }
   claim if succeeds and ticks.is_on_grid(start) { bars.are_writable(result, start) }
   claim if succeeds {
     every sound in result { has_pitch(notes, sound.note) }
@@ -275,6 +282,7 @@ fn sounds_of(notes: [Note], start: Int) -> List<Sound> fails BadDuration {
     spec played = bars.play(timeline.empty(), sounds)
 
     invariant heard(played, notes) == promises.given(notes[..index])
+    invariant marks_of(played, notes) == promises.marks_in(notes[..index])
     invariant bars.total(sounds) == promises.length_of(notes[..index])
     invariant (played.sounding else -1) < index
     invariant if ticks.is_on_grid(start) { bars.are_writable(sounds, start) }
@@ -309,6 +317,7 @@ spec fn is_right(entry: Spelling?, note: Note, signature: Signature) -> Bool {
   note.pitch is some(pitch)
     and keys.pitch_of(spelling.letter, spelling.alteration, spelling.octave) == pitch
     and keys.follows_key(spelling.letter, pitch, signature)
+    and keys.follows_mark(spelling.letter, pitch, note.mark, signature)
 }
 
 // Where the music goes from some point: the first pitch, and the next one that's different.

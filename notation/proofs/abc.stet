@@ -10,10 +10,17 @@ import ../playing { Place }
 import ../timeline { Timeline }
 
 // Whether a listener has heard a timeline, and expects a tie just if its last note comes `next`.
-spec fn keeps_up(listener: Listener, played: Timeline, next: Size?, notes: [Note]) -> Bool {
+spec fn keeps_up(
+  listener: Listener,
+  played: Timeline,
+  next: Size?,
+  notes: [Note],
+  signature: Signature,
+) -> Bool {
   not listener.has_bad_tie
     and listener.time == played.time
     and listener.notes == score.heard(played, notes)
+    and hearing.follow_marks(listener.names, score.marks_of(played, notes), signature)
     and listener.is_tied == (played.sounding is not none and played.sounding == next)
     and if played.sounding is some(index) {
       played.notes.last() is some(last) and last.note == index
@@ -30,13 +37,14 @@ proof fn hears_a_bar(
   signature: Signature,
   reach: Reach,
 ) {
-  require bar.pieces.size > 0 and keeps_up(before, played, bar.pieces[0].note, notes)
+  require bar.pieces.size > 0 and keeps_up(before, played, bar.pieces[0].note, notes, signature)
   require are_pieces(symbols, bar, note_after) and score.reads_back(bar, notes, signature)
   claim keeps_up(
     hearing.hear(before, symbols, signature, reach),
     rhythm.play(played, bar.pieces[..symbols.size]),
     if symbols.size < bar.pieces.size { bar.pieces[symbols.size].note } else { note_after },
     notes,
+    signature,
   )
 
   if symbols.size > 0 {
@@ -71,6 +79,7 @@ proof fn hears_the_bars(
     score.play_all(written[..read.size]),
     first_note(written, read.size),
     notes,
+    signature,
   )
 
   if read.size > 0 {
@@ -115,6 +124,8 @@ pub proof fn sounds_like_the_score(
   claim every reach: Reach {
     hearing.notes_in(read, signature, reach) == score.heard(score.play_all(written), notes)
   }
+
+  claim hearing.has_marks(read, score.marks_of(score.play_all(written), notes), signature)
 
   lasts_as_long(read, written)
   hears_the_bars(read, written, notes, signature, :same_octave)
