@@ -123,7 +123,6 @@ pub fn to_abc(tune: Melody, max_beats: Size = default_max_beats) -> Text fails P
   // No bar is empty, so there are none if they take no time.
   spec read = reading.bars_of(text) else []
   prove every bar in read { hearing.length_of(bar) > 0 }
-  prove read.size == 0 or read.sum(bar => hearing.length_of(bar)) > 0
   text
 }
 

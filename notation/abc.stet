@@ -118,6 +118,7 @@ pub fn tune_text(tune: Tune, max_beats: Size) -> Text fails Problem | PartProble
 
   var writer = Writer.new(tune, max_beats), out = header(tunes.opening_of(tune))
   for index in 0..tune.parts.size {
+    // The parts so far have no flaw, and are within the limit.
     invariant writer.is_after(tune, index, max_beats)
 
     // The text so far plays as the parts so far, and stops where the writer has.
