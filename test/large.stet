@@ -2,7 +2,8 @@
 // package.
 
 import music_text {
-  Endings, Fraction, Key, Melody, Meter, Note, Part, Tune, default_max_beats, to_abc, tune_to_abc,
+  Endings, Fraction, Key, Mark, Melody, Meter, Note, Part, Tune, default_max_beats, to_abc,
+  tune_to_abc,
 }
 
 fn check(name: Str, take notes: List<Note>, take meter: Meter, bar_count: Int) {
@@ -28,8 +29,19 @@ fn run_of(count: Size, duration: Fraction) -> List<Note> {
   List.filled_by(count, at => Note(at * 7 % 128, duration))
 }
 
+// Raises and lowers the notes in turn.
+fn marked(notes: [Note]) -> List<Note> {
+  List.filled_by(notes.size, at => Note { ..notes[at], mark: Mark.all[at % 2] })
+}
+
 fn main() {
   check("1,200,000 triplet eighths", run_of(1_200_000, Fraction(1, 12)), Meter(4, 4), 100_000)
+  check(
+    "a marked note on every beat",
+    marked(run_of(default_max_beats, Fraction(1, 4))),
+    Meter(4, 4),
+    default_max_beats / 4,
+  )
   check("one long note", run_of(1, Fraction(300_000, 1)), Meter(3, 4), 400_000)
   check(
     "the most bars",
@@ -44,6 +56,12 @@ fn main() {
     parts_of(10 * 255 * 192, Fraction(1, 192)),
     Meter(255, 1),
     10 * 255 * 192,
+  )
+  check_parts(
+    "marked notes in many parts",
+    marked(run_of(500_000, Fraction(1, 4))).map(note => Part { notes: [note] }),
+    Meter(4, 4),
+    500_000,
   )
   bar = run_of(1, Fraction(1, 64))
   repeat = Part { notes: bar, repeat: :with_endings(Endings { first: bar, second: bar }) }
