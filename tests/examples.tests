@@ -109,6 +109,16 @@ test "a marked note that can't be written has the same problem as without its ma
   expect to_abc(melody("68:1/20:{mark.name}")) fails :bad_duration(bad) and bad.flaw == :too_fine
 }
 
+test "the README's marks" {
+  quarter = Fraction(1, 4)
+  marked: List<Note> = [
+    Note(68, quarter, :raised),
+    Note(68, quarter, :lowered),
+    Note(65, quarter, :raised),
+  ]
+  expect music(Melody { ..melody("", Meter(3, 4)), notes: marked }) == "^G2 _A2 F2 |]"
+}
+
 test "only a declared partial bar is short" {
   tune = melody("67:1/4 72:1/2 76:1/4 72:1/2", Meter(3, 4))
   expect music(tune) == "G2 c4 | e2 c4 |]"
