@@ -63,6 +63,24 @@ test "a plain eighth stays outside a small triplet in the same beat" {
   expect music(melody("60:1/8 62:1/24 64:1/48 65:1/16", Meter(1, 4))) == "C(3:2:2D/2E/4F/2 |]"
 }
 
+test "a pair of eighths, or of sixteenths, is one beat for a triplet" {
+  expect music(melody("60:1/6 62:1/12 64:1/12 65:1/6 67:3/8", Meter(7, 8, [2, 2, 3])))
+    == "(3:2:2C2 D (3:2:2E F2 G3 |]"
+  expect music(melody("60:1/12 62:1/24 64:1/8", Meter(4, 16))) == "(3:2:2CD/2 E |]"
+}
+
+test "a bar of 4/8 reads as one of 2/4 does, with its rests and its pickup" {
+  meter = each(Meter(2, 4), Meter(4, 8))
+  tune = melody("67:1/12 60:1/6 r:1/12 60:1/24 62:1/24 64:1/12 65:1/12", meter)
+  expect music(Melody { ..tune, pickup: Fraction(1, 12) })
+    == "(3:2:1G | (3:2:2C2 z (3:2:4C/2D/2EF |]"
+}
+
+test "a swung pair is one triplet in a beat of two eighths, and not in a beat of three" {
+  expect music(melody("60:1/6 62:1/12 67:1/8 60:1/6 62:1/12", Meter(5, 8)))
+    == "C-(3:2:2C/2DG (3:2:2C2 D |]"
+}
+
 test "an accidental lasts to the bar line, and is written again after a tie" {
   expect music(melody("66:1/4 66:1/4 65:1/4 66:1/2 66:1/4 65:1/2"))
     == "^F2 F2 =F2 ^F2- | ^F2 F2 =F4 |]"
