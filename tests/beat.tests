@@ -171,13 +171,27 @@ fn triplet_places(groups: [Division], from: Int, to: Int) -> List<Division> {
   })
 }
 
+// The beat that holds a stretch, if one does. Where the meter counts eighths or less, a beat is the
+// largest division of at most three of them.
+fn beat_around(from: Int, to: Int, meter: Meter) -> Division? {
+  longest = whole / meter.unit * if meter.unit <= 4 { 1 } else { 3 }
+  around(groups_of(meter), from, to).first_where(division => division.length <= longest)
+}
+
+// Whether a triplet in this place has to be three even notes: it's longer than a beat, or than one
+// counted note in a beat of three.
+fn is_long(place: Division, meter: Meter) -> Bool {
+  beat = beat_around(place.from, place.to(), meter) else return true
+  beat.parts() == 3 and place.length > whole / meter.unit
+}
+
 fn is_good_triplet(triplet: [Placed], edges: [Int], meter: Meter) -> Bool {
   (from, to) = (triplet[0].from, end_of(triplet))
   triplet_places(groups_of(meter), from, to).any(place => {
     // Only the edge of a partial bar may cut a triplet short.
     (max(place.from, edges[0]), min(place.to(), edges[edges.size - 1])) == (from, to)
       and [1, 2].any(third => edges.has(place.from + third * place.length / 3))
-      and (place.length <= whole / meter.unit
+      and (not is_long(place, meter)
         or triplet.all(piece => 3 * piece.symbol.length == place.length))
       and is_split_well(triplet, [place])
   })
@@ -226,7 +240,7 @@ pub fn check_splits(bar: [Placed], meter: Meter) {
     [a, b, c, d] = edges[at - 3..=at] else panic("there are four edges")
     places = triplet_places(groups, a, d)
     if b - a == c - b == d - c and places.any(place => place.length == d - a) {
-      longer = places.filter(place => d - a < place.length <= whole / meter.unit)
+      longer = places.filter(place => place.length > d - a and not is_long(place, meter))
       if longer.any(place => is_better_whole(place, edges)) { continue }
       symbols = sounds[at - 3..at].flat_map(sound => sound.map(piece => piece.symbol))
       expect symbols.map(symbol => symbol.opens_triplet) == [true, false, false]
@@ -239,7 +253,7 @@ pub fn check_triplet_ties(bar: [Placed], meter: Meter) {
   (groups, edges) = (groups_of(meter), edges_of(bar))
   for at, first in bar {
     for place in triplet_places(groups, first.from, first.to) {
-      if place.from != first.from or place.length > whole / meter.unit { continue }
+      if place.from != first.from or is_long(place, meter) { continue }
       last = at + (bar[at..].find_where(placed => placed.to == place.to()) else continue)
 
       // Inside a longer triplet, it's that one's thirds that count.
@@ -256,12 +270,6 @@ pub fn check_triplet_ties(bar: [Placed], meter: Meter) {
   }
 }
 
-// Where the meter counts eighths or less, a beat is the largest division of at most three of them.
-fn share_a_beat(left: Placed, right: Placed, meter: Meter) -> Bool {
-  longest = whole / meter.unit * if meter.unit <= 4 { 1 } else { 3 }
-  around(groups_of(meter), left.from, right.from + 1).any(division => division.length <= longest)
-}
-
 pub fn check_beams(bar: [Placed], meter: Meter) {
   for at in 1..bar.size {
     (left, right) = (bar[at - 1], bar[at])
@@ -269,7 +277,8 @@ pub fn check_beams(bar: [Placed], meter: Meter) {
       symbol => symbol.pitch is not none and symbol.written < whole / 4
     )
     share_a_triplet = left.symbol.in_triplet and share_a_passage(left, right)
+    share_a_beat = beat_around(left.from, right.from + 1, meter) is not none
     is_beamed = not right.symbol.follows_space
-    expect is_beamed == (have_flags and (share_a_triplet or share_a_beat(left, right, meter)))
+    expect is_beamed == (have_flags and (share_a_triplet or share_a_beat))
   }
 }

@@ -218,17 +218,76 @@ test "every rhythm of sixteenths and triplets in a beat is written exactly" {
 }
 
 test "every rhythm in twelfths of a beat is written exactly, and shows its triplets" {
-  unit = each(2, 4, 16)
+  meter = each(Meter(1, 2), Meter(1, 4), Meter(1, 16), Meter(2, 8), Meter(2, 32))
   for chosen in 0..2048 {
     var notes = List<Note>(), position = 0
     for point in 1..=12 {
       if point == 12 or (chosen >> (point - 1)) % 2 == 1 {
-        notes.push(Note(60, Fraction(point - position, 12 * unit)))
+        notes.push(Note(60, Fraction((point - position) * meter.beats, 12 * meter.unit)))
         position = point
       }
     }
 
-    check(Melody { notes, key: Key(:c), meter: Meter(1, unit) })
+    check(Melody { notes, key: Key(:c), meter })
+  }
+}
+
+// A melody whose beats are all two counted notes. Its notes mostly stay on thirds, sixths or other
+// steps of a beat, so that many beats hold a triplet.
+fn random_melody_in_pairs(edit rng: random.Rng) -> Melody {
+  unit = [8, 8, 16, 32, 64][rng.below(5)]
+  groups = List.filled_by(rng.below(4), _ => [2, 4][rng.below(2)])
+  beats = if groups.is_empty() { [2, 4, 8, 16][rng.below(4)] } else { groups.sum() }
+  steps = [3, 6, 12, 24, 48][rng.below(5)]
+  var pickup = Fraction(2 * rng.below(steps * beats / 2), steps * unit)
+  if not is_on_grid(length_of(pickup)) { pickup = Fraction(0, 1) }
+
+  var notes = List<Note>(), position = -length_of(pickup)
+  for _ in 0..rng.below(40) {
+    duration = Fraction(2 * (1 + rng.below([2, 4, steps][rng.below(3)])), steps * unit)
+    length = length_of(duration)
+    if length * 192 < whole or not is_on_grid(position + length) { continue }
+    position += length
+    notes.push(if rng.below(4) == 0 { Note.rest(duration) } else { Note(60, duration) })
+  }
+
+  meter = Meter(beats, unit, groups)
+  Melody { notes, key: Key(:c), meter, pickup, ending: Ending.all[rng.below(2)] }
+}
+
+// The same melody with one quarter for each of its beats.
+fn in_quarters(melody: Melody) -> Melody {
+  Meter { beats, unit, groups } = melody.meter
+  Melody {
+    ..melody,
+    notes: melody.notes.map(note => Note { ..note, duration: times(note.duration, unit / 8) }),
+    meter: Meter(beats / 2, 4, groups.map(group => group / 2)),
+    pickup: times(melody.pickup, unit / 8),
+  }
+}
+
+fn times(fraction: Fraction, scale: Int) -> Fraction {
+  Fraction(fraction.numerator * scale, fraction.denominator)
+}
+
+// Each bar's rests, ties, triplets and values, with the values multiplied by `scale`.
+fn figures_of(melody: Melody, scale: Int) -> List<List<(Int?, Bool, Bool, Bool, Int)>> {
+  read_tune(to_abc(melody), false).bars.map(bar => bar.map(symbol => {
+    (symbol.pitch, symbol.is_tied, symbol.opens_triplet, symbol.in_triplet, symbol.written * scale)
+  }))
+}
+
+test "a beat is written the same way whether it's counted as one note or as two" (seed: u64) {
+  var rng = random.new(seed)
+  for _ in 0..5 {
+    melody = random_melody_in_pairs(edit rng)
+    expect figures_of(melody, melody.meter.unit / 8) == figures_of(in_quarters(melody), 1)
+    check(melody)
+
+    // A shorter unit has more flags, so it's only with eighths that the beams are the same too.
+    if melody.meter.unit == 8 {
+      expect to_abc(melody).lines()[5..] == to_abc(in_quarters(melody)).lines()[5..]
+    }
   }
 }
 
