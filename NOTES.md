@@ -26,6 +26,8 @@ These hold for a melody, and for a tune in parts.
    - it, or one of its endings, has no notes or rests.
 9. Marking a note as raised or lowered never changes a pitch, a start or a duration, on any pass,
    and never makes a melody or a tune fail.
+10. A beat that's felt as one is written with the same triplets, whether the meter counts it as one
+    note or as two.
 
 ## Other rules that a user would notice
 - The notation is ABC 2.1. A `$` in a title isn't escaped.
@@ -48,6 +50,10 @@ These hold for a melody, and for a tune in parts.
   goes in threes if it can, and otherwise in twos with a three first if it needs one: 3+2, or 3+2+2.
   Notes are tied between groups, even if `groups` are the usual ones, such as 3+3 in 6/8. The header
   shows no groups.
+- Where the meter counts eighths or less, a beat is two or three of them, or a group of one. A beat
+  of two is written as a beat of 2/4 is, scaled to the unit, with its rests and in partial bars too.
+  So a bar of 4/8 reads as one of 2/4 does. In a beat of three, triplets take each counted note as a
+  beat, so a swung pair is tied in 6/8.
 - A triplet is longer than a beat only if it's three even notes. An off-beat triplet is written as
   smaller ones with ties, so that something starts or ends on the second or third step of each. A
   partial bar may hold part of a triplet.
@@ -55,8 +61,7 @@ These hold for a melody, and for a tune in parts.
   dotted pairs in a triplet stay in one triplet. If a note starts at the midpoint, the halves are
   written separately, as six even notes are, unless that only halves a triplet's middle note. Inside
   a triplet, notes are split as in a bar of 3/4. No triplet is longer than a breve.
-- Beams join the notes of one beat, or of one triplet, and stop at a rest. Where the meter counts
-  eighths or less, a beat is two or three of them, or a group of one.
+- Beams join the notes of one beat, or of one triplet, and stop at a rest.
 - A note outside the key that's marked as raised takes the letter of the nearest scale note below
   it, and one that's marked as lowered that of the nearest above, whatever pitch comes next. The
   scale is that of the key signature where the note is written.

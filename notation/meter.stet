@@ -52,6 +52,12 @@ pub fn Span.end(self) -> Int { @start + @length }
 // Three units divide in three, and so do nine. Everything else divides in two.
 pub fn Span.is_triple(self) -> Bool { @length == 3 * @unit or @length == 9 * @unit }
 
+// Whether the span is no longer than the beat that a listener taps. Eighths and shorter units are
+// felt in twos and threes, so a beat of 4/8 is a quarter, and one of 6/8 is a dotted quarter.
+pub fn Span.fits_in_a_beat(self) -> Bool {
+  @length <= if @unit >= ticks.quarter { @unit } else { 3 * @unit }
+}
+
 pub fn Span.part_length(self) -> Int {
   @length / if @is_triple() { 3 } else { 2 }
 }
@@ -142,15 +148,13 @@ pub fn Grid.section_at(self, position: Int) -> Span {
   @sections[@sections.partition_point(section => section.end() <= position)]
 }
 
-// Returns the beat that a listener taps at a position, which is what a beam shows. Eighths and
-// shorter units are felt in twos and threes, so a beat of 6/8 is a dotted quarter.
+// Returns the beat that a listener taps at a position, which is what a beam shows.
 pub fn Grid.beat_at(self, position: Int) -> Span {
   proved require 0 <= position < @length
   claim terminates
 
   var span = @section_at(position)
-  longest = if span.unit >= ticks.quarter { span.unit } else { 3 * span.unit }
-  while span.length > longest {
+  while not span.fits_in_a_beat() {
     decreases span.length
 
     span = span.part_at(position)

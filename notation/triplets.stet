@@ -86,9 +86,10 @@ fn collect(span: Span, cuts: [Int], edit found: List<Span>) {
 
     part = span.part_at(position)
 
-    // A triplet can take either pair of the beats in 3/4, though no span is made of just those.
+    // Three even notes can take either pair of the counted notes in 3/4 or 3/8, though no span is
+    // made of just those.
     pair = Span { ..part, length: 2 * part.length }
-    if span.is_triple() and pair.end() <= span.end() and is_triplet(pair, inside(pair, cuts)) {
+    if span.is_triple() and pair.end() <= span.end() and is_even_triplet(pair, inside(pair, cuts)) {
       found.push(pair)
       prove can_stop_before(found, cuts, pair.end())
       position = pair.end()
@@ -127,11 +128,11 @@ fn is_triplet(span: Span, cuts: [Int]) -> Bool {
   claim if span.length == 6 and not cuts.all(ticks.is_plain) { result }
 
   if not ticks.is_undotted(span.length) { return false }
-  thirds = cuts.count(cut => 3 * (cut - span.start) % span.length == 0)
 
   // A triplet that's longer than a beat hides one, so it has to be three even notes.
-  if span.length > span.unit { return thirds == 2 and cuts.size == 2 }
+  if not span.fits_in_a_beat() { return is_even_triplet(span, cuts) }
 
+  thirds = count_on_thirds(span, cuts)
   if not cuts.any(ticks.is_plain) { return thirds > 0 }
 
   // A cut at the midpoint usually makes two smaller groups, unless it only halves the middle note.
@@ -139,6 +140,22 @@ fn is_triplet(span: Span, cuts: [Int]) -> Bool {
 
   // Otherwise halving the span would split a sound, which one triplet may not have to.
   fits_without_ties(span, cuts)
+}
+
+// Whether a span could be a triplet of three even notes or rests.
+fn is_even_triplet(span: Span, cuts: [Int]) -> Bool {
+  proved require span.is_metrical() and are_inside(cuts, span)
+  claim if result {
+    ticks.is_undotted(span.length) and every cut in cuts { cut % 2 == 0 }
+  }
+
+  ticks.is_undotted(span.length) and cuts.size == 2 and count_on_thirds(span, cuts) == 2
+}
+
+fn count_on_thirds(span: Span, cuts: [Int]) -> Int {
+  proved require span.is_metrical() and are_inside(cuts, span)
+
+  cuts.count(cut => 3 * (cut - span.start) % span.length == 0)
 }
 
 // Whether each sound in a span would be one symbol, if the span were a triplet.
