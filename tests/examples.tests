@@ -182,6 +182,11 @@ test "a tune has its number and its title, with ABC's special characters escaped
   expect to_abc(tune).lines()[..2] == ["X:12", `T:Sí Bheag \& 100\% \\o/`]
 }
 
+test "a dollar sign in a title is written twice" {
+  (title, line) = each(("The $20 Reel", "T:The $$20 Reel"), ("$$ & 5%$", `T:$$$$ \& 5\%$$`))
+  expect to_abc(Melody { ..melody("60:1/1"), title }).lines()[1] == line
+}
+
 test "a title can't add a line to the tune" {
   title = each("Air\nK:G", "Air\rK:G", "Air\u{2028}K:G")
   expect to_abc(Melody { ..melody(""), title }) fails :bad_title

@@ -35,6 +35,11 @@ test "no parts gives just the header" {
   expect tune_to_abc(tune) == "X:7\nT:Jig \\& reel\nM:6/8\nL:1/8\nK:Em\n"
 }
 
+test "a dollar sign in a title is written twice" {
+  tune = Tune { ..tune_of(List.filled(each(0, 1), plain("60:1/2"))), title: "The $20 Reel" }
+  expect tune_to_abc(tune).lines()[1] == "T:The $$20 Reel"
+}
+
 test "one plain part is written as a melody is" {
   given = notes("67:1/4 72:11/4 r:1/12 61:1/6")
   ending = each(Ending.all)
