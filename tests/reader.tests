@@ -88,6 +88,32 @@ pub fn bar_length_of(field: Str) -> Int {
   whole * beats / unit
 }
 
+// Reads a T: field as a typesetter would. It's none if that would show something other than plain
+// characters, or drop some.
+pub fn title_of(field: Str) -> Text? {
+  var title = "", rest = field.char_list().reversed()
+  while rest.pop() is some(c) {
+    match c {
+      // A comment, or an entity such as &eacute;.
+      '%' | '&' => return none
+      // Before any other character, a backslash makes an accent or a code point.
+      '\\' => {
+        next = try rest.pop()
+        if next is not '\\' | '%' | '&' { return none }
+        title.push_char(next)
+      }
+      // A single dollar sign changes the font.
+      '$' => {
+        if rest.pop() != '$' { return none }
+        title.push_char(c)
+      }
+      else => title.push_char(c)
+    }
+  }
+
+  title
+}
+
 // The accidentals that have been written in a bar, by their letter and octave.
 pub type InForce = Map<(Int, Int), Int>
 
