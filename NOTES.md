@@ -30,7 +30,8 @@ These hold for a melody, and for a tune in parts.
     note or as two.
 
 ## Other rules that a user would notice
-- The notation is ABC 2.1. A `$` in a title isn't escaped.
+- The notation is ABC 2.1. In a title, every `$` is written twice, and a `%`, a `&` or a `\` gets a
+  backslash before it.
 - A last bar that's short is filled with rests, unless it was declared partial. A repeat sign at the
   very end declares it so.
 - Tuplets other than triplets are reported, and so are triplets inside triplets, 256ths, a triplet

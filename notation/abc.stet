@@ -240,6 +240,9 @@ fn escaped(title: Str) -> Text fails Problem {
 
     // These would start a comment, an escape and an entity.
     if c is '%' | '\\' | '&' { out.push('\\') }
+
+    // A single one would change the font.
+    if c == '$' { out.push('$') }
     out.push_char(c)
   }
 
