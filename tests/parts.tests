@@ -156,6 +156,23 @@ test "in mid-bar, a part may change the key, and name the same meter again" {
   expect music(tune_of([plain("60:3/8"), second], Meter(5, 8))) == ["C3 ||", "K:F", "B2 |]"]
 }
 
+test "the usual groups of 6/1 or 8/1 may be spelled out in mid-bar, or left out again" {
+  second = in_meter(Meter(6, 1, [3, 3]), plain("62:5/1"))
+  expect music(tune_of([plain("60:1/1"), second], Meter(6, 1))) == ["C8 ||", "D16- D24 |]"]
+
+  parts = [plain("60:1/1"), in_meter(Meter(8, 1), plain("62:7/1"))]
+  expect music(tune_of(parts, Meter(8, 1, [4, 4]))) == ["C8 ||", "D24- D16- D16 |]"]
+}
+
+test "the usual groups of 6/2, and other groups of 8/1, are still a change" {
+  tune = each(
+    tune_of([plain("60:1/2"), in_meter(Meter(6, 2, [3, 3]), plain("62:5/2"))], Meter(6, 2)),
+    tune_of([plain("60:1/1"), in_meter(Meter(8, 1), plain("62:7/1"))], Meter(8, 1, [2, 2, 2, 2])),
+  )
+
+  expect refusal(tune) == "in parts[1], the meter or its groups change, and not on a bar line"
+}
+
 test "a part's own bad key or meter names that part" {
   bar = plain("60:1/2")
   expect tune_to_abc(tune_of([bar, bar, in_key(Key(:g_sharp), bar)])) fails PartProblem {
