@@ -65,12 +65,22 @@ pub spec fn groups_in(meter: Meter) -> List<Int> {
   range_list(0, meter.beats / 2).map(at => if at == 0 and meter.beats % 2 == 1 { 3 } else { 2 })
 }
 
+// The groups that show in a meter's bars. No symbol crosses the usual threes or fours of a long bar
+// of whole notes, whether or not they're spelled out.
+pub spec fn groups_shown(meter: Meter) -> List<Int> {
+  match (meter.unit, groups_in(meter)) {
+    (1, [6 | 9 | 12 | 24]) => range_list(0, meter.beats / 3).map(_ => 3)
+    (1, [8 | 16]) => range_list(0, meter.beats / 4).map(_ => 4)
+    else => groups_in(meter)
+  }
+}
+
 spec fn changes_meter_in_mid_bar(part: Part, before: Progress) -> Bool {
   meter = part.meter else return false
   before.position > 0
     and (meter.beats != before.meter.beats
       or meter.unit != before.meter.unit
-      or groups_in(meter) != groups_in(before.meter))
+      or groups_shown(meter) != groups_shown(before.meter))
 }
 
 spec fn is_whole_bars(part: Part, meter: Meter) -> Bool {
