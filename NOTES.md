@@ -95,7 +95,8 @@ These hold for a melody, and for a tune in parts.
   first part replaces it.
 - Spelling out a meter's usual groups is a change only if its bars are then written differently. So
   `Meter(7, 8, [3, 2, 2])` may follow `Meter(7, 8)` in mid-bar, and `Meter(6, 8, [3, 3])` may not
-  follow `Meter(6, 8)` there.
+  follow `Meter(6, 8)` there. The threes of 6/1, 9/1, 12/1 and 24/1, and the fours of 8/1 and 16/1,
+  may be spelled out or left out in mid-bar. In any shorter unit they may not.
 - An `M:` line and then a `K:` line come before a part, each only if that field differs from its
   last. So new groups get no line, and A minor after C major gets one.
 - Parts are checked in order, and the limit after each, so a tune that's over the limit is refused

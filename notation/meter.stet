@@ -115,8 +115,20 @@ internal fn Meter.grid(self) -> Grid fails Flaw {
 // Whether two meters have the same bars, in the same groups, whether or not those were spelled out.
 internal fn Meter.is_same_as(self, other: Meter) -> Bool {
   proved require promises.is_good_meter(self) and promises.is_good_meter(other)
+  claim result
+    == (@beats == other.beats
+      and @unit == other.unit
+      and part_promises.groups_shown(self) == part_promises.groups_shown(other))
 
-  @beats == other.beats and @unit == other.unit and @grouping() == other.grouping()
+  if @beats != other.beats or @unit != other.unit { return false }
+  @grouping() == other.grouping() or @is_in_uncrossed_groups() and other.is_in_uncrossed_groups()
+}
+
+// Whether it's a long bar of whole notes in its usual threes or fours. No symbol is long enough to
+// cross those, so spelling them out changes nothing.
+fn Meter.is_in_uncrossed_groups(self) -> Bool {
+  usual = if @beats % 3 == 0 { 3 } else { 4 }
+  @unit == 1 and @beats is 6 | 8 | 9 | 12 | 16 | 24 and @groups.all(group => group == usual)
 }
 
 fn Meter.grouping(self) -> List<Int> {
