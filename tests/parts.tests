@@ -98,6 +98,8 @@ test "the tune's bad key or meter names the first part, if there is one" {
 test "a bad pickup or title is reported as a melody's is" {
   tune = tune_of(List.filled(each(0, 1), plain("60:1/2")))
   expect tune_to_abc(with_pickup(1, tune)) fails :bad_pickup(:too_long)
+  expect tune_to_abc(with_pickup(384, tune)) fails :bad_pickup(:too_fine)
+  expect tune_to_abc(Tune { ..tune, pickup: Fraction(35, 384) }) fails :bad_pickup(:misplaced)
   expect tune_to_abc(Tune { ..tune, title: "Air\nK:G" }) fails :bad_title
 }
 
