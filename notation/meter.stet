@@ -89,6 +89,7 @@ spec fn are_a_bar(sections: [Span], length: Int) -> Bool {
 
 internal fn Meter.grid(self) -> Grid fails Flaw {
   claim succeeds == promises.is_good_meter(self)
+  claim if fails flaw { promises.has_meter_flaw(self, flaw) }
   claim if succeeds { result.length * @unit == @beats * 384 }
   claim if succeeds { result.length == part_promises.bar_length_of(self) }
 

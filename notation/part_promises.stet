@@ -143,7 +143,8 @@ pub spec fn has_flaw(part: Part, before: Progress, problem: PartProblem) -> Bool
   match problem.flaw {
     :bad_duration(bad) => promises.is_first_bad(bad, notes, start)
     :bad_pitch(bad) => promises.is_out_of_range(bad, notes)
-    :bad_meter(_) => not is_good_meter(after.meter)
+    :bad_meter(flaw) =>
+      not is_good_meter(after.meter) and promises.has_meter_flaw(after.meter, flaw)
     :no_key_signature => not is_good_key(after.key)
     :empty => notes.size == 0
     :not_whole_bars => not is_whole_bars(part, after.meter)

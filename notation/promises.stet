@@ -3,7 +3,7 @@
 
 import ./keys { Key, Mark }
 import ./melody { BadDuration, BadPitch, Melody, Note, Problem }
-import ./meter { Meter }
+import ./meter as meters { Meter }
 import ./ticks { Fraction }
 
 // A note as a listener hears it, however many tied pieces it's written in.
@@ -115,10 +115,40 @@ pub spec fn is_good_title(title: Str) -> Bool {
   }
 }
 
-// Whether this is the first duration that can't be notated.
+// Whether what a flaw says is true of a length that begins at `start`, and has to end by `limit`.
+spec fn has_length_flaw(fraction: Fraction, start: Int, limit: Int, flaw: ticks.Flaw) -> Bool {
+  length = ticks.count_of(fraction)
+
+  // 128ths and triplet 128ths are 3 and 2 ticks long, so they add up to any count but 1.
+  is_made_of_notes = needs_no_rounding(fraction) and length != 1
+  match flaw {
+    :not_positive => fraction.numerator <= 0 or fraction.denominator <= 0
+    :too_fine => not is_made_of_notes
+    :too_long => start + length > limit
+    :misplaced => is_made_of_notes and not ticks.is_on_grid(start + length)
+  }
+}
+
+// Whether what a flaw says is true of a meter.
+pub spec fn has_meter_flaw(meter: Meter, flaw: meters.Flaw) -> Bool {
+  match flaw {
+    :beats => not 1 <= meter.beats <= 255
+    :unit => meter.unit is not 1 | 2 | 4 | 8 | 16 | 32 | 64
+    :groups => meter.groups.size > 0
+      and (meter.groups.sum() != meter.beats or any group in meter.groups { not 1 <= group <= 4 })
+  }
+}
+
+// Whether this is the first duration that can't be notated, and has the flaw that's given.
 pub spec fn is_first_bad(bad: BadDuration, notes: [Note], start: Int) -> Bool {
   notes.get(bad.index)?.duration == bad.duration
     and not is_good_duration(notes, bad.index, start)
+    and has_length_flaw(
+      bad.duration,
+      start + length_of(notes[..bad.index]),
+      Int.max_value(),
+      bad.flaw,
+    )
     and every index in 0..bad.index { is_good_duration(notes, index, start) }
 }
 
@@ -126,13 +156,14 @@ pub spec fn is_out_of_range(bad: BadPitch, notes: [Note]) -> Bool {
   notes.get(bad.index) is some(note) and note.pitch == bad.pitch and not is_good_pitch(note)
 }
 
-// Whether the part of the melody that a problem names is really at fault.
+// Whether the part of the melody that a problem names is really at fault, for the reason given.
 pub spec fn has_problem(tune: Melody, max_beats: Int, problem: Problem) -> Bool {
   match problem {
     :bad_duration(bad) => is_first_bad(bad, tune.notes, start_of(tune))
     :bad_pitch(bad) => is_out_of_range(bad, tune.notes)
-    :bad_pickup(_) => not is_good_pickup(tune)
-    :bad_meter(_) => not is_good_meter(tune.meter)
+    :bad_pickup(flaw) => not is_good_pickup(tune)
+      and has_length_flaw(tune.pickup, 0, ticks.count_of(full_bar(tune)), flaw)
+    :bad_meter(flaw) => not is_good_meter(tune.meter) and has_meter_flaw(tune.meter, flaw)
     :no_key_signature => not is_good_key(tune.key)
     :bad_title => not is_good_title(tune.title)
     :too_many_beats(limit) => limit == max_beats and not is_within(tune, max_beats)
