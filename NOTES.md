@@ -81,6 +81,9 @@ These hold for a melody, and for a tune in parts.
 - A reader who carries an accidental past a sign in mid-bar carries it into a new key too.
 - A pickup of 0, or of a whole bar, means none. A melody that's shorter than its pickup is filled
   with rests to the pickup's length, unless its ending is partial.
+- A pickup that can't be notated gets the reason that a first note of its length would, unless it's
+  refused for being longer than a bar. One that isn't a whole number of 384ths, such as 6/5, is too
+  fine however long it is.
 - An empty melody, or a tune with no parts, gives just the header.
 - A line has four bars, not counting a pickup. They're counted afresh in each part, and in a second
   ending, which starts on the line where the first one ends.

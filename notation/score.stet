@@ -250,8 +250,10 @@ pub fn start_of(pickup: Fraction, bar_length: Int) -> Int fails ticks.Flaw {
   length = ticks.from_fraction(pickup)
   if length == 0 { return 0 }
   if length > bar_length { fail :too_long }
-  if not ticks.is_reachable(bar_length - length) { fail :too_fine }
-  bar_length - length
+
+  // The same points are reachable from either end of a bar, so a pickup can be written just if a
+  // first note of its length can.
+  bar_length - length_at(0, pickup)
 }
 
 spec fn has_pitch(notes: [Note], note: Size?) -> Bool {
