@@ -1,10 +1,7 @@
 # Notes
 
 ## Open questions about the spec
-- **Should a mark rename a note that's in the key?** The ticket's "nearest scale note below it"
-  would make a raised 65 in C major an E sharp. Rule 6 says that it's F, and the ticket doesn't name
-  that rule, so the rule is kept and the mark does nothing there. The cost is that C sharp major's
-  triad, in C major, comes out as `^C F ^G` however it's marked.
+None.
 
 ## Rules that must always hold
 These hold for a melody, and for a tune in parts.
@@ -15,8 +12,10 @@ These hold for a melody, and for a tune in parts.
 4. A duration that can't be notated is reported to me, and never rounded. Any other is written,
    unless the music is longer than my limit, or a part is refused under rule 8.
 5. I can see the beat: notes are split at the important beats, no rest hides one, and triplets are
-   grouped on the beats.
-6. A note that's in my key, or in its part's key, is spelled as that key spells it.
+   grouped on the beats. But in a triplet that's longer than a beat, any of the three even notes may
+   be a rest, even one that crosses a beat.
+6. A note that's in my key, or in its part's key, is spelled as that key spells it. A mark doesn't
+   rename it.
 7. Played as written, taking every repeat and ending, the text gives exactly my notes in playing
    order, each with its pitch, start and duration.
 8. A part is never padded or trimmed to fit. It's refused, with its index and the reason, if:
@@ -87,6 +86,7 @@ These hold for a melody, and for a tune in parts.
 - An empty melody, or a tune with no parts, gives just the header.
 - A line has four bars, not counting a pickup. They're counted afresh in each part, and in a second
   ending, which starts on the line where the first one ends.
+- A tune's number is written as I give it, even 0.
 - The unit length is always an eighth, and no clef or tempo is written.
 - Time runs on from one part to the next, so a part may start in mid-bar. The two sides of that sign
   are written as a closing partial bar and a pickup: no tie, beam, triplet or joined rest crosses it.

@@ -59,6 +59,12 @@ test "a triplet stays whole when its notes are dotted or divided" {
   expect music(melody("60:1/8 62:1/24 64:1/6 65:1/6", Meter(2, 2))) == "(3:2:4C3/2D/2 E2 F2 z4 |]"
 }
 
+test "any of a long triplet's three even notes may be a rest, even one that crosses a beat" {
+  expect music(melody("r:1/3 62:1/3 64:1/3")) == "(3z4 D4 E4 |]"
+  expect music(melody("60:1/3 r:1/3 64:1/3")) == "(3C4 z4 E4 |]"
+  expect music(melody("60:1/3 62:1/3 r:1/3")) == "(3C4 D4 z4 |]"
+}
+
 test "a plain eighth stays outside a small triplet in the same beat" {
   expect music(melody("60:1/8 62:1/24 64:1/48 65:1/16", Meter(1, 4))) == "C(3:2:2D/2E/4F/2 |]"
 }
@@ -199,6 +205,10 @@ test "a melody can have just as many beats as the caller allows" {
 test "a tune has its number and its title, with ABC's special characters escaped" {
   tune = Melody { ..melody(""), number: 12, title: `Sí Bheag & 100% \o/` }
   expect to_abc(tune).lines()[..2] == ["X:12", `T:Sí Bheag \& 100\% \\o/`]
+}
+
+test "a tune's number is written as it's given, even 0" {
+  expect to_abc(Melody { ..melody(""), number: 0 }).lines()[0] == "X:0"
 }
 
 test "a dollar sign in a title is written twice" {
