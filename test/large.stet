@@ -42,6 +42,9 @@ fn main() {
     Meter(4, 4),
     default_max_beats / 4,
   )
+  swung = run_of(default_max_beats / 2, Fraction(1, 6))
+    .flat_map(note => [note, Note { ..note, duration: Fraction(1, 12) }])
+  check("a swung pair on every two eighths", swung, Meter(4, 8), default_max_beats / 4)
   check("one long note", run_of(1, Fraction(300_000, 1)), Meter(3, 4), 400_000)
   check(
     "the most bars",
