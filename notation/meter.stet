@@ -113,7 +113,7 @@ internal fn Meter.grid(self) -> Grid fails Flaw {
   Grid { length: @beats * unit, sections }
 }
 
-// Whether two meters have the same bars, in the same groups, whether or not those were spelled out.
+// Whether two meters' bars are written the same way, whether or not their groups were spelled out.
 internal fn Meter.is_same_as(self, other: Meter) -> Bool {
   proved require promises.is_good_meter(self) and promises.is_good_meter(other)
   claim result
