@@ -37,6 +37,11 @@ test "ties cross the middle of a bar and its bar line, and repeated notes aren't
   expect music(melody("60:3/8 60:1/4 62:7/8 62:1/2")) == "C3 C- C D3- | D4 D4 |]"
 }
 
+test "notes and rests are split between groups that are spelled out, even the usual ones" {
+  expect music(melody("60:3/4 r:3/4", Meter(6, 8))) == "C6 | z6 |]"
+  expect music(melody("60:3/4 r:3/4", Meter(6, 8, [3, 3]))) == "C3- C3 | z3 z3 |]"
+}
+
 test "beams show the beats of each meter" {
   six = "60:1/8 ".repeat(6)
   expect music(melody(six, Meter(3, 4))) == "CC CC CC |]"
@@ -67,6 +72,16 @@ test "any of a long triplet's three even notes may be a rest, even one that cros
 
 test "a plain eighth stays outside a small triplet in the same beat" {
   expect music(melody("60:1/8 62:1/24 64:1/48 65:1/16", Meter(1, 4))) == "C(3:2:2D/2E/4F/2 |]"
+}
+
+test "a triplet that starts off the beat is written as smaller ones, with ties" {
+  expect music(melody("60:1/8 62:1/12 64:1/12 65:1/12 67:1/8 69:1/2"))
+    == "C(3:2:2DE/2- (3:2:2E/2FG A4 |]"
+}
+
+test "a beat of 6/8 can hold two even notes, or three on two of its eighths" {
+  expect music(melody("60:3/16 62:3/16 64:1/12 65:1/12 67:1/12 69:1/8", Meter(6, 8)))
+    == "C3/2D/2-D (3EFGA |]"
 }
 
 test "a pair of eighths, or of sixteenths, is one beat for a triplet" {
@@ -152,6 +167,12 @@ test "only a declared partial bar is short" {
   expect music(Melody { ..tune, pickup: Fraction(3, 4) }) == music(tune)
 }
 
+test "a melody that's shorter than its pickup is only filled to the pickup's length" {
+  short = Melody { ..melody("67:1/8"), pickup: Fraction(1, 2) }
+  expect music(short) == "G z z2 |]"
+  expect music(Melody { ..short, ending: :partial_bar }) == "G |]"
+}
+
 test "a pickup can be part of a triplet" {
   expect music(Melody { ..melody("67:1/12 72:1/1"), pickup: Fraction(1, 12) }) == "(3:2:1G | c8 |]"
 }
@@ -169,6 +190,7 @@ test "a pickup that can't be written is refused for the reason that applies to i
     (Fraction(5, 384), misplaced),
     (Fraction(1, 384), too_fine),
     (Fraction(1, 5), too_fine),
+    (Fraction(6, 5), too_fine),
     (Fraction(385, 384), "it's longer than a bar"),
   )
 
@@ -183,6 +205,21 @@ test "a line has four bars, not counting a pickup" {
 
 test "a duration that can't be notated is reported" {
   expect to_abc(melody("60:1/4 62:1/20")) fails :bad_duration(bad) and bad.index == 1
+}
+
+test "rests that can only be notated together are reported" {
+  expect refusal(melody("r:1/5 r:1/20 60:3/4"))
+    == "can't write the duration 1/5 of notes[0]: it isn't made of plain notes and triplets down "
+      + "to a 128th"
+}
+
+test "a melody's bad duration is reported before a bad pitch, and its key before its pickup" {
+  faulty = melody("128:1/4 60:1/5")
+  expect refusal(faulty)
+    == "can't write the duration 1/5 of notes[1]: it isn't made of plain notes and triplets down "
+      + "to a 128th"
+  expect refusal(Melody { ..faulty, key: Key(:g_sharp), pickup: Fraction(1, 5) })
+    == "the key would need more than seven sharps or flats"
 }
 
 test "a duration of a million bars or more is reported" {

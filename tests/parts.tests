@@ -1,7 +1,8 @@
 // Tunes in parts and the exact text that they should give, as a user of the package sees them.
 
 import music_text {
-  Ending, Endings, Fraction, Key, Melody, Meter, Part, PartProblem, Tune, to_abc, tune_to_abc,
+  Ending, Endings, Fraction, Key, Melody, Meter, Part, PartProblem, Problem, Tune, to_abc,
+  tune_to_abc,
 }
 import ./examples { notes }
 
@@ -110,6 +111,22 @@ test "the limit counts the beats of all the parts, and not the rests that fill t
 
   huge = plain("60:20000000000000000/1")
   expect tune_to_abc(tune_of([huge, huge])) fails :too_many_beats(2_000_000)
+}
+
+test "the limit is tested after each part, before the next one's flaws" {
+  tune = tune_of([plain("60:1/1"), plain("")], Meter(4, 4))
+  expect tune_to_abc(tune, max_beats: 2) fails Problem(problem)
+    and "{problem}" == "the melody has more beats than max_beats, which is 2"
+  expect tune_to_abc(tune, max_beats: 4) fails PartProblem(problem)
+    and "{problem}" == "in parts[1], there are no notes or rests"
+}
+
+test "a part's bad duration is reported before a bad pitch, and the tune's pickup before its key" {
+  too_fine = "it isn't made of plain notes and triplets down to a 128th"
+  tune = tune_of([plain("128:1/4 60:1/5")], Meter(4, 4))
+  expect refusal(tune) == "in parts[0], can't write the duration 1/5 of notes[1]: {too_fine}"
+  expect tune_to_abc(with_pickup(5, Tune { ..tune, key: Key(:g_sharp) })) fails Problem(problem)
+    and "{problem}" == "can't write the pickup: {too_fine}"
 }
 
 fn in_key(key: Key, part: Part) -> Part { Part { ..part, key } }
