@@ -337,11 +337,11 @@ fn add_symbol(edit out: Text, count: Size, head: Head?, value: Value, is_tied: B
   proved require after(out).is_ready() and not (is_tied and head is none)
   claim after(out) == after(old out).add(Symbol { head, length: value, is_tied }, count)
 
-  triplet = triplet_mark(count)
-  accidental = if head?.accidental is some(alteration) { accidental_mark(alteration) } else { "" }
+  triplet = triplet_text(count)
+  accidental = if head?.accidental is some(alteration) { accidental_text(alteration) } else { "" }
   letter = if head is some(note) { letter_of(note.letter, note.octave >= 5) } else { "z" }
-  octave = if head is some(note) { octave_mark(note.octave) } else { "" }
-  length = length_mark(value)
+  octave = if head is some(note) { octave_text(note.octave) } else { "" }
+  length = length_text(value)
   tie = if is_tied { "-" } else { "" }
 
   spec draft = reading.draft_of(triplet, accidental, letter, octave, length, tie)
@@ -370,7 +370,7 @@ fn triplet_size(pieces: [Piece]) -> Size {
 }
 
 // A bare "(3" covers just three symbols.
-fn triplet_mark(count: Size) -> Text {
+fn triplet_text(count: Size) -> Text {
   claim reading.is_part(result, :triplet) and reading.count_in(result) == count
 
   if count == 0 { "" } else if count == 3 { "(3" } else { "(3:2:{count}" }
@@ -386,7 +386,7 @@ fn letter_of(letter: Letter, is_high: Bool) -> Text {
 }
 
 // Each comma or apostrophe goes one octave further.
-fn octave_mark(octave: Octave) -> Text {
+fn octave_text(octave: Octave) -> Text {
   claim reading.is_part(result, :octave)
   claim result.bytes.count_of('\'') - result.bytes.count_of(',')
     == octave - if octave >= 5 { 5 } else { 4 }
@@ -394,7 +394,7 @@ fn octave_mark(octave: Octave) -> Text {
   if octave >= 5 { "'".repeat(octave - 5) } else { ",".repeat(4 - octave) }
 }
 
-table accidental_mark(accidental: Alteration) -> Str {
+table accidental_text(accidental: Alteration) -> Str {
   -2 => "__"
   -1 => "_"
   0  => "="
@@ -403,13 +403,13 @@ table accidental_mark(accidental: Alteration) -> Str {
 }
 
 // A value as a multiple of the eighth note that the header's L: field names.
-fn length_mark(value: Value) -> Text {
+fn length_text(value: Value) -> Text {
   claim reading.is_part(result, :length) and reading.value_in(result) == value
 
   common = value.gcd(ticks.eighth)
   (numerator, denominator) = (value / common, ticks.eighth / common)
-  var mark = ""
-  if numerator > 1 { mark.add_int(numerator) }
-  if denominator > 1 { mark.add("/{denominator}") }
-  mark
+  var length = ""
+  if numerator > 1 { length.add_int(numerator) }
+  if denominator > 1 { length.add("/{denominator}") }
+  length
 }

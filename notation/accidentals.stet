@@ -149,7 +149,11 @@ fn InForce.implies(self, spelling: Spelling, signature: Signature) -> Bool {
 // A note that's tied over a bar line gets its accidental again, since readers disagree on whether a
 // tie carries one. They also disagree on whether a sign in mid-bar cancels accidentals. If these
 // notes follow one, `carried` has what's in force there on each pass, for those who think not.
-pub fn mark(spellings: [Spelling?], signature: Signature, carried: [InForce] = []) -> List<Head?> {
+pub fn heads_for(
+  spellings: [Spelling?],
+  signature: Signature,
+  carried: [InForce] = [],
+) -> List<Head?> {
   claim result.size == spellings.size
   claim every at, spelling in spellings { last_reads_as(result[..at + 1], spelling, signature) }
   claim if follow_key(spellings, signature) {

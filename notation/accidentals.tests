@@ -4,7 +4,7 @@ const sharp = 1
 // The accidentals that are written for a bar of Fs, each given as its alteration and its octave.
 fn written(notes: [(Alteration, Octave)], signature: Signature) -> List<Alteration?> {
   spellings = notes.map(((alteration, octave)) => some(Spelling { letter: :f, alteration, octave }))
-  mark(spellings, signature).map(head => (head else panic("no rest was given")).accidental)
+  heads_for(spellings, signature).map(head => (head else panic("no rest was given")).accidental)
 }
 
 test "a note that's in the signature needs no accidental" {
@@ -17,7 +17,7 @@ test "an accidental lasts until it's canceled" {
   expect written([(natural, 4), (sharp, 4)], 1) == [natural, sharp]
 }
 
-test "a note in another octave is marked if either kind of reader would need it" {
+test "a note in another octave has an accidental if either kind of reader would need it" {
   expect written([(sharp, 4), (sharp, 5)], 0) == [sharp, sharp]
   expect written([(sharp, 4), (natural, 5), (sharp, 4)], 0) == [sharp, natural, sharp]
 }
@@ -25,7 +25,7 @@ test "a note in another octave is marked if either kind of reader would need it"
 test "a rest or another letter leaves an accidental in force" {
   f_sharp = Spelling { letter: :f, alteration: sharp, octave: 4 }
   g = Spelling { letter: :g, alteration: natural, octave: 4 }
-  expect mark([f_sharp, none, g, f_sharp], 0) == [
+  expect heads_for([f_sharp, none, g, f_sharp], 0) == [
     Head { letter: :f, octave: 4, accidental: sharp },
     none,
     Head { letter: :g, octave: 4, accidental: none },

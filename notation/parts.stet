@@ -195,12 +195,12 @@ fn CheckedPart.write(
     ((first, second)) => (first.write(@grid, :partial_bar), second.write(@grid, ending))
   )
   if @is_repeated {
-    // A repeat that starts in mid-bar ends in a later bar, which marking the first doesn't change.
+    // A repeat that starts in mid-bar ends in a later bar, whose accidentals are already final.
     proof stops_with(@body, body, @grid, place)
     again = carried_past(if endings is some((first, _)) { first } else { body }, @body.start)
-    @body.mark_opening(edit body, [carried, again])
+    @body.carry_accidentals_into(edit body, [carried, again])
   } else {
-    @body.mark_opening(edit body, [carried])
+    @body.carry_accidentals_into(edit body, [carried])
   }
 
   proof plays_as_a_part(self, part, body, endings, ending, place)

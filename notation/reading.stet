@@ -55,7 +55,7 @@ pub spec fn blank() -> Draft {
   Draft { reached: none, triplet: [], accidental: [], letter: [], octave: [], length: [], tie: [] }
 }
 
-// `reached` tells the numbers in a triplet's mark from those in a length.
+// `reached` tells the numbers that open a triplet from those in a length.
 pub spec fn part_of(byte: u8, reached: Part?) -> Part? {
   match byte {
     '(' => :triplet
@@ -85,19 +85,19 @@ spec fn positive(digits: [u8]) -> Int? {
   if number > 0 { number } else { none }
 }
 
-// How many symbols a triplet's mark covers, which is 0 if there's no mark.
-pub spec fn count_in(mark: [u8]) -> Int? {
-  if mark == "" { return 0 }
-  if mark == "(3" { return 3 }
-  if mark.size > 5 and mark[..5] == "(3:2:" { positive(mark[5..]) } else { none }
+// How many symbols a triplet's opening covers, which is 0 if the text is empty.
+pub spec fn count_in(text: [u8]) -> Int? {
+  if text == "" { return 0 }
+  if text == "(3" { return 3 }
+  if text.size > 5 and text[..5] == "(3:2:" { positive(text[5..]) } else { none }
 }
 
-pub spec fn alteration_in(mark: [u8]) -> Alteration? {
-  if mark == "__" { return -2 }
-  if mark == "_" { return -1 }
-  if mark == "=" { return 0 }
-  if mark == "^" { return 1 }
-  if mark == "^^" { 2 } else { none }
+pub spec fn alteration_in(text: [u8]) -> Alteration? {
+  if text == "__" { return -2 }
+  if text == "_" { return -1 }
+  if text == "=" { return 0 }
+  if text == "^" { return 1 }
+  if text == "^^" { 2 } else { none }
 }
 
 pub spec fn letter_in(byte: u8) -> Letter? {
@@ -114,18 +114,18 @@ pub spec fn letter_in(byte: u8) -> Letter? {
 }
 
 // C is middle C, c is the octave above, and each comma or apostrophe goes one octave further.
-pub spec fn head_in(accidental: [u8], letter: u8, marks: [u8]) -> Head? {
-  octave = (if letter >= 'a' { 5 } else { 4 }) + marks.count_of('\'') - marks.count_of(',')
+pub spec fn head_in(accidental: [u8], letter: u8, shifts: [u8]) -> Head? {
+  octave = (if letter >= 'a' { 5 } else { 4 }) + shifts.count_of('\'') - shifts.count_of(',')
   if not -2 <= octave <= 9 { return none }
   if accidental.size > 0 and alteration_in(accidental) is none { return none }
   Head { letter: try letter_in(letter), octave, accidental: alteration_in(accidental) }
 }
 
-// The written length in ticks. A mark is a multiple of an eighth, such as "3", "/4" or "3/2".
-pub spec fn value_in(mark: [u8]) -> Int? {
-  slash = mark.find_where(byte => byte == '/') else mark.size
-  numerator = if slash == 0 { 1 } else { try positive(mark[..slash]) }
-  denominator = if slash == mark.size { 1 } else { try positive(mark[slash + 1..]) }
+// The written length in ticks. The text is a multiple of an eighth, such as "3", "/4" or "3/2".
+pub spec fn value_in(text: [u8]) -> Int? {
+  slash = text.find_where(byte => byte == '/') else text.size
+  numerator = if slash == 0 { 1 } else { try positive(text[..slash]) }
+  denominator = if slash == text.size { 1 } else { try positive(text[slash + 1..]) }
   if 48 * numerator % denominator == 0 { 48 * numerator / denominator } else { none }
 }
 
@@ -212,7 +212,7 @@ pub spec data Reader {
   passages: List<List<List<Symbol>>>,
   bars: List<List<Symbol>>,
   bar: List<Symbol>,
-  // How many more symbols the latest triplet's mark covers.
+  // How many more symbols the latest triplet covers.
   left_in_triplet: Int,
   draft: Draft,
   // The sign or the field that's being read.
@@ -253,7 +253,7 @@ pub spec fn Reader.is_between_parts(self) -> Bool {
 
 spec fn Reader.malformed(self) -> Reader { Reader { ..self, is_malformed: true } }
 
-// Adds a symbol that has a mark for a triplet of `count`, or no mark if that's 0.
+// Adds a symbol that opens a triplet of `count` symbols, or opens none if that's 0.
 pub spec fn Reader.add(self, symbol: Symbol, count: Int) -> Reader {
   covered = if count > 0 { count } else { @left_in_triplet }
   if count > 0 and @left_in_triplet > 0 or covered > 0 and symbol.length % 3 != 0 {

@@ -170,7 +170,7 @@ pub spec fn Passage.is_written_as(self, written: [WrittenBar], grid: Grid, endin
 pub fn Passage.write(self, grid: Grid, ending: Ending) -> List<WrittenBar> {
   require @start < grid.length
   claim @is_written_as(result, grid, ending)
-  claim are_marked(result, @signature, [])
+  claim have_right_accidentals(result, @signature, [])
 
   cut = bars.cut(@sounds, grid.length, @start, ending)
   var written = List<WrittenBar>()
@@ -185,7 +185,7 @@ pub fn Passage.write(self, grid: Grid, ending: Ending) -> List<WrittenBar> {
     invariant every each in written { accidentals.is_well_spelled(each.heads, @signature, []) }
 
     pieces = rhythm.write(bar, grid)
-    heads = accidentals.mark(spellings_of(pieces, @spellings), @signature)
+    heads = accidentals.heads_for(spellings_of(pieces, @spellings), @signature)
     written.push(WrittenBar { pieces, heads })
   }
 
@@ -193,19 +193,24 @@ pub fn Passage.write(self, grid: Grid, ending: Ending) -> List<WrittenBar> {
 }
 
 // Whether the bars have just the accidentals that they need, if `leads` are carried into the first.
-pub spec fn are_marked(written: [WrittenBar], signature: Signature, leads: [List<Head?>]) -> Bool {
+pub spec fn have_right_accidentals(
+  written: [WrittenBar],
+  signature: Signature,
+  leads: [List<Head?>],
+) -> Bool {
   every at, bar in written {
     accidentals.is_well_spelled(bar.heads, signature, if at == 0 { leads } else { [] })
       and (at > 0 or every lead in leads { accidentals.is_unaffected(bar.heads, signature, lead) })
   }
 }
 
-// Marks the first of a passage's bars again, now that what's carried into it is known.
-pub fn Passage.mark_opening(self, edit written: List<WrittenBar>, carried: [InForce]) {
+// Chooses the accidentals of a passage's first bar again, now that what's carried into it is known.
+pub fn Passage.carry_accidentals_into(self, edit written: List<WrittenBar>, carried: [InForce]) {
   require not written.is_empty()
-  proved require reads_back(written[0], @notes, @signature) and are_marked(written, @signature, [])
+  proved require reads_back(written[0], @notes, @signature)
+    and have_right_accidentals(written, @signature, [])
   claim written.size == (old written).size and written[1..] == (old written)[1..]
-  claim are_marked(written, @signature, accidentals.leads_of(carried))
+  claim have_right_accidentals(written, @signature, accidentals.leads_of(carried))
   claim every grid: Grid {
     every ending: Ending {
       if @is_written_as(old written, grid, ending) { @is_written_as(written, grid, ending) }
@@ -213,7 +218,7 @@ pub fn Passage.mark_opening(self, edit written: List<WrittenBar>, carried: [InFo
   }
 
   written[0].heads =
-    accidentals.mark(spellings_of(written[0].pieces, @spellings), @signature, carried)
+    accidentals.heads_for(spellings_of(written[0].pieces, @spellings), @signature, carried)
   proof heads_take_no_time(old written, written)
 }
 

@@ -29,7 +29,7 @@ test "an empty melody is just a header" {
   expect to_abc(melody("", key: Key(:b_flat, :lydian))) == "X:1\nT:\nM:4/4\nL:1/8\nK:BbLyd\n"
 }
 
-test "octaves and lengths have their marks" {
+test "octaves and lengths are written after the letter" {
   expect music(melody("0:1/2 59:1/4 60:1/8 72:3/32 127:1/32")) == "C,,,,,4 B,2 Cc3/4g''''/4 |]"
 }
 
@@ -51,7 +51,7 @@ test "beams show the beats of each meter" {
   expect music(melody(six + "60:1/8", Meter(7, 8, [2, 2, 3]))) == "CC CC CCC |]"
 }
 
-test "a triplet's mark says how many symbols it covers" {
+test "a triplet's opening says how many symbols it covers" {
   expect music(melody("60:1/12 62:1/12 64:1/12 65:1/6 67:1/12 69:1/6 r:1/6 72:1/6"))
     == "(3CDE (3:2:2F2 G (3A2 z2 c2 |]"
   expect music(melody("60:1/12 62:1/24 64:1/24 65:1/3", Meter(2, 4))) == "(3:2:4CD/2E/2F- F2 |]"

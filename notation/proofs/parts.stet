@@ -115,7 +115,7 @@ proof fn plays_as(
   places: [Place],
 ) {
   require passage.is_written_as(written, grid, ending) and passage.length > 0
-  require score.are_marked(written, passage.signature, playing.leads_of(places))
+  require score.have_right_accidentals(written, passage.signature, playing.leads_of(places))
   require every place in places { place.position == passage.start }
   claim playing.plays(abc.symbols_of(written), passage.notes, places, Frame {
     signature: passage.signature,
@@ -145,7 +145,7 @@ proof fn plays_as_a_part(
     grid,
     if endings is none { ending } else { :partial_bar },
   )
-  require score.are_marked(
+  require score.have_right_accidentals(
     body,
     checked.body.signature,
     if checked.is_repeated { [place.heads, again] } else { [place.heads] },
@@ -154,8 +154,8 @@ proof fn plays_as_a_part(
   require if checked.endings is some((first, second)) and endings is some(written) {
     first.is_written_as(written.0, grid, :partial_bar)
       and second.is_written_as(written.1, grid, ending)
-      and score.are_marked(written.0, first.signature, [])
-      and score.are_marked(written.1, second.signature, [])
+      and score.have_right_accidentals(written.0, first.signature, [])
+      and score.have_right_accidentals(written.1, second.signature, [])
   }
 
   claim playing.plays_part(passages, part, place, Frame {
