@@ -371,7 +371,7 @@ fn triplet_size(pieces: [Piece]) -> Size {
 
 // A bare "(3" covers just three symbols.
 fn triplet_text(count: Size) -> Text {
-  claim reading.is_part(result, :triplet) and reading.count_in(result) == count
+  claim reading.is_element(result, :triplet) and reading.count_in(result) == count
 
   if count == 0 { "" } else if count == 3 { "(3" } else { "(3:2:{count}" }
 }
@@ -387,7 +387,7 @@ fn letter_of(letter: Letter, is_high: Bool) -> Text {
 
 // Each comma or apostrophe goes one octave further.
 fn octave_text(octave: Octave) -> Text {
-  claim reading.is_part(result, :octave)
+  claim reading.is_element(result, :octave)
   claim result.bytes.count_of('\'') - result.bytes.count_of(',')
     == octave - if octave >= 5 { 5 } else { 4 }
 
@@ -404,7 +404,7 @@ table accidental_text(accidental: Alteration) -> Str {
 
 // A value as a multiple of the eighth note that the header's L: field names.
 fn length_text(value: Value) -> Text {
-  claim reading.is_part(result, :length) and reading.value_in(result) == value
+  claim reading.is_element(result, :length) and reading.value_in(result) == value
 
   common = value.gcd(ticks.eighth)
   (numerator, denominator) = (value / common, ticks.eighth / common)

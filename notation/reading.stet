@@ -35,14 +35,14 @@ pub spec fn bars_of(text: [u8]) -> List<List<Symbol>>? {
   if is_melody { only.passages.first() } else { none }
 }
 
-// ## The parts of a symbol
+// ## The elements of a symbol
 
 // They come in this order, as in "(3:2:2^^f'3/2-". All but the letter may be left out.
-pub type Part = triplet | accidental | letter | octave | length | tie
+pub type Element = triplet | accidental | letter | octave | length | tie
 
-// The text of each part. `reached` is the last part that has any.
+// The text of each element. `reached` is the last element that has any.
 pub spec data Draft {
-  reached: Part?,
+  reached: Element?,
   triplet: List<u8>,
   accidental: List<u8>,
   letter: List<u8>,
@@ -56,7 +56,7 @@ pub spec fn blank() -> Draft {
 }
 
 // `reached` tells the numbers that open a triplet from those in a length.
-pub spec fn part_of(byte: u8, reached: Part?) -> Part? {
+pub spec fn element_of(byte: u8, reached: Element?) -> Element? {
   match byte {
     '(' => :triplet
     '^' | '_' | '=' => :accidental
@@ -68,15 +68,15 @@ pub spec fn part_of(byte: u8, reached: Part?) -> Part? {
   }
 }
 
-pub spec fn Draft.add(self, part: Part, text: [u8]) -> Draft {
+pub spec fn Draft.add(self, element: Element, text: [u8]) -> Draft {
   if text.size == 0 { return self }
-  match part {
-    :triplet => Draft { ..self, reached: part, triplet: @triplet + text }
-    :accidental => Draft { ..self, reached: part, accidental: @accidental + text }
-    :letter => Draft { ..self, reached: part, letter: @letter + text }
-    :octave => Draft { ..self, reached: part, octave: @octave + text }
-    :length => Draft { ..self, reached: part, length: @length + text }
-    :tie => Draft { ..self, reached: part, tie: @tie + text }
+  match element {
+    :triplet => Draft { ..self, reached: element, triplet: @triplet + text }
+    :accidental => Draft { ..self, reached: element, accidental: @accidental + text }
+    :letter => Draft { ..self, reached: element, letter: @letter + text }
+    :octave => Draft { ..self, reached: element, octave: @octave + text }
+    :length => Draft { ..self, reached: element, length: @length + text }
+    :tie => Draft { ..self, reached: element, tie: @tie + text }
   }
 }
 
@@ -292,11 +292,11 @@ pub spec fn Reader.step(self, byte: u8) -> Reader {
     return Reader { ..self, word: @word + [byte] }
   }
 
-  part = part_of(byte, @draft.reached) else return @malformed()
-  begins_another = @draft.letter.size > 0 and part is :triplet | :accidental | :letter
+  element = element_of(byte, @draft.reached) else return @malformed()
+  begins_another = @draft.letter.size > 0 and element is :triplet | :accidental | :letter
   reader = if begins_another { @closed() } else { self }
-  if reader.draft.reached is some(reached) and Int(part) < Int(reached) { return @malformed() }
-  Reader { ..reader, draft: reader.draft.add(part, [byte]) }
+  if reader.draft.reached is some(reached) and Int(element) < Int(reached) { return @malformed() }
+  Reader { ..reader, draft: reader.draft.add(element, [byte]) }
 }
 
 pub spec fn read(reader: Reader, text: [u8]) -> Reader {

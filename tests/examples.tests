@@ -7,7 +7,8 @@ pub fn notes(text: Str) -> List<Note> {
   text.words().map(word => {
     fields = word.split(':').list()
     [pitch, duration, ..] = fields else panic("no duration in {word}")
-    [top, bottom] = duration.split('/').filter_map(part => part.to_int()) else panic("bad {word}")
+    [top, bottom] =
+      duration.split('/').filter_map(number => number.to_int()) else panic("bad {word}")
     mark = fields.get(2).map(name => { Mark.from_name(name) else panic("bad mark in {word}") })
     Note { pitch: pitch.to_int(), duration: Fraction(top, bottom), mark }
   })

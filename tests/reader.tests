@@ -84,7 +84,7 @@ fn Scanner.accidental(edit self) -> Int? {
 
 // Reads an M: field.
 pub fn bar_length_of(field: Str) -> Int {
-  [beats, unit] = field.split('/').filter_map(part => part.to_int()) else panic("bad M:")
+  [beats, unit] = field.split('/').filter_map(number => number.to_int()) else panic("bad M:")
   whole * beats / unit
 }
 

@@ -4,29 +4,29 @@ pub proof fn reads_in_turn(reader: Reader, first: [u8], second: [u8]) {
   claim read(reader, first + second) == read(read(reader, first), second)
 }
 
-// Whether each byte of a text belongs to this part of a symbol.
-pub spec fn is_part(text: [u8], part: Part) -> Bool {
+// Whether each byte of a text belongs to this element of a symbol.
+pub spec fn is_element(text: [u8], element: Element) -> Bool {
   every at, byte in text {
-    part_of(byte, if at == 0 { none } else { part }) == part
+    element_of(byte, if at == 0 { none } else { element }) == element
   }
 }
 
-proof fn reads_a_part(reader: Reader, part: Part, text: [u8]) {
-  require reader.header_lines_left == 0 and reader.word.size == 0 and is_part(text, part)
-  require if reader.draft == blank() { part is :triplet | :accidental | :letter }
-  require if reader.draft.reached is some(reached) { Int(reached) < Int(part) }
-  require if part is :triplet | :accidental | :letter { reader.draft.letter.size == 0 }
-  require if part is :letter { text.size == 1 }
-  require if part is :length { reader.draft.reached != :triplet }
-  claim read(reader, text) == Reader { ..reader, draft: reader.draft.add(part, text) }
+proof fn reads_an_element(reader: Reader, element: Element, text: [u8]) {
+  require reader.header_lines_left == 0 and reader.word.size == 0 and is_element(text, element)
+  require if reader.draft == blank() { element is :triplet | :accidental | :letter }
+  require if reader.draft.reached is some(reached) { Int(reached) < Int(element) }
+  require if element is :triplet | :accidental | :letter { reader.draft.letter.size == 0 }
+  require if element is :letter { text.size == 1 }
+  require if element is :length { reader.draft.reached != :triplet }
+  claim read(reader, text) == Reader { ..reader, draft: reader.draft.add(element, text) }
 
-  if text.size > 1 { reads_a_part(reader, part, text[..text.size - 1]) }
+  if text.size > 1 { reads_an_element(reader, element, text[..text.size - 1]) }
 }
 
 // A symbol's first byte ends the one before it, just as a space would.
 proof fn begins_a_symbol(reader: Reader, text: [u8]) {
   require reader.closed().is_ready() and text.size > 0
-  require part_of(text[0], none) is some(:triplet | :accidental | :letter)
+  require element_of(text[0], none) is some(:triplet | :accidental | :letter)
   claim read(reader, text) == read(reader.closed(), text)
 
   if text.size > 1 { begins_a_symbol(reader, text[..text.size - 1]) }
@@ -50,28 +50,28 @@ pub spec fn draft_of(
 pub proof fn reads_a_symbol(reader: Reader, draft: Draft, symbol: Symbol, count: Int) {
   require reader.closed().is_ready()
   require draft.symbol() == symbol and count_in(draft.triplet) == count
-  require is_part(draft.triplet, :triplet) and is_part(draft.accidental, :accidental)
-  require is_part(draft.letter, :letter) and is_part(draft.octave, :octave)
-  require is_part(draft.length, :length) and is_part(draft.tie, :tie)
+  require is_element(draft.triplet, :triplet) and is_element(draft.accidental, :accidental)
+  require is_element(draft.letter, :letter) and is_element(draft.octave, :octave)
+  require is_element(draft.length, :length) and is_element(draft.tie, :tie)
   claim read(reader, draft.text()).closed() == reader.closed().add(symbol, count)
 
   begins_a_symbol(reader, draft.text())
   ready = reader.closed()
   a = draft.triplet
-  reads_a_part(ready, :triplet, a)
-  reads_a_part(read(ready, a), :accidental, draft.accidental)
+  reads_an_element(ready, :triplet, a)
+  reads_an_element(read(ready, a), :accidental, draft.accidental)
   reads_in_turn(ready, a, draft.accidental)
   b = a + draft.accidental
-  reads_a_part(read(ready, b), :letter, draft.letter)
+  reads_an_element(read(ready, b), :letter, draft.letter)
   reads_in_turn(ready, b, draft.letter)
   c = b + draft.letter
-  reads_a_part(read(ready, c), :octave, draft.octave)
+  reads_an_element(read(ready, c), :octave, draft.octave)
   reads_in_turn(ready, c, draft.octave)
   d = c + draft.octave
-  reads_a_part(read(ready, d), :length, draft.length)
+  reads_an_element(read(ready, d), :length, draft.length)
   reads_in_turn(ready, d, draft.length)
   e = d + draft.length
-  reads_a_part(read(ready, e), :tie, draft.tie)
+  reads_an_element(read(ready, e), :tie, draft.tie)
   reads_in_turn(ready, e, draft.tie)
 }
 
