@@ -10,7 +10,8 @@ pub data Sound { note: Size?, length: Int } where length > 0
 // `start` is how far into a full bar the sounds begin, which is 0 except in an opening partial bar.
 pub data Bar { start: Int, sounds: List<Sound> }
 
-// What happens when the melody stops partway through a bar.
+// What happens when the melody stops partway through a bar. Inside the package it's called
+// `last_bar`, to tell it from a repeat's first and second endings.
 pub type Ending = fill_with_rests | partial_bar
 
 pub spec fn total(sounds: [Sound]) -> Int { sounds.sum(sound => sound.length) }
@@ -28,8 +29,8 @@ pub spec fn play_all(bars: [Bar]) -> Timeline {
 }
 
 // Whether bars that last `length` hold a melody that lasts `given`, and nothing but its filling.
-pub spec fn is_filled(length: Int, given: Int, bar_length: Int, ending: Ending) -> Bool {
-  length == given or ending == :fill_with_rests and 0 < given < length < given + bar_length
+pub spec fn is_filled(length: Int, given: Int, bar_length: Int, last_bar: Ending) -> Bool {
+  length == given or last_bar == :fill_with_rests and 0 < given < length < given + bar_length
 }
 
 // Whether sounds that begin at `start` all end where a note can, and none is too short to write.
@@ -44,11 +45,11 @@ pub spec fn has_note(sounds: [Sound], note: Size?) -> Bool {
   note is none or any sound in sounds { sound.note == note }
 }
 
-pub fn cut(sounds: [Sound], bar_length: Int, start: Int, ending: Ending) -> List<Bar> {
+pub fn cut(sounds: [Sound], bar_length: Int, start: Int, last_bar: Ending) -> List<Bar> {
   require 0 <= start < bar_length
   claim every at, bar in result {
     end = bar.start + total(bar.sounds)
-    may_be_short = at == result.size - 1 and ending == :partial_bar
+    may_be_short = at == result.size - 1 and last_bar == :partial_bar
     bar.start == (if at == 0 { start } else { 0 })
       and (end == bar_length or may_be_short and bar.start < end < bar_length)
   }
@@ -63,7 +64,7 @@ pub fn cut(sounds: [Sound], bar_length: Int, start: Int, ending: Ending) -> List
   }
 
   claim play_all(result).notes == play(timeline.empty(), sounds).notes
-  claim is_filled(play_all(result).time, total(sounds), bar_length, ending)
+  claim is_filled(play_all(result).time, total(sounds), bar_length, last_bar)
 
   spec is_writable = bar_length % 6 == 0 and are_writable(sounds, start)
   var bars = List<Bar>(), bar = Bar { start, sounds: [] }, position = start
@@ -113,7 +114,7 @@ pub fn cut(sounds: [Sound], bar_length: Int, start: Int, ending: Ending) -> List
   }
 
   if not bar.sounds.is_empty() {
-    if ending == :fill_with_rests { bar.add(Sound { note: none, length: bar_length - position }) }
+    if last_bar == :fill_with_rests { bar.add(Sound { note: none, length: bar_length - position }) }
     bars.push(bar)
   }
 

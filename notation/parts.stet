@@ -167,32 +167,33 @@ fn CheckedPart.length(self) -> i128 {
   i128(@body.length) + first.length + second.length
 }
 
-// Returns the bars of the body and of any endings, and moves `carried` past them. `ending` is for
-// the part's last bar.
+// Returns the bars of the body and of any endings, and moves `carried` past them. `last_bar` says
+// whether the part's last bar is filled.
 fn CheckedPart.write(
   self,
   part: ProofOnly<Part>,
-  ending: Ending,
+  last_bar: Ending,
   edit carried: InForce,
 ) -> (List<WrittenBar>, WrittenEndings?) {
   spec place = Place { position: @body.start, heads: (old carried).heads }
 
-  proved require @is_of(part, @body.start) and (part.repeat is not :twice or ending == :partial_bar)
+  proved require @is_of(part, @body.start)
+    and (part.repeat is not :twice or last_bar == :partial_bar)
   claim all_fit(result.0, result.1, @grid) and (result.1 is none) == (@endings is none)
   claim playing.plays_part(abc.passages_of(result.0, result.1), part, place, Frame {
     signature: @body.signature,
     bar_length: @grid.length,
-    ending,
+    last_bar,
   })
 
-  claim if ending == :partial_bar {
+  claim if last_bar == :partial_bar {
     place.past_part(abc.passages_of(result.0, result.1), @is_repeated, @grid.length)
       == Place { position: @after.position, heads: carried.heads }
   }
 
-  var body = @body.write(@grid, if @endings is none { ending } else { :partial_bar })
+  var body = @body.write(@grid, if @endings is none { last_bar } else { :partial_bar })
   endings = @endings.map(
-    ((first, second)) => (first.write(@grid, :partial_bar), second.write(@grid, ending))
+    ((first, second)) => (first.write(@grid, :partial_bar), second.write(@grid, last_bar))
   )
   if @is_repeated {
     // A repeat that starts in mid-bar ends in a later bar, whose accidentals are already final.
@@ -203,7 +204,7 @@ fn CheckedPart.write(
     @body.carry_accidentals_into(edit body, [carried])
   }
 
-  proof plays_as_a_part(self, part, body, endings, ending, place)
+  proof plays_as_a_part(self, part, body, endings, last_bar, place)
   if endings is some((_, second)) {
     carried = carried_past(second, @after.position)
   } else {
@@ -285,14 +286,14 @@ fn grid_of(meter: Meter, index: Size) -> Grid fails PartProblem {
   meter.grid() catch flaw { fail PartProblem { part: index, flaw: :bad_meter(flaw) } }
 }
 
-// `part` and `ending` say where the notes are, for a problem to name.
+// `part` and `which` say where the notes are, for a problem to name.
 fn passage_of(
   notes: [Note],
   start: Point,
   key: Key,
   ahead: Ahead,
   part: Size,
-  ending: WhichEnding?,
+  which: WhichEnding?,
 ) -> Passage fails PartProblem {
   proved require ticks.is_on_grid(start)
   claim succeeds == (promises.is_good_key(key) and part_promises.are_good_notes(notes, start))
@@ -305,11 +306,15 @@ fn passage_of(
   }
 
   signature = key.signature() else fail PartProblem { part, flaw: :no_key_signature }
-  if notes.is_empty() { fail PartProblem { part, ending, flaw: :empty } }
+  if notes.is_empty() { fail PartProblem { part, ending: which, flaw: :empty } }
   score.check(notes, start, signature, key.mode, ahead) catch bad {
     match bad {
-      BadDuration(duration) => fail PartProblem { part, ending, flaw: :bad_duration(duration) }
-      BadPitch(pitch) => fail PartProblem { part, ending, flaw: :bad_pitch(pitch) }
+      BadDuration(duration) => fail PartProblem {
+        part,
+        ending: which,
+        flaw: :bad_duration(duration),
+      }
+      BadPitch(pitch) => fail PartProblem { part, ending: which, flaw: :bad_pitch(pitch) }
     }
   }
 }

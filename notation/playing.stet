@@ -28,7 +28,7 @@ pub spec fn Place.past(self, read: [List<Symbol>], bar_length: Int) -> Place {
 }
 
 // What a passage is played in, and whether its last bar is filled.
-pub spec data Frame { signature: Signature, bar_length: Int, ending: Ending }
+pub spec data Frame { signature: Signature, bar_length: Int, last_bar: Ending }
 
 // Whether each bar is full, counting what came before the first. The last may be left for what's
 // played next to finish.
@@ -36,7 +36,7 @@ spec fn adds_up(read: [List<Symbol>], place: Place, frame: Frame) -> Bool {
   every at, bar in read {
     from = if at == 0 { place.position } else { 0 }
     end = from + length_of(bar)
-    may_be_short = at == read.size - 1 and frame.ending == :partial_bar
+    may_be_short = at == read.size - 1 and frame.last_bar == :partial_bar
     end == frame.bar_length or may_be_short and from < end < frame.bar_length
   }
 }
@@ -44,9 +44,9 @@ spec fn adds_up(read: [List<Symbol>], place: Place, frame: Frame) -> Bool {
 // Whether the bars between two signs play as these notes, from each of the places where a player
 // comes to them, and whether or not that player takes the sign to cancel accidentals.
 pub spec fn plays(read: [List<Symbol>], notes: [Note], places: [Place], frame: Frame) -> Bool {
-  Frame { signature, bar_length, ending } = frame
+  Frame { signature, bar_length, last_bar } = frame
   first = read.first() else return false
-  bars.is_filled(read.sum(bar => length_of(bar)), promises.length_of(notes), bar_length, ending)
+  bars.is_filled(read.sum(bar => length_of(bar)), promises.length_of(notes), bar_length, last_bar)
     and (every reach: Reach {
       hearing.notes_in(read, signature, reach) == promises.given(notes)
     })
@@ -66,7 +66,7 @@ pub spec fn plays(read: [List<Symbol>], notes: [Note], places: [Place], frame: F
 
 pub spec fn leads_of(places: [Place]) -> List<List<Head?>> { places.map(place => place.heads) }
 
-// `frame.ending` is for the part's very last bar, unless a repeat sign follows that.
+// `frame.last_bar` is for the part's very last bar, unless a repeat sign follows that.
 pub spec fn plays_part(
   passages: [List<List<Symbol>>],
   part: Part,
@@ -74,7 +74,7 @@ pub spec fn plays_part(
   frame: Frame,
 ) -> Bool {
   length = frame.bar_length
-  open = Frame { ..frame, ending: :partial_bar }
+  open = Frame { ..frame, last_bar: :partial_bar }
   body = passages.first() else return false
   match part.repeat {
     :once => passages.size == 1 and plays(body, part.notes, [place], frame)
@@ -131,11 +131,11 @@ pub spec fn plays_part_at(
   part = tune.parts.get(index) else return false
   (before, due) = (progress_after(tune, index), progress_after(tune, index + 1))
   (signature, bar_length) = (promises.sharps_in(due.key), bar_length_of(due.meter))
-  ending: Ending = if index == tune.parts.size - 1 { tune.ending } else { :partial_bar }
+  last_bar: Ending = if index == tune.parts.size - 1 { tune.ending } else { :partial_bar }
   is_repeated == (part.repeat is not :once)
     and (place.position == 0 or bar_length == bar_length_of(before.meter))
     and -7 <= signature <= 7
-    and plays_part(passages, part, place, Frame { signature, bar_length, ending })
+    and plays_part(passages, part, place, Frame { signature, bar_length, last_bar })
 }
 
 // Whether these are the first parts of the tune.

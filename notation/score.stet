@@ -154,25 +154,30 @@ pub fn check(
 }
 
 // Whether these bars add up, and hold the passage's notes and nothing but any filling.
-pub spec fn Passage.is_written_as(self, written: [WrittenBar], grid: Grid, ending: Ending) -> Bool {
+pub spec fn Passage.is_written_as(
+  self,
+  written: [WrittenBar],
+  grid: Grid,
+  last_bar: Ending,
+) -> Bool {
   is_of(play_all(written), @notes)
-    and bars.is_filled(play_all(written).time, @length, grid.length, ending)
+    and bars.is_filled(play_all(written).time, @length, grid.length, last_bar)
     and every at, bar in written {
       from = if at == 0 { @start } else { 0 }
       end = from + rhythm.total(bar.pieces)
-      may_be_short = at == written.size - 1 and ending == :partial_bar
+      may_be_short = at == written.size - 1 and last_bar == :partial_bar
       bar.fits(grid)
         and reads_back(bar, @notes, @signature)
         and (end == grid.length or may_be_short and from < end < grid.length)
     }
 }
 
-pub fn Passage.write(self, grid: Grid, ending: Ending) -> List<WrittenBar> {
+pub fn Passage.write(self, grid: Grid, last_bar: Ending) -> List<WrittenBar> {
   require @start < grid.length
-  claim @is_written_as(result, grid, ending)
+  claim @is_written_as(result, grid, last_bar)
   claim have_right_accidentals(result, @signature, [])
 
-  cut = bars.cut(@sounds, grid.length, @start, ending)
+  cut = bars.cut(@sounds, grid.length, @start, last_bar)
   var written = List<WrittenBar>()
   for done, bar in cut {
     invariant written.size == done
@@ -212,8 +217,8 @@ pub fn Passage.carry_accidentals_into(self, edit written: List<WrittenBar>, carr
   claim written.size == (old written).size and written[1..] == (old written)[1..]
   claim have_right_accidentals(written, @signature, accidentals.leads_of(carried))
   claim every grid: Grid {
-    every ending: Ending {
-      if @is_written_as(old written, grid, ending) { @is_written_as(written, grid, ending) }
+    every last_bar: Ending {
+      if @is_written_as(old written, grid, last_bar) { @is_written_as(written, grid, last_bar) }
     }
   }
 

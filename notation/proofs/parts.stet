@@ -111,16 +111,16 @@ proof fn plays_as(
   passage: Passage,
   written: [WrittenBar],
   grid: Grid,
-  ending: Ending,
+  last_bar: Ending,
   places: [Place],
 ) {
-  require passage.is_written_as(written, grid, ending) and passage.length > 0
+  require passage.is_written_as(written, grid, last_bar) and passage.length > 0
   require score.have_right_accidentals(written, passage.signature, playing.leads_of(places))
   require every place in places { place.position == passage.start }
   claim playing.plays(abc.symbols_of(written), passage.notes, places, Frame {
     signature: passage.signature,
     bar_length: grid.length,
-    ending,
+    last_bar,
   })
 
   abc.sounds_like_the_score(abc.symbols_of(written), written, passage.notes, passage.signature)
@@ -131,7 +131,7 @@ proof fn plays_as_a_part(
   part: Part,
   body: [WrittenBar],
   endings: WrittenEndings?,
-  ending: Ending,
+  last_bar: Ending,
   place: Place,
 ) {
   spec grid = checked.grid
@@ -139,11 +139,11 @@ proof fn plays_as_a_part(
   spec again = left_open(if endings is some((first, _)) { first } else { body }, place.position, [])
 
   require checked.is_of(part, place.position)
-    and (part.repeat is not :twice or ending == :partial_bar)
+    and (part.repeat is not :twice or last_bar == :partial_bar)
   require checked.body.is_written_as(
     body,
     grid,
-    if endings is none { ending } else { :partial_bar },
+    if endings is none { last_bar } else { :partial_bar },
   )
   require score.have_right_accidentals(
     body,
@@ -153,7 +153,7 @@ proof fn plays_as_a_part(
   require (endings is none) == (checked.endings is none)
   require if checked.endings is some((first, second)) and endings is some(written) {
     first.is_written_as(written.0, grid, :partial_bar)
-      and second.is_written_as(written.1, grid, ending)
+      and second.is_written_as(written.1, grid, last_bar)
       and score.have_right_accidentals(written.0, first.signature, [])
       and score.have_right_accidentals(written.1, second.signature, [])
   }
@@ -161,10 +161,10 @@ proof fn plays_as_a_part(
   claim playing.plays_part(passages, part, place, Frame {
     signature: checked.body.signature,
     bar_length: grid.length,
-    ending,
+    last_bar,
   })
 
-  claim if ending == :partial_bar {
+  claim if last_bar == :partial_bar {
     position = checked.after.position
     heads = if endings is some((_, second)) {
       left_open(second, position, [])
@@ -177,8 +177,8 @@ proof fn plays_as_a_part(
 
   back = Place { position: place.position, heads: again }
   if not checked.is_repeated {
-    plays_as(checked.body, body, grid, ending, [place])
-    if ending == :partial_bar { stops_with(checked.body, body, grid, place) }
+    plays_as(checked.body, body, grid, last_bar, [place])
+    if last_bar == :partial_bar { stops_with(checked.body, body, grid, place) }
   } else {
     plays_as(checked.body, body, grid, :partial_bar, [place, back])
     stops_with(checked.body, body, grid, place)
@@ -186,8 +186,8 @@ proof fn plays_as_a_part(
 
   if checked.endings is some((first, second)) and endings is some(written) {
     plays_as(first, written.0, grid, :partial_bar, [playing.bar_line()])
-    plays_as(second, written.1, grid, ending, [playing.bar_line()])
+    plays_as(second, written.1, grid, last_bar, [playing.bar_line()])
     stops_with(first, written.0, grid, playing.bar_line())
-    if ending == :partial_bar { stops_with(second, written.1, grid, playing.bar_line()) }
+    if last_bar == :partial_bar { stops_with(second, written.1, grid, playing.bar_line()) }
   }
 }
