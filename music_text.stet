@@ -54,6 +54,8 @@ pub const default_max_beats: Size = 2_000_000
 //
 // One large duration can ask for more bars than memory holds, so the call also fails if the melody
 // lasts more than `max_beats` of the beats that its meter counts.
+//
+// The melody's parameter is named `tune` because callers may pass it by that label.
 pub fn to_abc(tune: Melody, max_beats: Size = default_max_beats) -> Text fails Problem {
   // Every melody that can be notated within the limit is written, and any other is refused for a
   // fault that it has.

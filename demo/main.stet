@@ -50,7 +50,7 @@ fn dance() -> Melody {
 }
 
 fn main() {
-  for tune in [greensleeves(), blues(), dance()] { Console.print(to_abc(tune)) }
+  for melody in [greensleeves(), blues(), dance()] { Console.print(to_abc(melody)) }
 
   quintuplet = Melody { key: Key(:c), meter: Meter(4, 4), notes: [Note(60, Fraction(1, 20))] }
   _ = to_abc(quintuplet) catch problem { Console.print("% {problem}") }

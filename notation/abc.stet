@@ -83,7 +83,7 @@ spec fn reader_at(printed: [u8]) -> Reader { reading.read(reading.start(), print
 // The same reader, taking the last symbol to be over.
 spec fn after(printed: [u8]) -> Reader { reader_at(printed).closed() }
 
-pub fn text(tune: Melody, written: Score) -> Text fails Problem {
+pub fn text(melody: Melody, written: Score) -> Text fails Problem {
   proved require every bar in written.bars { bar.fits(written.grid) }
   claim if succeeds {
     reading.bars_of(result) is some(read)
@@ -95,7 +95,7 @@ pub fn text(tune: Melody, written: Score) -> Text fails Problem {
     reading.parts_of(result) is some(read) and read.size == 0
   }
 
-  var out = header(tune)
+  var out = header(melody)
   if not written.bars.is_empty() {
     add_bars(edit out, written.bars, written.grid)
     add_bar_line(edit out, "|]", '\n')
@@ -194,19 +194,19 @@ fn add_plain_bar_line(edit out: Text, counted: Int) {
   add_bar_line(edit out, "|", if ends_line { '\n' } else { ' ' })
 }
 
-fn header(tune: Melody) -> Text fails Problem {
-  claim succeeds == promises.is_good_title(tune.title)
+fn header(melody: Melody) -> Text fails Problem {
+  claim succeeds == promises.is_good_title(melody.title)
   claim if fails problem { problem is :bad_title }
   claim if succeeds {
     reader_at(result) == Reader { ..reading.start(), header_lines_left: 0 }
   }
 
   fields = [
-    "X:{tune.number}",
-    "T:{escaped(tune.title)}",
-    "M:{meter_name(tune.meter)}",
+    "X:{melody.number}",
+    "T:{escaped(melody.title)}",
+    "M:{meter_name(melody.meter)}",
     "L:1/8",
-    "K:{key_name(tune.key)}",
+    "K:{key_name(melody.key)}",
   ]
 
   var out = ""

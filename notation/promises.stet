@@ -25,27 +25,28 @@ pub spec fn marks_in(notes: [Note]) -> List<Mark?> {
   notes.filter(note => note.pitch is not none).map(note => note.mark)
 }
 
-spec fn full_bar(tune: Melody) -> Fraction {
-  Fraction { numerator: tune.meter.beats, denominator: tune.meter.unit }
+spec fn full_bar(melody: Melody) -> Fraction {
+  Fraction { numerator: melody.meter.beats, denominator: melody.meter.unit }
 }
 
 // Whether a bar is as long as the meter says, or as the partial bar that was declared for it.
-pub spec fn adds_up(tune: Melody, length: Int, is_first: Bool, is_last: Bool) -> Bool {
-  due = if is_first and tune.pickup.numerator != 0 { tune.pickup } else { full_bar(tune) }
+pub spec fn adds_up(melody: Melody, length: Int, is_first: Bool, is_last: Bool) -> Bool {
+  due = if is_first and melody.pickup.numerator != 0 { melody.pickup } else { full_bar(melody) }
   is_short = length > 0 and length * due.denominator < due.numerator * 384
-  ticks.is_exactly(length, due) or is_last and tune.ending == :partial_bar and is_short
+  ticks.is_exactly(length, due) or is_last and melody.ending == :partial_bar and is_short
 }
 
 // Whether the bars, which last `length` in all, end with the melody or just fill its last bar.
-pub spec fn ends_in_time(tune: Melody, length: Int) -> Bool {
-  due = length_of(tune.notes)
+pub spec fn ends_in_time(melody: Melody, length: Int) -> Bool {
+  due = length_of(melody.notes)
   length == due
-    or tune.ending == :fill_with_rests and 0 < due < length < due + ticks.count_of(full_bar(tune))
+    or melody.ending == :fill_with_rests
+      and 0 < due < length < due + ticks.count_of(full_bar(melody))
 }
 
 // Whether a length is at most so many of the beats that the meter counts.
-pub spec fn fits_in(tune: Melody, length: Int, beats: Int) -> Bool {
-  length * tune.meter.unit <= beats * 384
+pub spec fn fits_in(melody: Melody, length: Int, beats: Int) -> Bool {
+  length * melody.meter.unit <= beats * 384
 }
 
 // ## What can be notated
@@ -66,19 +67,19 @@ spec fn needs_no_rounding(fraction: Fraction) -> Bool {
   ticks.is_exactly(ticks.count_of(fraction), fraction)
 }
 
-pub spec fn is_good_pickup(tune: Melody) -> Bool {
-  length = ticks.count_of(tune.pickup)
-  needs_no_rounding(tune.pickup)
-    and 0 <= length <= ticks.count_of(full_bar(tune))
+pub spec fn is_good_pickup(melody: Melody) -> Bool {
+  length = ticks.count_of(melody.pickup)
+  needs_no_rounding(melody.pickup)
+    and 0 <= length <= ticks.count_of(full_bar(melody))
     and ticks.is_on_grid(length)
 }
 
 // How far into a full bar the melody starts.
-pub spec fn start_of(tune: Melody) -> Int {
-  if tune.pickup.numerator == 0 {
+pub spec fn start_of(melody: Melody) -> Int {
+  if melody.pickup.numerator == 0 {
     0
   } else {
-    ticks.count_of(full_bar(tune)) - ticks.count_of(tune.pickup)
+    ticks.count_of(full_bar(melody)) - ticks.count_of(melody.pickup)
   }
 }
 
@@ -95,17 +96,17 @@ pub spec fn is_good_duration(notes: [Note], index: Int, start: Int) -> Bool {
 pub spec fn is_good_pitch(note: Note) -> Bool { 0 <= (note.pitch else 0) <= 127 }
 
 // Whether everything but the title can be written.
-pub spec fn can_be_notated(tune: Melody) -> Bool {
-  is_good_meter(tune.meter)
-    and is_good_key(tune.key)
-    and is_good_pickup(tune)
-    and every index, note in tune.notes {
-      is_good_pitch(note) and is_good_duration(tune.notes, index, start_of(tune))
+pub spec fn can_be_notated(melody: Melody) -> Bool {
+  is_good_meter(melody.meter)
+    and is_good_key(melody.key)
+    and is_good_pickup(melody)
+    and every index, note in melody.notes {
+      is_good_pitch(note) and is_good_duration(melody.notes, index, start_of(melody))
     }
 }
 
-pub spec fn is_within(tune: Melody, max_beats: Int) -> Bool {
-  fits_in(tune, length_of(tune.notes), max_beats)
+pub spec fn is_within(melody: Melody, max_beats: Int) -> Bool {
+  fits_in(melody, length_of(melody.notes), max_beats)
 }
 
 // Whether a title is free of control characters and of Unicode's line breaks.
@@ -157,15 +158,15 @@ pub spec fn is_out_of_range(bad: BadPitch, notes: [Note]) -> Bool {
 }
 
 // Whether the part of the melody that a problem names is really at fault, for the reason given.
-pub spec fn has_problem(tune: Melody, max_beats: Int, problem: Problem) -> Bool {
+pub spec fn has_problem(melody: Melody, max_beats: Int, problem: Problem) -> Bool {
   match problem {
-    :bad_duration(bad) => is_first_bad(bad, tune.notes, start_of(tune))
-    :bad_pitch(bad) => is_out_of_range(bad, tune.notes)
-    :bad_pickup(flaw) => not is_good_pickup(tune)
-      and has_length_flaw(tune.pickup, 0, ticks.count_of(full_bar(tune)), flaw)
-    :bad_meter(flaw) => not is_good_meter(tune.meter) and has_meter_flaw(tune.meter, flaw)
-    :no_key_signature => not is_good_key(tune.key)
-    :bad_title => not is_good_title(tune.title)
-    :too_many_beats(limit) => limit == max_beats and not is_within(tune, max_beats)
+    :bad_duration(bad) => is_first_bad(bad, melody.notes, start_of(melody))
+    :bad_pitch(bad) => is_out_of_range(bad, melody.notes)
+    :bad_pickup(flaw) => not is_good_pickup(melody)
+      and has_length_flaw(melody.pickup, 0, ticks.count_of(full_bar(melody)), flaw)
+    :bad_meter(flaw) => not is_good_meter(melody.meter) and has_meter_flaw(melody.meter, flaw)
+    :no_key_signature => not is_good_key(melody.key)
+    :bad_title => not is_good_title(melody.title)
+    :too_many_beats(limit) => limit == max_beats and not is_within(melody, max_beats)
   }
 }

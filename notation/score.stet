@@ -65,34 +65,34 @@ pub spec fn reads_back(bar: WrittenBar, notes: [Note], signature: Signature) -> 
   }
 }
 
-pub fn write(tune: Melody, max_beats: Size) -> Score fails Problem {
-  claim succeeds == (promises.can_be_notated(tune) and promises.is_within(tune, max_beats))
-  claim if fails problem { promises.has_problem(tune, max_beats, problem) }
+pub fn write(melody: Melody, max_beats: Size) -> Score fails Problem {
+  claim succeeds == (promises.can_be_notated(melody) and promises.is_within(melody, max_beats))
+  claim if fails problem { promises.has_problem(melody, max_beats, problem) }
   claim if succeeds {
     every bar in result.bars { bar.fits(result.grid) }
   }
 
   claim if succeeds {
     every at, bar in result.bars {
-      promises.adds_up(tune, rhythm.total(bar.pieces), at == 0, at == result.bars.size - 1)
+      promises.adds_up(melody, rhythm.total(bar.pieces), at == 0, at == result.bars.size - 1)
     }
   }
 
   // A note's pieces are neighbors, start when it does, and total its duration.
-  claim if succeeds { is_of(play_all(result.bars), tune.notes) }
-  claim if succeeds { promises.ends_in_time(tune, play_all(result.bars).time) }
+  claim if succeeds { is_of(play_all(result.bars), melody.notes) }
+  claim if succeeds { promises.ends_in_time(melody, play_all(result.bars).time) }
 
   claim if succeeds {
-    tune.key.signature() is some(signature) and every bar in result.bars {
-      reads_back(bar, tune.notes, signature)
+    melody.key.signature() is some(signature) and every bar in result.bars {
+      reads_back(bar, melody.notes, signature)
         and accidentals.is_well_spelled(bar.heads, signature, [])
     }
   }
 
-  grid = tune.meter.grid() catch flaw { fail Problem.bad_meter(flaw) }
-  signature = tune.key.signature() else fail Problem.no_key_signature
-  start = start_of(tune.pickup, grid.length) catch flaw { fail Problem.bad_pickup(flaw) }
-  passage = check(tune.notes, start, signature, tune.key.mode) catch bad {
+  grid = melody.meter.grid() catch flaw { fail Problem.bad_meter(flaw) }
+  signature = melody.key.signature() else fail Problem.no_key_signature
+  start = start_of(melody.pickup, grid.length) catch flaw { fail Problem.bad_pickup(flaw) }
+  passage = check(melody.notes, start, signature, melody.key.mode) catch bad {
     match bad {
       BadDuration(duration) => fail Problem.bad_duration(duration)
       BadPitch(pitch) => fail Problem.bad_pitch(pitch)
@@ -100,11 +100,11 @@ pub fn write(tune: Melody, max_beats: Size) -> Score fails Problem {
   }
 
   // The work so far grows with the number of notes. From here on it grows with their durations too.
-  if i128(passage.length) * tune.meter.unit > i128(max_beats) * ticks.whole {
+  if i128(passage.length) * melody.meter.unit > i128(max_beats) * ticks.whole {
     fail Problem.too_many_beats(max_beats)
   }
 
-  Score { bars: passage.write(grid, tune.ending), grid }
+  Score { bars: passage.write(grid, melody.ending), grid }
 }
 
 // Notes that have been checked and spelled, and are written with only plain bar lines between them.

@@ -5,10 +5,10 @@ const crotchet = Fraction(1, 4)
 
 fn in_c(take notes: List<Note>) -> Melody { Melody { notes, key: Key(:c), meter: Meter(4, 4) } }
 
-fn written(tune: Melody) -> Score { write(tune, 1000) }
+fn written(melody: Melody) -> Score { write(melody, 1000) }
 
-fn problem_with(tune: Melody) -> Text {
-  _ = written(tune) catch problem { return "{problem}" }
+fn problem_with(melody: Melody) -> Text {
+  _ = written(melody) catch problem { return "{problem}" }
   "no problem"
 }
 
@@ -34,8 +34,9 @@ test "a duration that can't be notated is reported with its note" {
     (Fraction(Int.max_value(), 384), ticks.Flaw.too_long),
   )
 
-  tune = in_c([Note(60, crotchet), Note { pitch: each(some(60), none), duration }])
-  expect written(tune) fails :bad_duration(bad) and bad == BadDuration { index: 1, duration, flaw }
+  melody = in_c([Note(60, crotchet), Note { pitch: each(some(60), none), duration }])
+  expect written(melody) fails :bad_duration(bad)
+    and bad == BadDuration { index: 1, duration, flaw }
 }
 
 test "a triplet 128th can't follow a plain one" {

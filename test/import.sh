@@ -17,10 +17,10 @@ if grep -E 'unproved|NOT PROVED|may not terminate|call of `panic`' added.txt; th
 cat > src/main.stet <<'END'
 import local/music_text { Fraction, Key, Melody, Meter, Note, Part, Tune, to_abc, tune_to_abc }
 
-fn written(tune: Melody) -> Text {
+fn written(melody: Melody) -> Text {
   claim never panics except ["deep recursion"]
 
-  to_abc(tune)
+  to_abc(melody)
 }
 
 fn written_in_parts(tune: Tune) -> Text {
@@ -30,9 +30,9 @@ fn written_in_parts(tune: Tune) -> Text {
 }
 
 fn main() {
-  tune = Melody { key: Key(:d), meter: Meter(2, 4), notes: [Note(65, Fraction(3, 4))] }
-  Console.print(written(tune))
-  parts: List<Part> = [Part { notes: tune.notes, repeat: :twice }]
+  melody = Melody { key: Key(:d), meter: Meter(2, 4), notes: [Note(65, Fraction(3, 4))] }
+  Console.print(written(melody))
+  parts: List<Part> = [Part { notes: melody.notes, repeat: :twice }]
   Console.print(written_in_parts(Tune { parts, key: Key(:d), meter: Meter(3, 4) }))
 }
 END

@@ -2,7 +2,7 @@
 // and has its own model of a meter.
 
 import music_text { Meter }
-import ./reader { Symbol, Tune, is_one_symbol, whole }
+import ./reader { Staff, Symbol, is_one_symbol, whole }
 
 // A symbol, and where it is in a full bar.
 pub data Placed { symbol: Symbol, from: Int, to: Int, is_tied_from: Bool }
@@ -15,11 +15,11 @@ fn Division.to(self) -> Int { @from + @length }
 fn Division.holds(self, from: Int, to: Int) -> Bool { @from <= from and to <= @to() }
 fn Division.parts(self, depth: Int = 0) -> Int { @splits.get(depth) else 2 }
 
-pub fn place(tune: Tune, pickup: Int) -> List<List<Placed>> {
+pub fn place(staff: Staff, pickup: Int) -> List<List<Placed>> {
   var bars = List<List<Placed>>(), is_tied_from = false
-  for at, symbols in tune.bars {
+  for at, symbols in staff.bars {
     var bar = List<Placed>()
-    var from = if at == 0 and pickup > 0 { tune.bar_length - pickup } else { 0 }
+    var from = if at == 0 and pickup > 0 { staff.bar_length - pickup } else { 0 }
     for symbol in symbols {
       bar.push(Placed { symbol, from, to: from + symbol.length, is_tied_from })
       from += symbol.length

@@ -19,11 +19,15 @@ fn melody(text: Str, take meter: Meter = Meter(4, 4), key: Key = Key(:c)) -> Mel
 }
 
 // The lines after the header.
-fn music(tune: Melody) -> Text { to_abc(tune).lines()[5..].join("\n") }
+fn music(given: Melody) -> Text { to_abc(given).lines()[5..].join("\n") }
 
 test "a tune has a header, and ends with a double bar" {
   expect to_abc(melody("66:1/4 69:1/4 73:1/4", Meter(3, 4), Key(:f_sharp, :minor)))
     == "X:1\nT:\nM:3/4\nL:1/8\nK:F#m\nF2 A2 c2 |]\n"
+}
+
+test "a caller may pass the melody by its label" {
+  expect to_abc(tune: melody("60:1/1")) == to_abc(melody("60:1/1"))
 }
 
 test "an empty melody is just a header" {
@@ -93,8 +97,8 @@ test "a pair of eighths, or of sixteenths, is one beat for a triplet" {
 
 test "a bar of 4/8 reads as one of 2/4 does, with its rests and its pickup" {
   meter = each(Meter(2, 4), Meter(4, 8))
-  tune = melody("67:1/12 60:1/6 r:1/12 60:1/24 62:1/24 64:1/12 65:1/12", meter)
-  expect music(Melody { ..tune, pickup: Fraction(1, 12) })
+  given = melody("67:1/12 60:1/6 r:1/12 60:1/24 62:1/24 64:1/12 65:1/12", meter)
+  expect music(Melody { ..given, pickup: Fraction(1, 12) })
     == "(3:2:1G | (3:2:2C2 z (3:2:4C/2D/2EF |]"
 }
 
@@ -160,12 +164,12 @@ test "the README's marks" {
 }
 
 test "only a declared partial bar is short" {
-  tune = melody("67:1/4 72:1/2 76:1/4 72:1/2", Meter(3, 4))
-  expect music(tune) == "G2 c4 | e2 c4 |]"
-  expect music(Melody { ..tune, pickup: Fraction(1, 4) }) == "G2 | c4 e2 | c4 z2 |]"
-  expect music(Melody { ..tune, pickup: Fraction(1, 4), ending: :partial_bar })
+  given = melody("67:1/4 72:1/2 76:1/4 72:1/2", Meter(3, 4))
+  expect music(given) == "G2 c4 | e2 c4 |]"
+  expect music(Melody { ..given, pickup: Fraction(1, 4) }) == "G2 | c4 e2 | c4 z2 |]"
+  expect music(Melody { ..given, pickup: Fraction(1, 4), ending: :partial_bar })
     == "G2 | c4 e2 | c4 |]"
-  expect music(Melody { ..tune, pickup: Fraction(3, 4) }) == music(tune)
+  expect music(Melody { ..given, pickup: Fraction(3, 4) }) == music(given)
 }
 
 test "a melody that's shorter than its pickup is only filled to the pickup's length" {
@@ -178,8 +182,8 @@ test "a pickup can be part of a triplet" {
   expect music(Melody { ..melody("67:1/12 72:1/1"), pickup: Fraction(1, 12) }) == "(3:2:1G | c8 |]"
 }
 
-fn refusal(tune: Melody) -> Text {
-  _ = to_abc(tune) catch problem { return "{problem}" }
+fn refusal(given: Melody) -> Text {
+  _ = to_abc(given) catch problem { return "{problem}" }
   "no problem"
 }
 
@@ -199,9 +203,9 @@ test "a pickup that can't be written is refused for the reason that applies to i
 }
 
 test "a line has four bars, not counting a pickup" {
-  tune = melody("60:1/4 62:5/1")
-  expect music(tune) == "C2 D6- | D8- | D8- | D8- |\nD8- | D2 z2 z4 |]"
-  expect music(Melody { ..tune, pickup: Fraction(1, 4) }) == "C2 | D8- | D8- | D8- | D8- |\nD8 |]"
+  given = melody("60:1/4 62:5/1")
+  expect music(given) == "C2 D6- | D8- | D8- | D8- |\nD8- | D2 z2 z4 |]"
+  expect music(Melody { ..given, pickup: Fraction(1, 4) }) == "C2 | D8- | D8- | D8- | D8- |\nD8 |]"
 }
 
 test "a duration that can't be notated is reported" {
@@ -231,18 +235,18 @@ test "a duration of a million bars or more is reported" {
 
 test "a melody can have just as many beats as the caller allows" {
   unit = each(1, 4, 64)
-  tune = melody("60:3/{unit} r:2/{unit}", Meter(3, unit))
-  expect to_abc(tune, max_beats: 5) == to_abc(tune)
-  expect to_abc(tune, max_beats: 1 << 56) == to_abc(tune)
-  expect to_abc(tune, max_beats: 4) fails :too_many_beats(4)
+  given = melody("60:3/{unit} r:2/{unit}", Meter(3, unit))
+  expect to_abc(given, max_beats: 5) == to_abc(given)
+  expect to_abc(given, max_beats: 1 << 56) == to_abc(given)
+  expect to_abc(given, max_beats: 4) fails :too_many_beats(4)
 
-  longer = Melody { ..tune, notes: tune.notes + notes("62:1/192") }
+  longer = Melody { ..given, notes: given.notes + notes("62:1/192") }
   expect to_abc(longer, max_beats: 5) fails :too_many_beats(5)
 }
 
 test "a tune has its number and its title, with ABC's special characters escaped" {
-  tune = Melody { ..melody(""), number: 12, title: `Sí Bheag & 100% \o/` }
-  expect to_abc(tune).lines()[..2] == ["X:12", `T:Sí Bheag \& 100\% \\o/`]
+  given = Melody { ..melody(""), number: 12, title: `Sí Bheag & 100% \o/` }
+  expect to_abc(given).lines()[..2] == ["X:12", `T:Sí Bheag \& 100\% \\o/`]
 }
 
 test "a tune's number is written as it's given, even 0" {

@@ -42,13 +42,13 @@ fn in_playing_order(tune: Tune) -> List<Given> {
 fn check_sound(tune: Tune, passes: [Pass]) {
   given = in_playing_order(tune)
   notes = given.flat_map(each => each.notes)
-  expect passes.flat_map(pass => read_back.notes_read(pass.tune)) == read_back.notes_given(notes)
-  expect passes.map(pass => pass.tune.bar_length) == given.map(each => bar_of(each.meter))
+  expect passes.flat_map(pass => read_back.notes_read(pass.staff)) == read_back.notes_given(notes)
+  expect passes.map(pass => pass.staff.bar_length) == given.map(each => bar_of(each.meter))
 
   // The player has checked all the bars but the last.
   last = passes[passes.size - 1]
   is_filled = tune.ending == :fill_with_rests and tune.parts.last()?.repeat is not some(:twice)
-  missing = (-last.position - total(given[given.size - 1].notes)).floor_mod(last.tune.bar_length)
+  missing = (-last.position - total(given[given.size - 1].notes)).floor_mod(last.staff.bar_length)
   expect symbols_in(passes).sum(symbol => symbol.length)
     == total(notes) + if is_filled { missing } else { 0 }
 }
@@ -62,7 +62,7 @@ fn check_names(passes: [Pass], given: [Given]) {
     for at, symbol in symbols_in([pass]) {
       pitch = symbol.pitch else continue
       next = onward[at..].first_where(later => later.pitch is some(other) and other != pitch)?.pitch
-      expect symbol.name == spelling.name_of(pitch, marks[at], next, pass.tune.scale)
+      expect symbol.name == spelling.name_of(pitch, marks[at], next, pass.staff.scale)
     }
   }
 }
@@ -99,7 +99,7 @@ fn layout_of(tune: Tune, passes: [Pass]) -> Text {
     }
 
     last_fields = fields
-    sizes = passes[at..].map(pass => pass.tune.bars.size)
+    sizes = passes[at..].map(pass => pass.staff.bars.size)
     first_number = if passes[at].position > 0 { 0 } else { 1 }
     body = bars_before_last(sizes[0], first_number)
     end = if index == tune.parts.size - 1 { "|]" } else { "||" }
@@ -141,7 +141,7 @@ fn check(tune: Tune) {
   check_names(passes, in_playing_order(tune))
   expect text.lines().map(line => with_dots(line) + "\n").join("") == layout_of(tune, passes)
   for at, given in in_playing_order(tune) {
-    read_back.check_beats(passes[at].tune, bar_of(given.meter) - passes[at].position, given.meter)
+    read_back.check_beats(passes[at].staff, bar_of(given.meter) - passes[at].position, given.meter)
   }
 }
 

@@ -1,13 +1,13 @@
 // Plays ABC as it's written, going back at each repeat sign. Like the reader that it uses for each
 // bar, it shares nothing with the package.
 
-import ./reader { InForce, Symbol, Tune, bar_length_of, read_bar, scale_of, whole }
+import ./reader { InForce, Staff, Symbol, bar_length_of, read_bar, scale_of, whole }
 
 // One playing of the bars between two signs. Both passes of a repeat have the same `place` in the
 // text. `position` is how far into a bar they start.
-pub data Pass { place: Int, position: Int, tune: Tune }
+pub data Pass { place: Int, position: Int, staff: Staff }
 
-// `spreads` is as for `read_tune`, and `carries` says whether accidentals last past a sign in
+// `spreads` is as for `read_staff`, and `carries` says whether accidentals last past a sign in
 // mid-bar.
 pub data Habits { spreads: Bool, carries: Bool }
 
@@ -41,7 +41,7 @@ pub fn play(text: Str, pickup: Int, habits: Habits) -> List<Pass> {
     } else if not is_sign(word) {
       at = place + (words[place..].find_where(is_sign) else panic("no final bar line"))
       if not habits.carries { in_force = InForce() }
-      var pass = Pass { place, position, tune: Tune { bar_length, scale, bars: [] } }
+      var pass = Pass { place, position, staff: Staff { bar_length, scale, bars: [] } }
       bars = words[place..at].join(" ")
       for number, bar in bars.split('|').list() {
         if number > 0 and position > 0 { panic("a bar is short") }
@@ -49,7 +49,7 @@ pub fn play(text: Str, pickup: Int, habits: Habits) -> List<Pass> {
         symbols = read_bar(bar, time, scale, habits.spreads, edit in_force)
         length = symbols.sum(symbol => symbol.length)
         if not 0 < length <= bar_length - position { panic("a bar is empty or too long") }
-        pass.tune.bars.push(symbols)
+        pass.staff.bars.push(symbols)
         (time, position) = (time + length, (position + length) % bar_length)
         if position == 0 { in_force = InForce() }
       }
@@ -62,7 +62,7 @@ pub fn play(text: Str, pickup: Int, habits: Habits) -> List<Pass> {
 }
 
 pub fn symbols_in(passes: [Pass]) -> List<Symbol> {
-  passes.flat_map(pass => pass.tune.bars.flat_map(bar => bar))
+  passes.flat_map(pass => pass.staff.bars.flat_map(bar => bar))
 }
 
 test "the player takes repeats and endings, and knows new keys and both kinds of sign" {

@@ -3,7 +3,7 @@
 import music_text { Ending, Fraction, Key, Mark, Melody, Meter, Mode, Note, Tonic, to_abc }
 import random
 import ./beat
-import ./reader { Symbol, Tune, is_one_symbol, read_tune, whole }
+import ./reader { Staff, Symbol, is_one_symbol, read_staff, whole }
 import ./spelling
 
 pub data Heard { pitch: Int, start: Int, length: Int }
@@ -21,9 +21,9 @@ pub fn notes_given(notes: [Note]) -> List<Heard> {
   heard
 }
 
-pub fn notes_read(tune: Tune) -> List<Heard> {
+pub fn notes_read(staff: Staff) -> List<Heard> {
   var heard = List<Heard>(), is_tied = false
-  for symbol in tune.bars.flat_map(bar => bar) {
+  for symbol in staff.bars.flat_map(bar => bar) {
     if is_tied {
       edit last = heard[heard.size - 1]
       expect symbol.pitch == last.pitch
@@ -80,27 +80,27 @@ fn check_lines(text: Str, has_pickup: Bool) {
 
 fn check(melody: Melody) {
   text = to_abc(melody)
-  (tune, spread) = (read_tune(text, false), read_tune(text, true))
+  (staff, spread) = (read_staff(text, false), read_staff(text, true))
   given = notes_given(melody.notes)
-  expect notes_read(tune) == given
+  expect notes_read(staff) == given
   expect notes_read(spread) == given
-  expect tune.bar_length * melody.meter.unit == whole * melody.meter.beats
-  expect tune.bars.map(bar => bar.sum(symbol => symbol.length)) == bar_lengths(melody)
+  expect staff.bar_length * melody.meter.unit == whole * melody.meter.beats
+  expect staff.bars.map(bar => bar.sum(symbol => symbol.length)) == bar_lengths(melody)
 
-  check_lines(text, 0 < length_of(melody.pickup) < tune.bar_length)
-  check_beats(tune, length_of(melody.pickup), melody.meter)
-  spelling.check_names(tune, melody.notes)
-  spelling.check_accidentals(tune, spread)
+  check_lines(text, 0 < length_of(melody.pickup) < staff.bar_length)
+  check_beats(staff, length_of(melody.pickup), melody.meter)
+  spelling.check_names(staff, melody.notes)
+  spelling.check_accidentals(staff, spread)
 }
 
-pub fn check_beats(tune: Tune, pickup: Int, meter: Meter) {
-  offset = tune.bar_length - pickup - (tune.bars.first()?.first()?.start else 0)
-  for symbol in tune.bars.flat_map(bar => bar) {
+pub fn check_beats(staff: Staff, pickup: Int, meter: Meter) {
+  offset = staff.bar_length - pickup - (staff.bars.first()?.first()?.start else 0)
+  for symbol in staff.bars.flat_map(bar => bar) {
     expect is_one_symbol(symbol.written)
     expect shows_the_beat(symbol, offset + symbol.start, whole / meter.unit)
   }
 
-  for bar in beat.place(tune, pickup) {
+  for bar in beat.place(staff, pickup) {
     beat.check_splits(bar, meter)
     beat.check_triplet_ties(bar, meter)
     beat.check_beams(bar, meter)
@@ -272,7 +272,7 @@ fn times(fraction: Fraction, scale: Int) -> Fraction {
 
 // Each bar's rests, ties, triplets and values, with the values multiplied by `scale`.
 fn figures_of(melody: Melody, scale: Int) -> List<List<(Int?, Bool, Bool, Bool, Int)>> {
-  read_tune(to_abc(melody), false).bars.map(bar => bar.map(symbol => {
+  read_staff(to_abc(melody), false).bars.map(bar => bar.map(symbol => {
     (symbol.pitch, symbol.is_tied, symbol.opens_triplet, symbol.in_triplet, symbol.written * scale)
   }))
 }
@@ -342,7 +342,7 @@ test "every key's own notes are written without accidentals, and every pitch rea
       key_count += 1
       check(melody)
 
-      scale = read_tune(header + "CDEFGAB |]\n", false).bars[0]
+      scale = read_staff(header + "CDEFGAB |]\n", false).bars[0]
       notes = scale.map(symbol => Note { pitch: symbol.pitch, duration: Fraction(1, 4) })
       expect to_abc(Melody { ..melody, notes }) == header + "C2 D2 E2 F2 | G2 A2 B2 z2 |]\n"
     }
@@ -363,7 +363,7 @@ test "every pitch has its name in every key, wherever the melody goes next" {
 
       melody = Melody { notes, key: Key(tonic, mode), meter: Meter(2, 4) }
       text = to_abc(melody) catch :no_key_signature { continue }
-      spelling.check_names(read_tune(text, false), notes)
+      spelling.check_names(read_staff(text, false), notes)
 
       // The field is the key's own name, and not that of another with the same signature.
       letter = tonic.name[..1].upper_ascii()

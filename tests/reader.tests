@@ -23,8 +23,8 @@ pub data Symbol {
   needs_accidental: Bool,
 }
 
-// `scale` is the key's seven notes, from its tonic up.
-pub data Tune { bar_length: Int, scale: List<Name>, bars: List<List<Symbol>> }
+// Bars that were read in one key and meter. `scale` is the key's seven notes, from its tonic up.
+pub data Staff { bar_length: Int, scale: List<Name>, bars: List<List<Symbol>> }
 
 // A plain or dotted note, from a 128th to a breve.
 pub fn is_one_symbol(written: Int) -> Bool {
@@ -118,7 +118,7 @@ pub fn title_of(field: Str) -> Text? {
 pub type InForce = Map<(Int, Int), Int>
 
 // `spreads` says whether an accidental applies to every octave of its letter.
-pub fn read_tune(text: Str, spreads: Bool) -> Tune {
+pub fn read_staff(text: Str, spreads: Bool) -> Staff {
   lines = text.lines()
   if lines[3] != "L:1/8" { panic("bad L:") }
   scale = scale_of(lines[4][2..])
@@ -134,7 +134,7 @@ pub fn read_tune(text: Str, spreads: Bool) -> Tune {
     }
   }
 
-  Tune { bar_length: bar_length_of(lines[2][2..]), scale, bars }
+  Staff { bar_length: bar_length_of(lines[2][2..]), scale, bars }
 }
 
 pub fn read_bar(
@@ -209,10 +209,10 @@ pub fn read_bar(
 
 test "the reader knows keys, accidentals, octaves, triplets and ties" {
   text = "X:1\nT:\nM:2/4\nL:1/8\nK:EDor\n(3F=cC, z3/2B'/2- | B'4 |]\n"
-  tune = read_tune(text, false)
-  expect tune.bar_length == whole / 2
-  expect tune.bars[0].map(symbol => symbol.pitch) == [66, 72, 49, none, 83]
-  expect tune.bars[0].map(symbol => symbol.length * 48 / whole) == [4, 4, 4, 9, 3]
-  expect tune.bars[0].map(symbol => symbol.is_tied) == [false, false, false, false, true]
-  expect read_tune(text, true).bars[0][2].pitch == 48
+  staff = read_staff(text, false)
+  expect staff.bar_length == whole / 2
+  expect staff.bars[0].map(symbol => symbol.pitch) == [66, 72, 49, none, 83]
+  expect staff.bars[0].map(symbol => symbol.length * 48 / whole) == [4, 4, 4, 9, 3]
+  expect staff.bars[0].map(symbol => symbol.is_tied) == [false, false, false, false, true]
+  expect read_staff(text, true).bars[0][2].pitch == 48
 }

@@ -2,7 +2,7 @@
 // NOTES.md, and works in scale steps, where the package counts fifths.
 
 import music_text { Mark, Note }
-import ./reader { Name, Symbol, Tune }
+import ./reader { Name, Staff, Symbol }
 
 fn semitones_between(low: Name, high: Name) -> Int {
   (high.above_c() - low.above_c()).floor_mod(12)
@@ -55,19 +55,19 @@ pub fn marks_of(symbols: [Symbol], notes: [Note]) -> List<Mark?> {
   marks
 }
 
-pub fn check_names(tune: Tune, notes: [Note]) {
-  symbols = tune.bars.flat_map(bar => bar)
+pub fn check_names(staff: Staff, notes: [Note]) {
+  symbols = staff.bars.flat_map(bar => bar)
   marks = marks_of(symbols, notes)
   for at, symbol in symbols {
     pitch = symbol.pitch else continue
     next = symbols[at..].first_where(later => later.pitch is some(other) and other != pitch)?.pitch
-    expect symbol.name == name_of(pitch, marks[at], next, tune.scale)
+    expect symbol.name == name_of(pitch, marks[at], next, staff.scale)
   }
 }
 
 // `spread` is the same text, as read by someone who carries an accidental to every octave.
-pub fn check_accidentals(tune: Tune, spread: Tune) {
-  for number, bar in tune.bars {
+pub fn check_accidentals(staff: Staff, spread: Staff) {
+  for number, bar in staff.bars {
     for at, symbol in bar {
       is_needed = symbol.needs_accidental or spread.bars[number][at].needs_accidental
       expect symbol.has_accidental == is_needed
