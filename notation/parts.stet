@@ -5,6 +5,7 @@ part proofs/parts
 import ./abc
 import ./accidentals { InForce }
 import ./bars { Ending }
+import ./durations
 import ./keys { Key, Signature }
 import ./melody { BadDuration, BadPitch, Note, Problem }
 import ./meter { Grid, Meter, Point }
@@ -90,7 +91,10 @@ pub fn Writer.new(tune: Tune, max_beats: Size) -> Writer fails Problem | PartPro
 
   opening = tunes.opening_of(tune)
   grid = grid_of(opening.meter, 0)
-  position = score.start_of(tune.pickup, grid.length) catch flaw { fail Problem.bad_pickup(flaw) }
+  position = durations.start_of(tune.pickup, grid.length) catch flaw {
+    fail Problem.bad_pickup(flaw)
+  }
+
   setting = Setting { key: opening.key, meter: opening.meter, position }
   Writer { setting, carried: InForce.new(), beats: 0, max_beats, aheads: look_ahead(tune.parts) }
 }

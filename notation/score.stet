@@ -2,13 +2,15 @@
 
 import ./accidentals { Head, InForce }
 import ./bars { Bar, Ending, Sound }
-import ./keys { Mark, Mode, Pitch, Signature, Spelling }
+import ./durations
+import ./keys { Mode, Pitch, Signature, Spelling }
+import ./matching
 import ./melody { BadDuration, BadPitch, Melody, Note, Problem }
 import ./meter { Grid, Point }
-import ./promises { Heard }
+import ./promises
 import ./rhythm { Piece }
-import ./ticks { Fraction }
-import ./timeline { Held, Timeline }
+import ./ticks
+import ./timeline { Timeline }
 
 // There's one head for each piece, which is none for a rest.
 pub data WrittenBar { pieces: List<Piece>, heads: List<Head?> }
@@ -30,24 +32,6 @@ pub spec fn fit(written: [WrittenBar], grid: Grid) -> Bool {
 pub spec fn play_all(written: [WrittenBar]) -> Timeline {
   last = written.last() else return timeline.empty()
   rhythm.play(play_all(written[..written.size - 1]), last.pieces)
-}
-
-pub spec fn with_pitch(held: Held, notes: [Note]) -> Heard {
-  Heard { pitch: notes.get(held.note)?.pitch else -1, start: held.start, length: held.length }
-}
-
-pub spec fn heard(played: Timeline, notes: [Note]) -> List<Heard> {
-  played.notes.map(held => with_pitch(held, notes))
-}
-
-pub spec fn marks_of(played: Timeline, notes: [Note]) -> List<Mark?> {
-  played.notes.map(held => notes.get(held.note)?.mark)
-}
-
-// Whether a timeline has just these notes, each with its pitch, start, duration and mark.
-pub spec fn is_of(played: Timeline, notes: [Note]) -> Bool {
-  heard(played, notes) == promises.given(notes)
-    and marks_of(played, notes) == promises.marks_in(notes)
 }
 
 // Whether each piece is read as the pitch of the note that it came from, and follows that note's
@@ -79,7 +63,7 @@ pub fn write(melody: Melody, max_beats: Size) -> Score fails Problem {
   }
 
   // A note's pieces are neighbors, start when it does, and total its duration.
-  claim if succeeds { is_of(play_all(result.bars), melody.notes) }
+  claim if succeeds { matching.is_of(play_all(result.bars), melody.notes) }
   claim if succeeds { promises.ends_in_time(melody, play_all(result.bars).time) }
 
   claim if succeeds {
@@ -91,7 +75,10 @@ pub fn write(melody: Melody, max_beats: Size) -> Score fails Problem {
 
   grid = melody.meter.grid() catch flaw { fail Problem.bad_meter(flaw) }
   signature = melody.key.signature() else fail Problem.no_key_signature
-  start = start_of(melody.pickup, grid.length) catch flaw { fail Problem.bad_pickup(flaw) }
+  start = durations.start_of(melody.pickup, grid.length) catch flaw {
+    fail Problem.bad_pickup(flaw)
+  }
+
   passage = check(melody.notes, start, signature, melody.key.mode) catch bad {
     match bad {
       BadDuration(duration) => fail Problem.bad_duration(duration)
@@ -119,9 +106,9 @@ pub type Passage {
 }
   claim @length == bars.total(@sounds) == promises.length_of(@notes)
     and @length <= Int.max_value() - @start
-  claim is_of(bars.play(timeline.empty(), @sounds), @notes)
+  claim matching.is_of(bars.play(timeline.empty(), @sounds), @notes)
   claim bars.are_writable(@sounds, @start)
-  claim every sound in @sounds { has_pitch(@notes, sound.note) }
+  claim every sound in @sounds { durations.has_pitch(@notes, sound.note) }
   claim @spellings.size == @notes.size
     and every at, entry in @spellings { is_right(entry, @notes[at], @signature) }
 
@@ -147,7 +134,7 @@ pub fn check(
     result.length > 0 and ticks.is_on_grid(start + result.length)
   }
 
-  sounds = sounds_of(notes, start)
+  sounds = durations.sounds_of(notes, start)
   spellings = spell_all(notes, signature, mode, ahead)
   length = sounds.sum(sound => sound.length)
   Passage { notes: proof_only(notes), signature, start, length, sounds, spellings }
@@ -160,7 +147,7 @@ pub spec fn Passage.is_written_as(
   grid: Grid,
   last_bar: Ending,
 ) -> Bool {
-  is_of(play_all(written), @notes)
+  matching.is_of(play_all(written), @notes)
     and bars.is_filled(play_all(written).time, @length, grid.length, last_bar)
     and every at, bar in written {
       from = if at == 0 { @start } else { 0 }
@@ -253,75 +240,6 @@ fn spellings_of(pieces: [Piece], by_note: [Spelling?]) -> List<Spelling?> {
   }
 
   spellings
-}
-
-// Returns how far into a full bar the melody starts.
-pub fn start_of(pickup: Fraction, bar_length: Int) -> Int fails ticks.Flaw {
-  length = ticks.from_fraction(pickup)
-  if length == 0 { return 0 }
-  if length > bar_length { fail :too_long }
-
-  // The same points are reachable from either end of a bar, so a pickup can be written just if a
-  // first note of its length can.
-  bar_length - length_at(0, pickup)
-}
-
-spec fn has_pitch(notes: [Note], note: Size?) -> Bool {
-  index = note else return true
-  index < notes.size and notes[index].pitch is not none
-}
-
-fn sounds_of(notes: [Note], start: Int) -> List<Sound> fails BadDuration {
-  proved require start >= 0
-  claim if succeeds { is_of(bars.play(timeline.empty(), result), notes) }
-  claim if succeeds and ticks.is_on_grid(start) { bars.are_writable(result, start) }
-  claim if succeeds {
-    every sound in result { has_pitch(notes, sound.note) }
-  }
-
-  claim if succeeds {
-    bars.total(result) == promises.length_of(notes) <= Int.max_value() - start
-  }
-
-  claim if succeeds {
-    every index in 0..notes.size { promises.is_good_duration(notes, index, start) }
-  }
-
-  claim if fails bad { promises.is_first_bad(bad, notes, start) }
-
-  var sounds = List<Sound>(), position = start
-  for index, note in notes {
-    spec played = bars.play(timeline.empty(), sounds)
-
-    invariant heard(played, notes) == promises.given(notes[..index])
-    invariant marks_of(played, notes) == promises.marks_in(notes[..index])
-    invariant bars.total(sounds) == promises.length_of(notes[..index])
-    invariant (played.sounding else -1) < index
-    invariant if ticks.is_on_grid(start) { bars.are_writable(sounds, start) }
-    invariant every sound in sounds { has_pitch(notes, sound.note) }
-    invariant position == start + bars.total(sounds) and position >= 0
-    invariant every done in 0..index { promises.is_good_duration(notes, done, start) }
-
-    length = length_at(position, note.duration) catch flaw {
-      fail BadDuration { index, duration: note.duration, flaw }
-    }
-
-    sounds.push(Sound { note: if note.pitch is none { none } else { index }, length })
-    position += length
-  }
-
-  sounds
-}
-
-// Returns a duration in ticks, if it can be written this far into the melody. Every bar is a whole
-// number of 64ths, so the same points are reachable in each of them.
-fn length_at(position: Int, duration: Fraction) -> Int fails ticks.Flaw {
-  length = ticks.from_fraction(duration)
-  if length == 0 { fail :not_positive }
-  if length < ticks.shortest_triplet { fail :too_fine }
-  end = position.checked_add(length) else fail :too_long
-  if not ticks.is_reachable(end) { fail :misplaced }
-  length
 }
 
 spec fn is_right(entry: Spelling?, note: Note, signature: Signature) -> Bool {

@@ -1,5 +1,6 @@
 import ./keys { Key }
 import ./meter { Meter }
+import ./ticks { Fraction }
 
 const crotchet = Fraction(1, 4)
 

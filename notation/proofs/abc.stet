@@ -5,6 +5,7 @@ part of abc
 import ../accidentals { Reach }
 import ../hearing { Listener }
 import ../keys { Signature }
+import ../matching
 import ../melody { Note }
 import ../playing { Place }
 import ../timeline { Timeline }
@@ -19,8 +20,8 @@ spec fn keeps_up(
 ) -> Bool {
   not listener.has_bad_tie
     and listener.time == played.time
-    and listener.notes == score.heard(played, notes)
-    and hearing.follow_marks(listener.names, score.marks_of(played, notes), signature)
+    and listener.notes == matching.heard(played, notes)
+    and hearing.follow_marks(listener.names, matching.marks_of(played, notes), signature)
     and listener.is_tied == (played.sounding is not none and played.sounding == next)
     and if played.sounding is some(index) {
       played.notes.last() is some(last) and last.note == index
@@ -122,10 +123,10 @@ pub proof fn sounds_like_the_score(
   claim read.sum(bar => hearing.length_of(bar)) == score.play_all(written).time
   claim every at, bar in read { hearing.heads_of(bar) == written[at].heads }
   claim every reach: Reach {
-    hearing.notes_in(read, signature, reach) == score.heard(score.play_all(written), notes)
+    hearing.notes_in(read, signature, reach) == matching.heard(score.play_all(written), notes)
   }
 
-  claim hearing.has_marks(read, score.marks_of(score.play_all(written), notes), signature)
+  claim hearing.has_marks(read, matching.marks_of(score.play_all(written), notes), signature)
 
   lasts_as_long(read, written)
   hears_the_bars(read, written, notes, signature, :same_octave)
