@@ -7,12 +7,13 @@ import ./accidentals { InForce }
 import ./bars { Ending }
 import ./durations
 import ./keys { Key, Signature }
+import ./lookahead { Ahead, Aheads }
 import ./melody { BadDuration, BadPitch, Note, Problem }
 import ./meter { Grid, Meter, Point }
 import ./part_promises { Progress }
 import ./playing { Frame, Place }
 import ./promises
-import ./score { Ahead, Passage, WrittenBar }
+import ./score { Passage, WrittenBar }
 import ./ticks
 import ./tune as tunes { Part, PartProblem, Tune, WhichEnding }
 
@@ -96,7 +97,13 @@ pub fn Writer.new(tune: Tune, max_beats: Size) -> Writer fails Problem | PartPro
   }
 
   setting = Setting { key: opening.key, meter: opening.meter, position }
-  Writer { setting, carried: InForce.new(), beats: 0, max_beats, aheads: look_ahead(tune.parts) }
+  Writer {
+    setting,
+    carried: InForce.new(),
+    beats: 0,
+    max_beats,
+    aheads: lookahead.past_each(tune.parts),
+  }
 }
 
 pub fn Writer.write(edit self, tune: Tune, index: Size) -> WrittenPart fails Problem | PartProblem {
@@ -132,29 +139,6 @@ pub fn Writer.write(edit self, tune: Tune, index: Size) -> WrittenPart fails Pro
     body,
     endings,
   }
-}
-
-// Where the music goes after a part's notes and after each ending, the first time they're played.
-data Aheads { body: Ahead, first: Ahead = Ahead {}, second: Ahead = Ahead {} }
-
-fn look_ahead(parts: [Part]) -> List<Aheads> {
-  claim result.size == parts.size
-
-  var found = List.filled(parts.size, Aheads { body: Ahead {} }), after = Ahead {}
-  for index, part in reverse parts {
-    found[index] = match part.repeat {
-      :once => Aheads { body: after }
-      :twice => Aheads { body: after.from_start_of(part.notes) }
-      :with_endings(endings) => {
-        first = after.from_start_of(endings.second).from_start_of(part.notes)
-        Aheads { body: first.from_start_of(endings.first), first, second: after }
-      }
-    }
-
-    after = found[index].body.from_start_of(part.notes)
-  }
-
-  found
 }
 
 data CheckedPart {

@@ -3,10 +3,12 @@
 import ./accidentals { Head, InForce }
 import ./bars { Bar, Ending, Sound }
 import ./durations
-import ./keys { Mode, Pitch, Signature, Spelling }
+import ./keys { Mode, Signature, Spelling }
+import ./lookahead { Ahead }
 import ./matching
 import ./melody { BadDuration, BadPitch, Melody, Note, Problem }
 import ./meter { Grid, Point }
+import ./pitches
 import ./promises
 import ./rhythm { Piece }
 import ./ticks
@@ -110,7 +112,7 @@ pub type Passage {
   claim bars.are_writable(@sounds, @start)
   claim every sound in @sounds { durations.has_pitch(@notes, sound.note) }
   claim @spellings.size == @notes.size
-    and every at, entry in @spellings { is_right(entry, @notes[at], @signature) }
+    and every at, entry in @spellings { pitches.is_right(entry, @notes[at], @signature) }
 
 pub fn check(
   notes: [Note],
@@ -135,7 +137,7 @@ pub fn check(
   }
 
   sounds = durations.sounds_of(notes, start)
-  spellings = spell_all(notes, signature, mode, ahead)
+  spellings = pitches.spell_all(notes, signature, mode, ahead)
   length = sounds.sum(sound => sound.length)
   Passage { notes: proof_only(notes), signature, start, length, sounds, spellings }
 }
@@ -237,68 +239,6 @@ fn spellings_of(pieces: [Piece], by_note: [Spelling?]) -> List<Spelling?> {
   spellings.reserve(pieces.size)
   for piece in pieces {
     spellings.push(if piece.note is some(index) { by_note[index] } else { none })
-  }
-
-  spellings
-}
-
-spec fn is_right(entry: Spelling?, note: Note, signature: Signature) -> Bool {
-  spelling = entry else return note.pitch is none
-  note.pitch is some(pitch)
-    and keys.pitch_of(spelling.letter, spelling.alteration, spelling.octave) == pitch
-    and keys.follows_key(spelling.letter, pitch, signature)
-    and keys.follows_mark(spelling.letter, pitch, note.mark, signature)
-}
-
-// Where the music goes from some point: the first pitch, and the next one that's different.
-pub data Ahead { first: Int? = none, next: Int? = none }
-
-fn Ahead.from_pitch(self, pitch: Int) -> Ahead {
-  if @first == pitch { self } else { Ahead { first: pitch, next: @first } }
-}
-
-// What's ahead at the start of these notes, if this is what's ahead at their end.
-pub fn Ahead.from_start_of(self, notes: [Note]) -> Ahead {
-  var ahead = self
-  for note in reverse notes {
-    if note.pitch is some(pitch) { ahead = ahead.from_pitch(pitch) }
-  }
-
-  ahead
-}
-
-// Returns each note's spelling, or none for a rest. `after` is what's ahead at their end.
-fn spell_all(
-  notes: [Note],
-  signature: Signature,
-  mode: Mode,
-  after: Ahead = Ahead {},
-) -> List<Spelling?> fails BadPitch {
-  claim if succeeds {
-    result.size == notes.size
-      and every at, entry in result { is_right(entry, notes[at], signature) }
-  }
-
-  claim if succeeds {
-    every note in notes { promises.is_good_pitch(note) }
-  }
-
-  claim if fails bad { promises.is_out_of_range(bad, notes) }
-
-  var pitches = List<Pitch?>()
-  for index, note in notes {
-    invariant pitches.size == index and every at, entry in pitches { entry == notes[at].pitch }
-
-    pitches.push(note.pitch.map(pitch => { Pitch.of(pitch) else fail BadPitch { index, pitch } }))
-  }
-
-  // A spelling depends on where the melody goes next, past any rests and repeats of the note.
-  var spellings = List<Spelling?>.filled(notes.size, none)
-  var ahead = after
-  for index, entry in reverse pitches {
-    pitch = entry else continue
-    ahead = ahead.from_pitch(pitch)
-    spellings[index] = keys.spell(pitch, notes[index].mark, ahead.next, signature, mode)
   }
 
   spellings

@@ -19,12 +19,6 @@ test "a note that's tied over a bar line has its accidental in both bars" {
   expect score.bars.map(bar => bar.heads) == [[none, none, f_sharp], [f_sharp, none, none]]
 }
 
-test "a spelling looks past repeats and rests to the next pitch" {
-  notes = [Note(61, crotchet), Note(61, crotchet), Note.rest(crotchet), Note(60, crotchet)]
-  letters = spell_all(notes, 0, :major).map(spelling => spelling?.letter)
-  expect letters == [:d, :d, none, :c]
-}
-
 test "a duration that can't be notated is reported with its note" {
   (duration, flaw) = each(
     (Fraction(1, 5), ticks.Flaw.too_fine),
