@@ -6,12 +6,12 @@ import ./accidentals { Head }
 import ./keys { Alteration, Key, Letter, Mode, Octave }
 import ./melody { Melody, Problem }
 import ./meter { Grid, Meter }
+import ./notated { Score, WrittenBar }
 import ./part_promises
 import ./parts { Writer, WrittenEndings, WrittenPart }
 import ./promises
 import ./reading { ReadPart, Reader, Symbol }
 import ./rhythm { Piece }
-import ./score { Score, WrittenBar }
 import ./ticks { Value }
 import ./tune as tunes { PartProblem, Tune }
 
@@ -158,7 +158,7 @@ fn add_part(edit out: Text, part: WrittenPart, is_last: Bool) {
 // Leaves out the last bar line, which depends on what comes next. `counted` is how many bars before
 // these count toward their lines.
 fn add_bars(edit out: Text, bars: [WrittenBar], grid: Grid, counted: Size = 0) {
-  proved require score.fit(bars, grid)
+  proved require notated.fit(bars, grid)
   proved require after(out).is_at_a_sign()
   claim after(out) == Reader { ..after(old out), bars: after(out).bars, bar: after(out).bar }
   claim after(out).bars + [after(out).bar] == symbols_of(bars)

@@ -10,10 +10,11 @@ import ./keys { Key, Signature }
 import ./lookahead { Ahead, Aheads }
 import ./melody { BadDuration, BadPitch, Note, Problem }
 import ./meter { Grid, Meter, Point }
+import ./notated { WrittenBar }
 import ./part_promises { Progress }
+import ./passage { Passage }
 import ./playing { Frame, Place }
 import ./promises
-import ./score { Passage, WrittenBar }
 import ./ticks
 import ./tune as tunes { Part, PartProblem, Tune, WhichEnding }
 
@@ -295,7 +296,7 @@ fn passage_of(
 
   signature = key.signature() else fail PartProblem { part, flaw: :no_key_signature }
   if notes.is_empty() { fail PartProblem { part, ending: which, flaw: :empty } }
-  score.check(notes, start, signature, key.mode, ahead) catch bad {
+  Passage(notes, start, signature, key.mode, ahead) catch bad {
     match bad {
       BadDuration(duration) => fail PartProblem {
         part,

@@ -1,4 +1,6 @@
+import ./accidentals { Head }
 import ./keys { Key }
+import ./melody { Note }
 import ./meter { Meter }
 import ./ticks { Fraction }
 

@@ -39,7 +39,7 @@ proof fn hears_a_bar(
   reach: Reach,
 ) {
   require bar.pieces.size > 0 and keeps_up(before, played, bar.pieces[0].note, notes, signature)
-  require are_pieces(symbols, bar, note_after) and score.reads_back(bar, notes, signature)
+  require are_pieces(symbols, bar, note_after) and notated.reads_back(bar, notes, signature)
   claim keeps_up(
     hearing.hear(before, symbols, signature, reach),
     rhythm.play(played, bar.pieces[..symbols.size]),
@@ -72,12 +72,12 @@ proof fn hears_the_bars(
 ) {
   require are_bars(read, written)
   require every bar in written {
-    bar.pieces.size > 0 and score.reads_back(bar, notes, signature)
+    bar.pieces.size > 0 and notated.reads_back(bar, notes, signature)
   }
 
   claim keeps_up(
     hearing.hear_all(read, signature, reach),
-    score.play_all(written[..read.size]),
+    notated.play_all(written[..read.size]),
     first_note(written, read.size),
     notes,
     signature,
@@ -89,7 +89,7 @@ proof fn hears_the_bars(
     before = hearing.hear_all(read[..at], signature, reach)
     hears_a_bar(
       before,
-      score.play_all(written[..at]),
+      notated.play_all(written[..at]),
       read[at],
       written[at],
       first_note(written, at + 1),
@@ -103,7 +103,7 @@ proof fn hears_the_bars(
 proof fn lasts_as_long(read: [List<Symbol>], written: [WrittenBar]) {
   require are_bars(read, written)
   claim every at, bar in read { hearing.length_of(bar) == rhythm.total(written[at].pieces) }
-  claim read.sum(bar => hearing.length_of(bar)) == score.play_all(written[..read.size]).time
+  claim read.sum(bar => hearing.length_of(bar)) == notated.play_all(written[..read.size]).time
 
   if read.size > 0 { lasts_as_long(read[..read.size - 1], written) }
 }
@@ -116,17 +116,17 @@ pub proof fn sounds_like_the_score(
 ) {
   require read.size == written.size and are_bars(read, written)
   require every bar in written {
-    bar.pieces.size > 0 and score.reads_back(bar, notes, signature)
+    bar.pieces.size > 0 and notated.reads_back(bar, notes, signature)
   }
 
   claim every at, bar in read { hearing.length_of(bar) == rhythm.total(written[at].pieces) }
-  claim read.sum(bar => hearing.length_of(bar)) == score.play_all(written).time
+  claim read.sum(bar => hearing.length_of(bar)) == notated.play_all(written).time
   claim every at, bar in read { hearing.heads_of(bar) == written[at].heads }
   claim every reach: Reach {
-    hearing.notes_in(read, signature, reach) == matching.heard(score.play_all(written), notes)
+    hearing.notes_in(read, signature, reach) == matching.heard(notated.play_all(written), notes)
   }
 
-  claim hearing.has_marks(read, matching.marks_of(score.play_all(written), notes), signature)
+  claim hearing.has_marks(read, matching.marks_of(notated.play_all(written), notes), signature)
 
   lasts_as_long(read, written)
   hears_the_bars(read, written, notes, signature, :same_octave)

@@ -43,8 +43,10 @@ spec fn stop_of(passage: Passage, grid: Grid) -> Int {
 }
 
 spec fn all_fit(body: [WrittenBar], endings: WrittenEndings?, grid: Grid) -> Bool {
-  score.fit(body, grid)
-    and if endings is some((first, second)) { score.fit(first, grid) and score.fit(second, grid) }
+  notated.fit(body, grid)
+    and if endings is some((first, second)) {
+      notated.fit(first, grid) and notated.fit(second, grid)
+    }
 }
 
 // A stretch is a whole number of bars just if it stops as far into a bar as it started.
@@ -71,7 +73,7 @@ proof fn fills_its_bars(written: [WrittenBar], start: Int, bar_length: Int) {
     (if at == 0 { start } else { 0 }) + rhythm.total(written[at].pieces) == bar_length
   }
 
-  claim start + score.play_all(written).time
+  claim start + notated.play_all(written).time
     == (written.size - 1) * bar_length
       + (if written.size == 1 { start } else { 0 })
       + rhythm.total(written[written.size - 1].pieces)
@@ -115,7 +117,7 @@ proof fn plays_as(
   places: [Place],
 ) {
   require passage.is_written_as(written, grid, last_bar) and passage.length > 0
-  require score.have_right_accidentals(written, passage.signature, playing.leads_of(places))
+  require notated.have_right_accidentals(written, passage.signature, playing.leads_of(places))
   require every place in places { place.position == passage.start }
   claim playing.plays(abc.symbols_of(written), passage.notes, places, Frame {
     signature: passage.signature,
@@ -145,7 +147,7 @@ proof fn plays_as_a_part(
     grid,
     if endings is none { last_bar } else { :partial_bar },
   )
-  require score.have_right_accidentals(
+  require notated.have_right_accidentals(
     body,
     checked.body.signature,
     if checked.is_repeated { [place.heads, again] } else { [place.heads] },
@@ -154,8 +156,8 @@ proof fn plays_as_a_part(
   require if checked.endings is some((first, second)) and endings is some(written) {
     first.is_written_as(written.0, grid, :partial_bar)
       and second.is_written_as(written.1, grid, last_bar)
-      and score.have_right_accidentals(written.0, first.signature, [])
-      and score.have_right_accidentals(written.1, second.signature, [])
+      and notated.have_right_accidentals(written.0, first.signature, [])
+      and notated.have_right_accidentals(written.1, second.signature, [])
   }
 
   claim playing.plays_part(passages, part, place, Frame {
