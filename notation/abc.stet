@@ -10,78 +10,12 @@ import ./notated { Score, WrittenBar }
 import ./part_promises
 import ./parts { Writer, WrittenEndings, WrittenPart }
 import ./promises
-import ./reading { ReadPart, Reader, Symbol }
+import ./reading { Reader, Symbol }
 import ./rhythm { Piece }
 import ./ticks { Value }
 import ./tune as tunes { PartProblem, Tune }
 
 const bars_per_line = 4
-
-// Whether the symbols are a bar's pieces, each tied to the next if they're of one note.
-// `note_after` is the note that the next bar begins with.
-pub spec fn is_bar(symbols: [Symbol], bar: WrittenBar, note_after: Size?) -> Bool {
-  symbols.size == bar.pieces.size and are_pieces(symbols, bar, note_after)
-}
-
-spec fn are_pieces(symbols: [Symbol], bar: WrittenBar, note_after: Size?) -> Bool {
-  symbols.size <= bar.pieces.size == bar.heads.size
-    and every at, symbol in symbols { symbol == symbol_at(bar, at, note_after) }
-}
-
-spec fn symbol_at(bar: WrittenBar, at: Int, note_after: Size?) -> Symbol {
-  piece = bar.pieces.get(at) else return Symbol { head: none, length: 0, is_tied: false }
-  next_note = if at + 1 < bar.pieces.size { bar.pieces[at + 1].note } else { note_after }
-  is_tied = piece.note is not none and piece.note == next_note
-  Symbol { head: bar.heads.get(at) else none, length: rhythm.sounding(piece), is_tied }
-}
-
-pub spec fn first_note(written: [WrittenBar], at: Int) -> Size? {
-  bar = try written.get(at)
-  bar.pieces.first()?.note
-}
-
-// Whether these are the first bars of the score.
-pub spec fn are_bars(read: [List<Symbol>], written: [WrittenBar]) -> Bool {
-  read.size <= written.size
-    and every at, symbols in read { is_bar(symbols, written[at], first_note(written, at + 1)) }
-}
-
-// What these bars are read as, once they're printed.
-pub spec fn symbols_of(written: [WrittenBar]) -> List<List<Symbol>> {
-  claim result.size == written.size
-  claim if every bar in written { bar.heads.size == bar.pieces.size } { are_bars(result, written) }
-
-  range_list(0, written.size).map(at => symbols_in(written[at], first_note(written, at + 1)))
-}
-
-spec fn symbols_in(bar: WrittenBar, note_after: Size?) -> List<Symbol> {
-  range_list(0, bar.pieces.size).map(at => symbol_at(bar, at, note_after))
-}
-
-pub spec fn passages_of(body: [WrittenBar], endings: WrittenEndings?) -> List<List<List<Symbol>>> {
-  (first, second) = endings else return [symbols_of(body)]
-  [symbols_of(body), symbols_of(first), symbols_of(second)]
-}
-
-// Where a reader gets to by reading a part, once it's printed.
-spec fn past(reader: Reader, part: WrittenPart) -> Reader {
-  meter = if part.new_meter is some(new) {
-    reading.field_for(new.beats, new.unit)
-  } else {
-    reader.meter
-  }
-
-  signature = if part.new_key is some(new) { promises.sharps_in(new) } else { reader.signature }
-  passages = passages_of(part.body, part.endings)
-  read = ReadPart { meter, signature, is_repeated: part.is_repeated, passages }
-  Reader { ..reader, parts: reader.parts + [read], meter, signature }
-}
-
-// A reader who has come to the end of a text.
-spec fn reader_at(printed: [u8]) -> Reader { reading.read(reading.start(), printed) }
-
-// The same reader, taking the last symbol to be over.
-spec fn after(printed: [u8]) -> Reader { reader_at(printed).closed() }
 
 pub fn text(melody: Melody, written: Score) -> Text fails Problem {
   proved require every bar in written.bars { bar.fits(written.grid) }
@@ -136,16 +70,16 @@ pub fn tune_text(tune: Tune, max_beats: Size) -> Text fails Problem | PartProble
 
 fn add_part(edit out: Text, part: WrittenPart, is_last: Bool) {
   proved require reader_at(out).is_between_parts() and part.can_be_printed()
-  claim reader_at(out) == past(reader_at(old out), part)
+  claim reader_at(out) == reader_past_part(reader_at(old out), part)
 
   if part.new_meter is some(meter) { add_word(edit out, "M:{meter_name(meter)}", '\n') }
   if part.new_key is some(key) { add_word(edit out, "K:{key_name(key)}", '\n') }
   if part.is_repeated { add_word(edit out, "|:", ' ') }
   add_bars(edit out, part.body, part.grid)
   if part.endings is some((first, second)) {
-    add_plain_bar_line(edit out, count_of(part.body))
+    add_plain_bar_line(edit out, counted_bars(part.body))
     add_word(edit out, "[1", ' ')
-    add_bars(edit out, first, part.grid, count_of(part.body))
+    add_bars(edit out, first, part.grid, counted_bars(part.body))
     add_bar_line(edit out, ":|", ' ')
     add_word(edit out, "[2", ' ')
     add_bars(edit out, second, part.grid)
@@ -159,36 +93,47 @@ fn add_part(edit out: Text, part: WrittenPart, is_last: Bool) {
 // these count toward their lines.
 fn add_bars(edit out: Text, bars: [WrittenBar], grid: Grid, counted: Size = 0) {
   proved require notated.fit(bars, grid)
-  proved require after(out).is_at_a_sign()
-  claim after(out) == Reader { ..after(old out), bars: after(out).bars, bar: after(out).bar }
-  claim after(out).bars + [after(out).bar] == symbols_of(bars)
+  proved require closed_reader_at(out).is_at_a_sign()
+  claim closed_reader_at(out) == Reader {
+    ..closed_reader_at(old out),
+    bars: closed_reader_at(out).bars,
+    bar: closed_reader_at(out).bar,
+  }
+
+  claim closed_reader_at(out).bars + [closed_reader_at(out).bar] == symbols_of(bars)
 
   for at, bar in bars {
     // Until the last bar is printed, the reader is just past a bar line.
-    invariant after(out) == Reader { ..after(old out), bars: after(out).bars, bar: after(out).bar }
+    invariant closed_reader_at(out) == Reader {
+      ..closed_reader_at(old out),
+      bars: closed_reader_at(out).bars,
+      bar: closed_reader_at(out).bar,
+    }
+
     invariant if at < bars.size {
-      after(out).bar.size == 0 and after(out).bars == symbols_of(bars)[..at]
+      closed_reader_at(out).bar.size == 0 and closed_reader_at(out).bars == symbols_of(bars)[..at]
     } else {
-      after(out).bars + [after(out).bar] == symbols_of(bars)
+      closed_reader_at(out).bars + [closed_reader_at(out).bar] == symbols_of(bars)
     }
 
     next_bar = bars.get(at + 1)
     add_bar(edit out, bar, next_bar?.pieces.first()?.note, grid)
     if next_bar is not none {
-      add_plain_bar_line(edit out, counted + count_of(bars[..=at]))
+      add_plain_bar_line(edit out, counted + counted_bars(bars[..=at]))
     }
   }
 }
 
-// A pickup isn't counted, so that the lines after it still follow the phrases.
-fn count_of(bars: [WrittenBar]) -> Size {
+// How many of these bars count toward their lines. A pickup doesn't, so that the lines after it
+// still follow the phrases.
+fn counted_bars(bars: [WrittenBar]) -> Size {
   has_pickup = bars.first()?.pieces.first() is some(piece) and piece.start > 0
   bars.size - Int(has_pickup)
 }
 
 fn add_plain_bar_line(edit out: Text, counted: Int) {
-  proved require after(out).is_ready()
-  claim reader_at(out) == after(old out).past_bar_line()
+  proved require closed_reader_at(out).is_ready()
+  claim reader_at(out) == closed_reader_at(old out).past_bar_line()
 
   ends_line = counted > 0 and counted % bars_per_line == 0
   add_bar_line(edit out, "|", if ends_line { '\n' } else { ' ' })
@@ -277,16 +222,19 @@ table mode_suffix(mode: Mode) -> Str {
 // `note_after` is the note that the next bar begins with.
 fn add_bar(edit out: Text, bar: WrittenBar, note_after: Size?, grid: Grid) {
   proved require bar.fits(grid)
-  proved require after(out).is_ready()
-    and after(out).bar.size == 0
-    and after(out).left_in_triplet == 0
-  claim after(out) == Reader { ..after(old out), bar: after(out).bar }
-  claim after(out).bar == symbols_in(bar, note_after)
+  proved require closed_reader_at(out).is_ready()
+    and closed_reader_at(out).bar.size == 0
+    and closed_reader_at(out).left_in_triplet == 0
+  claim closed_reader_at(out)
+    == Reader { ..closed_reader_at(old out), bar: closed_reader_at(out).bar }
+  claim closed_reader_at(out).bar == symbols_in(bar, note_after)
 
   for at, piece in bar.pieces {
-    invariant after(out).is_ready() and after(out).bars == after(old out).bars
-    invariant after(out).bar.size == at and are_pieces(after(out).bar, bar, note_after)
-    invariant finishes_triplet(bar.pieces, at, after(out).left_in_triplet)
+    invariant closed_reader_at(out).is_ready()
+      and closed_reader_at(out).bars == closed_reader_at(old out).bars
+    invariant closed_reader_at(out).bar.size == at
+      and are_pieces(closed_reader_at(out).bar, bar, note_after)
+    invariant finishes_triplet(bar.pieces, at, closed_reader_at(out).left_in_triplet)
 
     previous = bar.pieces.get(at - 1)
     if previous is some(before) and not is_beamed(before, piece, grid) { add_space(edit out) }
@@ -298,23 +246,15 @@ fn add_bar(edit out: Text, bar: WrittenBar, note_after: Size?, grid: Grid) {
   }
 }
 
-// Whether the `count` pieces from `at` on are just what's left of the previous piece's triplet.
-spec fn finishes_triplet(pieces: [Piece], at: Int, count: Int) -> Bool {
-  triplet = pieces.get(at - 1)?.triplet else return count == 0
-  0 <= count <= pieces.size - at
-    and pieces.get(at + count)?.triplet != triplet
-    and every next in at..at + count { pieces[next].triplet == triplet }
-}
-
 fn add_space(edit out: Text) {
-  claim if after(old out).is_ready() { reader_at(out) == after(old out) }
+  claim if closed_reader_at(old out).is_ready() { reader_at(out) == closed_reader_at(old out) }
 
   out.push(' ')
 }
 
 fn add_bar_line(edit out: Text, sign: Str, space: u8) {
-  proved require after(out).is_ready() and reading.is_word(sign) and space is ' ' | '\n'
-  claim reader_at(out) == after(old out).past_word(sign)
+  proved require closed_reader_at(out).is_ready() and reading.is_word(sign) and space is ' ' | '\n'
+  claim reader_at(out) == closed_reader_at(old out).past_word(sign)
 
   add_space(edit out)
   add_word(edit out, sign, space)
@@ -334,8 +274,9 @@ fn add_word(edit out: Text, word: Str, space: u8) {
 
 // `count` is the size of the triplet that this symbol opens, or 0.
 fn add_symbol(edit out: Text, count: Size, head: Head?, value: Value, is_tied: Bool) {
-  proved require after(out).is_ready() and not (is_tied and head is none)
-  claim after(out) == after(old out).add(Symbol { head, length: value, is_tied }, count)
+  proved require closed_reader_at(out).is_ready() and not (is_tied and head is none)
+  claim closed_reader_at(out)
+    == closed_reader_at(old out).add(Symbol { head, length: value, is_tied }, count)
 
   triplet = triplet_text(count)
   accidental = if head?.accidental is some(alteration) { accidental_text(alteration) } else { "" }

@@ -1,4 +1,5 @@
-// Shows that bars which are read as a score's pieces sound like that score.
+// The terms that the printer's claims are stated in, and lemmas to show that bars which are read as
+// a score's pieces sound like that score.
 
 part of abc
 
@@ -8,7 +9,86 @@ import ../keys { Signature }
 import ../matching
 import ../melody { Note }
 import ../playing { Place }
+import ../reading { ReadPart }
 import ../timeline { Timeline }
+
+// ## What printed music is read as
+
+// Whether the symbols are a bar's pieces, each tied to the next if they're of one note.
+// `note_after` is the note that the next bar begins with.
+pub spec fn is_bar(symbols: [Symbol], bar: WrittenBar, note_after: Size?) -> Bool {
+  symbols.size == bar.pieces.size and are_pieces(symbols, bar, note_after)
+}
+
+spec fn are_pieces(symbols: [Symbol], bar: WrittenBar, note_after: Size?) -> Bool {
+  symbols.size <= bar.pieces.size == bar.heads.size
+    and every at, symbol in symbols { symbol == symbol_at(bar, at, note_after) }
+}
+
+spec fn symbol_at(bar: WrittenBar, at: Int, note_after: Size?) -> Symbol {
+  piece = bar.pieces.get(at) else return Symbol { head: none, length: 0, is_tied: false }
+  next_note = if at + 1 < bar.pieces.size { bar.pieces[at + 1].note } else { note_after }
+  is_tied = piece.note is not none and piece.note == next_note
+  Symbol { head: bar.heads.get(at) else none, length: rhythm.sounding(piece), is_tied }
+}
+
+pub spec fn first_note(written: [WrittenBar], at: Int) -> Size? {
+  bar = try written.get(at)
+  bar.pieces.first()?.note
+}
+
+// Whether these are the first bars of the score.
+pub spec fn are_bars(read: [List<Symbol>], written: [WrittenBar]) -> Bool {
+  read.size <= written.size
+    and every at, symbols in read { is_bar(symbols, written[at], first_note(written, at + 1)) }
+}
+
+// What these bars are read as, once they're printed.
+pub spec fn symbols_of(written: [WrittenBar]) -> List<List<Symbol>> {
+  claim result.size == written.size
+  claim if every bar in written { bar.heads.size == bar.pieces.size } { are_bars(result, written) }
+
+  range_list(0, written.size).map(at => symbols_in(written[at], first_note(written, at + 1)))
+}
+
+spec fn symbols_in(bar: WrittenBar, note_after: Size?) -> List<Symbol> {
+  range_list(0, bar.pieces.size).map(at => symbol_at(bar, at, note_after))
+}
+
+pub spec fn passages_of(body: [WrittenBar], endings: WrittenEndings?) -> List<List<List<Symbol>>> {
+  (first, second) = endings else return [symbols_of(body)]
+  [symbols_of(body), symbols_of(first), symbols_of(second)]
+}
+
+// Where a reader gets to by reading a part, once it's printed.
+spec fn reader_past_part(reader: Reader, part: WrittenPart) -> Reader {
+  meter = if part.new_meter is some(new) {
+    reading.field_for(new.beats, new.unit)
+  } else {
+    reader.meter
+  }
+
+  signature = if part.new_key is some(new) { promises.sharps_in(new) } else { reader.signature }
+  passages = passages_of(part.body, part.endings)
+  read = ReadPart { meter, signature, is_repeated: part.is_repeated, passages }
+  Reader { ..reader, parts: reader.parts + [read], meter, signature }
+}
+
+// A reader who has come to the end of a text.
+spec fn reader_at(printed: [u8]) -> Reader { reading.read(reading.start(), printed) }
+
+// The same reader, taking the last symbol to be over.
+spec fn closed_reader_at(printed: [u8]) -> Reader { reader_at(printed).closed() }
+
+// Whether the `count` pieces from `at` on are just what's left of the previous piece's triplet.
+spec fn finishes_triplet(pieces: [Piece], at: Int, count: Int) -> Bool {
+  triplet = pieces.get(at - 1)?.triplet else return count == 0
+  0 <= count <= pieces.size - at
+    and pieces.get(at + count)?.triplet != triplet
+    and every next in at..at + count { pieces[next].triplet == triplet }
+}
+
+// ## How it sounds
 
 // Whether a listener has heard a timeline, and expects a tie just if its last note comes `next`.
 spec fn keeps_up(
@@ -152,5 +232,5 @@ proof fn plays_one_more(
   to: Place,
 ) {
   require has_played(reader, tune, index, from) and part.is_part(tune, index, from, to)
-  claim has_played(past(reader, part), tune, index + 1, to)
+  claim has_played(reader_past_part(reader, part), tune, index + 1, to)
 }
