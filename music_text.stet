@@ -20,6 +20,7 @@ import ./notation/reading
 import ./notation/score
 import ./notation/ticks
 import ./notation/tune as tunes
+import ./notation/tune_text
 
 pub type Melody = melody.Melody
 pub type Note = melody.Note
@@ -150,9 +151,5 @@ pub fn tune_to_abc(tune: Tune, max_beats: Size = default_max_beats) -> Text
       and playing.are_parts(read, tune)
   }
 
-  if tune.parts.is_empty() {
-    to_abc(tunes.opening_of(tune))
-  } else {
-    abc.tune_text(tune, max_beats)
-  }
+  if tune.parts.is_empty() { to_abc(tunes.opening_of(tune)) } else { tune_text.of(tune, max_beats) }
 }

@@ -6,14 +6,11 @@ import ./accidentals { Head }
 import ./keys { Alteration, Key, Letter, Mode, Octave }
 import ./melody { Melody, Problem }
 import ./meter { Grid, Meter }
-import ./notated { Score, WrittenBar }
-import ./part_promises
-import ./parts { Writer, WrittenEndings, WrittenPart }
+import ./notated { Score, WrittenBar, WrittenPart }
 import ./promises
 import ./reading { Reader, Symbol }
 import ./rhythm { Piece }
 import ./ticks { Value }
-import ./tune as tunes { PartProblem, Tune }
 
 const bars_per_line = 4
 
@@ -38,37 +35,7 @@ pub fn text(melody: Melody, written: Score) -> Text fails Problem {
   out
 }
 
-// Each part is printed as soon as it's written, so that only one is in memory at a time.
-pub fn tune_text(tune: Tune, max_beats: Size) -> Text fails Problem | PartProblem {
-  proved require tune.parts.size > 0
-  claim succeeds == part_promises.can_be_written(tune, max_beats)
-  claim if fails Problem(problem) { part_promises.has_problem(tune, max_beats, problem) }
-  claim if fails PartProblem(problem) { part_promises.has_part_problem(tune, max_beats, problem) }
-  claim if succeeds {
-    reading.parts_of(result) is some(read)
-      and read.size == tune.parts.size
-      and playing.are_parts(read, tune)
-  }
-
-  var writer = Writer.new(tune, max_beats), out = header(tunes.opening_of(tune))
-  for index in 0..tune.parts.size {
-    // The parts so far have no flaw, and are within the limit.
-    invariant writer.is_after(tune, index, max_beats)
-
-    // The text so far plays as the parts so far, and stops where the writer has.
-    invariant has_played(reader_at(out), tune, index, writer.place())
-
-    spec reader = reader_at(out)
-    spec from = writer.place()
-    part = writer.write(tune, index)
-    add_part(edit out, part, index == tune.parts.size - 1)
-    proof plays_one_more(reader, part, tune, index, from, writer.place())
-  }
-
-  out
-}
-
-fn add_part(edit out: Text, part: WrittenPart, is_last: Bool) {
+pub fn add_part(edit out: Text, part: WrittenPart, is_last: Bool) {
   proved require reader_at(out).is_between_parts() and part.can_be_printed()
   claim reader_at(out) == reader_past_part(reader_at(old out), part)
 
@@ -139,7 +106,7 @@ fn add_plain_bar_line(edit out: Text, counted: Int) {
   add_bar_line(edit out, "|", if ends_line { '\n' } else { ' ' })
 }
 
-fn header(melody: Melody) -> Text fails Problem {
+pub fn header(melody: Melody) -> Text fails Problem {
   claim succeeds == promises.is_good_title(melody.title)
   claim if fails problem { problem is :bad_title }
   claim if succeeds {

@@ -1,9 +1,10 @@
 // Music for which every decision has been made, so that it only has to be printed.
 
 import ./accidentals { Head }
-import ./keys { Signature }
+import ./keys { Key, Signature }
 import ./melody { Note }
-import ./meter { Grid }
+import ./meter { Grid, Meter }
+import ./promises
 import ./rhythm { Piece }
 import ./timeline { Timeline }
 
@@ -11,6 +12,18 @@ import ./timeline { Timeline }
 pub data WrittenBar { pieces: List<Piece>, heads: List<Head?> }
 
 pub data Score { grid: Grid, bars: List<WrittenBar> }
+
+// `new_meter` and `new_key` are none unless their field differs from its last.
+pub data WrittenPart {
+  new_meter: Meter?,
+  new_key: Key?,
+  grid: Grid,
+  is_repeated: Bool,
+  body: List<WrittenBar>,
+  endings: WrittenEndings?,
+}
+
+pub type WrittenEndings = (List<WrittenBar>, List<WrittenBar>)
 
 // Whether a bar has something to print, all of which lies in the meter's bar, and its notes have
 // heads.
@@ -22,6 +35,16 @@ pub spec fn WrittenBar.fits(self, grid: Grid) -> Bool {
 
 pub spec fn fit(written: [WrittenBar], grid: Grid) -> Bool {
   written.size > 0 and every bar in written { bar.fits(grid) }
+}
+
+pub spec fn all_fit(body: [WrittenBar], endings: WrittenEndings?, grid: Grid) -> Bool {
+  fit(body, grid) and if endings is some((first, second)) { fit(first, grid) and fit(second, grid) }
+}
+
+pub spec fn WrittenPart.can_be_printed(self) -> Bool {
+  all_fit(@body, @endings, @grid)
+    and (@endings is none or @is_repeated)
+    and if @new_key is some(key) { promises.is_good_key(key) }
 }
 
 pub spec fn play_all(written: [WrittenBar]) -> Timeline {

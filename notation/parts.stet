@@ -2,7 +2,6 @@
 
 part proofs/parts
 
-import ./abc
 import ./accidentals { InForce }
 import ./bars { Ending }
 import ./durations
@@ -10,45 +9,13 @@ import ./keys { Key, Signature }
 import ./lookahead { Ahead, Aheads }
 import ./melody { BadDuration, BadPitch, Note, Problem }
 import ./meter { Grid, Meter, Point }
-import ./notated { WrittenBar }
+import ./notated { WrittenBar, WrittenEndings, WrittenPart }
 import ./part_promises { Progress }
 import ./passage { Passage }
 import ./playing { Frame, Place }
 import ./promises
 import ./ticks
 import ./tune as tunes { Part, PartProblem, Tune, WhichEnding }
-
-// `new_meter` and `new_key` are none unless their field differs from its last.
-pub data WrittenPart {
-  new_meter: Meter?,
-  new_key: Key?,
-  grid: Grid,
-  is_repeated: Bool,
-  body: List<WrittenBar>,
-  endings: WrittenEndings?,
-}
-
-pub type WrittenEndings = (List<WrittenBar>, List<WrittenBar>)
-
-pub spec fn WrittenPart.can_be_printed(self) -> Bool {
-  all_fit(@body, @endings, @grid)
-    and (@endings is none or @is_repeated)
-    and if @new_key is some(key) { promises.is_good_key(key) }
-}
-
-// Whether it's `tune.parts[index]`, and takes a player from one place to the other.
-pub spec fn WrittenPart.is_part(self, tune: Tune, index: Int, from: Place, to: Place) -> Bool {
-  (before, due) =
-    (part_promises.progress_after(tune, index), part_promises.progress_after(tune, index + 1))
-  passages = abc.passages_of(@body, @endings)
-  meter = @new_meter else before.meter
-  meter.beats == due.meter.beats
-    and meter.unit == due.meter.unit
-    and (@new_key else before.key) == due.key
-    and playing.plays_part_at(passages, @is_repeated, tune, index, from)
-    and (index == tune.parts.size - 1
-      or from.past_part(passages, @is_repeated, part_promises.bar_length_of(due.meter)) == to)
-}
 
 // What one part leaves for the next. `position` is how far into a bar it stopped.
 data Setting { key: Key, meter: Meter, position: Point }
@@ -118,7 +85,9 @@ pub fn Writer.write(edit self, tune: Tune, index: Size) -> WrittenPart fails Pro
   claim if fails Problem(problem) { part_promises.has_problem(tune, @max_beats, problem) }
   claim if fails PartProblem(problem) { part_promises.has_part_problem(tune, @max_beats, problem) }
   claim @max_beats == old @max_beats
-  claim if succeeds { result.is_part(tune, index, (old self).place(), @place()) }
+  claim if succeeds {
+    is_written_part(result, tune, index, (old self).place(), @place())
+  }
 
   part = tune.parts[index]
   checked = check(part, index, @setting, @aheads[index])
@@ -168,7 +137,7 @@ fn CheckedPart.write(
 
   proved require @is_of(part, @body.start)
     and (part.repeat is not :twice or last_bar == :partial_bar)
-  claim all_fit(result.0, result.1, @grid) and (result.1 is none) == (@endings is none)
+  claim notated.all_fit(result.0, result.1, @grid) and (result.1 is none) == (@endings is none)
   claim playing.plays_part(abc.passages_of(result.0, result.1), part, place, Frame {
     signature: @body.signature,
     bar_length: @grid.length,

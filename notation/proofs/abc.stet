@@ -8,7 +8,7 @@ import ../hearing { Listener }
 import ../keys { Signature }
 import ../matching
 import ../melody { Note }
-import ../playing { Place }
+import ../notated { WrittenEndings }
 import ../reading { ReadPart }
 import ../timeline { Timeline }
 
@@ -61,7 +61,7 @@ pub spec fn passages_of(body: [WrittenBar], endings: WrittenEndings?) -> List<Li
 }
 
 // Where a reader gets to by reading a part, once it's printed.
-spec fn reader_past_part(reader: Reader, part: WrittenPart) -> Reader {
+pub spec fn reader_past_part(reader: Reader, part: WrittenPart) -> Reader {
   meter = if part.new_meter is some(new) {
     reading.field_for(new.beats, new.unit)
   } else {
@@ -75,7 +75,7 @@ spec fn reader_past_part(reader: Reader, part: WrittenPart) -> Reader {
 }
 
 // A reader who has come to the end of a text.
-spec fn reader_at(printed: [u8]) -> Reader { reading.read(reading.start(), printed) }
+pub spec fn reader_at(printed: [u8]) -> Reader { reading.read(reading.start(), printed) }
 
 // The same reader, taking the last symbol to be over.
 spec fn closed_reader_at(printed: [u8]) -> Reader { reader_at(printed).closed() }
@@ -211,26 +211,4 @@ pub proof fn sounds_like_the_score(
   lasts_as_long(read, written)
   hears_the_bars(read, written, notes, signature, :same_octave)
   hears_the_bars(read, written, notes, signature, :every_octave)
-}
-
-// Whether a reader has read just the first `count` parts of a tune, which lead on to `place`.
-spec fn has_played(reader: Reader, tune: Tune, count: Int, place: Place) -> Bool {
-  (header, due) = (part_promises.progress_after(tune, 0), part_promises.progress_after(tune, count))
-  reader.is_between_parts()
-    and reader.parts.size == count
-    and playing.are_parts(reader.parts, tune)
-    and playing.are_fields(reader.meter, reader.signature, header, due)
-    and (count == tune.parts.size or playing.place_after(reader.parts, tune) == place)
-}
-
-proof fn plays_one_more(
-  reader: Reader,
-  part: WrittenPart,
-  tune: Tune,
-  index: Int,
-  from: Place,
-  to: Place,
-) {
-  require has_played(reader, tune, index, from) and part.is_part(tune, index, from, to)
-  claim has_played(reader_past_part(reader, part), tune, index + 1, to)
 }

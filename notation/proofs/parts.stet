@@ -2,8 +2,30 @@
 
 part of parts
 
+import ../abc
 import ../accidentals { Head }
 import ../rhythm
+
+// Whether a written part is `tune.parts[index]`, and takes a player from one place to the other.
+pub spec fn is_written_part(
+  written: WrittenPart,
+  tune: Tune,
+  index: Int,
+  from: Place,
+  to: Place,
+) -> Bool {
+  (before, due) =
+    (part_promises.progress_after(tune, index), part_promises.progress_after(tune, index + 1))
+  passages = abc.passages_of(written.body, written.endings)
+  meter = written.new_meter else before.meter
+  meter.beats == due.meter.beats
+    and meter.unit == due.meter.unit
+    and (written.new_key else before.key) == due.key
+    and playing.plays_part_at(passages, written.is_repeated, tune, index, from)
+    and (index == tune.parts.size - 1
+      or from.past_part(passages, written.is_repeated, part_promises.bar_length_of(due.meter))
+        == to)
+}
 
 spec fn Setting.is_at(self, progress: Progress) -> Bool {
   @key == progress.key
@@ -40,13 +62,6 @@ spec fn CheckedPart.holds(self, passage: Passage, notes: [Note], start: Int) -> 
 
 spec fn stop_of(passage: Passage, grid: Grid) -> Int {
   (passage.start + passage.length) % grid.length
-}
-
-spec fn all_fit(body: [WrittenBar], endings: WrittenEndings?, grid: Grid) -> Bool {
-  notated.fit(body, grid)
-    and if endings is some((first, second)) {
-      notated.fit(first, grid) and notated.fit(second, grid)
-    }
 }
 
 // A stretch is a whole number of bars just if it stops as far into a bar as it started.
