@@ -41,19 +41,23 @@ pub fn add_part(edit out: Text, part: WrittenPart, is_last: Bool) {
 
   if part.new_meter is some(meter) { add_word(edit out, "M:{meter_name(meter)}", '\n') }
   if part.new_key is some(key) { add_word(edit out, "K:{key_name(key)}", '\n') }
-  if part.is_repeated { add_word(edit out, "|:", ' ') }
+  if part.repeat is not :once { add_word(edit out, "|:", ' ') }
   add_bars(edit out, part.body, part.grid)
-  if part.endings is some((first, second)) {
-    add_plain_bar_line(edit out, counted_bars(part.body))
-    add_word(edit out, "[1", ' ')
-    add_bars(edit out, first, part.grid, counted_bars(part.body))
-    add_bar_line(edit out, ":|", ' ')
-    add_word(edit out, "[2", ' ')
-    add_bars(edit out, second, part.grid)
-  }
 
-  ends_in_repeat = part.is_repeated and part.endings is none
-  add_bar_line(edit out, if ends_in_repeat { ":|" } else if is_last { "|]" } else { "||" }, '\n')
+  double_bar = if is_last { "|]" } else { "||" }
+  match part.repeat {
+    :once => add_bar_line(edit out, double_bar, '\n')
+    :twice => add_bar_line(edit out, ":|", '\n')
+    :with_endings((first, second)) => {
+      add_plain_bar_line(edit out, counted_bars(part.body))
+      add_word(edit out, "[1", ' ')
+      add_bars(edit out, first, part.grid, counted_bars(part.body))
+      add_bar_line(edit out, ":|", ' ')
+      add_word(edit out, "[2", ' ')
+      add_bars(edit out, second, part.grid)
+      add_bar_line(edit out, double_bar, '\n')
+    }
+  }
 }
 
 // Leaves out the last bar line, which depends on what comes next. `counted` is how many bars before

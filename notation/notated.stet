@@ -18,12 +18,14 @@ pub data WrittenPart {
   new_meter: Meter?,
   new_key: Key?,
   grid: Grid,
-  is_repeated: Bool,
   body: List<WrittenBar>,
-  endings: WrittenEndings?,
+  repeat: WrittenRepeat,
 }
 
-pub type WrittenEndings = (List<WrittenBar>, List<WrittenBar>)
+// A part's `Repeat`, once the notes of its first and second endings have been checked or written.
+pub type RepeatOf<Music> = once | twice | with_endings((Music, Music))
+
+pub type WrittenRepeat = RepeatOf<List<WrittenBar>>
 
 // Whether a bar has something to print, all of which lies in the meter's bar, and its notes have
 // heads.
@@ -37,14 +39,13 @@ pub spec fn fit(written: [WrittenBar], grid: Grid) -> Bool {
   written.size > 0 and every bar in written { bar.fits(grid) }
 }
 
-pub spec fn all_fit(body: [WrittenBar], endings: WrittenEndings?, grid: Grid) -> Bool {
-  fit(body, grid) and if endings is some((first, second)) { fit(first, grid) and fit(second, grid) }
+pub spec fn all_fit(body: [WrittenBar], repeat: WrittenRepeat, grid: Grid) -> Bool {
+  fit(body, grid)
+    and if repeat is :with_endings((first, second)) { fit(first, grid) and fit(second, grid) }
 }
 
 pub spec fn WrittenPart.can_be_printed(self) -> Bool {
-  all_fit(@body, @endings, @grid)
-    and (@endings is none or @is_repeated)
-    and if @new_key is some(key) { promises.is_good_key(key) }
+  all_fit(@body, @repeat, @grid) and if @new_key is some(key) { promises.is_good_key(key) }
 }
 
 pub spec fn play_all(written: [WrittenBar]) -> Timeline {

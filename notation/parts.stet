@@ -9,7 +9,7 @@ import ./keys { Key, Signature }
 import ./lookahead { Ahead, Aheads }
 import ./melody { BadDuration, BadPitch, Note, Problem }
 import ./meter { Grid, Meter, Point }
-import ./notated { WrittenBar, WrittenEndings, WrittenPart }
+import ./notated { RepeatOf, WrittenBar, WrittenPart, WrittenRepeat }
 import ./part_promises { Progress }
 import ./passage { Passage }
 import ./playing { Frame, Place }
@@ -94,10 +94,8 @@ pub fn Writer.write(edit self, tune: Tune, index: Size) -> WrittenPart fails Pro
   @beats += checked.length() * checked.after.meter.unit
   if @beats > i128(@max_beats) * ticks.whole { fail Problem.too_many_beats(@max_beats) }
 
-  // Only the tune's last bar is filled, and not if a repeat sign ends it.
-  is_last = index == tune.parts.size - 1 and part.repeat is not :twice
-  (body, endings) =
-    checked.write(proof_only(part), if is_last { tune.ending } else { :partial_bar }, edit @carried)
+  last_bar: Ending = if index == tune.parts.size - 1 { tune.ending } else { :partial_bar }
+  (body, repeat) = checked.write(proof_only(part), last_bar, edit @carried)
 
   (before, after) = (replace(edit @setting, checked.after), checked.after)
   is_new_meter = after.meter.beats != before.meter.beats or after.meter.unit != before.meter.unit
@@ -105,39 +103,31 @@ pub fn Writer.write(edit self, tune: Tune, index: Size) -> WrittenPart fails Pro
     new_meter: if is_new_meter { after.meter } else { none },
     new_key: if after.key != before.key { after.key } else { none },
     grid: checked.grid,
-    is_repeated: checked.is_repeated,
     body,
-    endings,
+    repeat,
   }
 }
 
-data CheckedPart {
-  grid: Grid,
-  is_repeated: Bool,
-  body: Passage,
-  endings: (Passage, Passage)?,
-  after: Setting,
-}
+data CheckedPart { grid: Grid, body: Passage, repeat: RepeatOf<Passage>, after: Setting }
 
 // The ticks that are written, each counted once.
 fn CheckedPart.length(self) -> i128 {
-  (first, second) = @endings else return @body.length
+  :with_endings((first, second)) = @repeat else return @body.length
   i128(@body.length) + first.length + second.length
 }
 
 // Returns the bars of the body and of any endings, and moves `carried` past them. `last_bar` says
-// whether the part's last bar is filled.
+// whether the part's last bar is filled, which it never is before a repeat sign.
 fn CheckedPart.write(
   self,
   part: ProofOnly<Part>,
   last_bar: Ending,
   edit carried: InForce,
-) -> (List<WrittenBar>, WrittenEndings?) {
+) -> (List<WrittenBar>, WrittenRepeat) {
   spec place = Place { position: @body.start, heads: (old carried).heads }
 
   proved require @is_of(part, @body.start)
-    and (part.repeat is not :twice or last_bar == :partial_bar)
-  claim notated.all_fit(result.0, result.1, @grid) and (result.1 is none) == (@endings is none)
+  claim notated.all_fit(result.0, result.1, @grid) and (result.1 is :once) == (@repeat is :once)
   claim playing.plays_part(abc.passages_of(result.0, result.1), part, place, Frame {
     signature: @body.signature,
     bar_length: @grid.length,
@@ -145,31 +135,34 @@ fn CheckedPart.write(
   })
 
   claim if last_bar == :partial_bar {
-    place.past_part(abc.passages_of(result.0, result.1), @is_repeated, @grid.length)
+    place.past_part(abc.passages_of(result.0, result.1), @repeat is not :once, @grid.length)
       == Place { position: @after.position, heads: carried.heads }
   }
 
-  var body = @body.write(@grid, if @endings is none { last_bar } else { :partial_bar })
-  endings = @endings.map(
-    ((first, second)) => (first.write(@grid, :partial_bar), second.write(@grid, last_bar))
-  )
-  if @is_repeated {
-    // A repeat that starts in mid-bar ends in a later bar, whose accidentals are already final.
-    proof stops_with(@body, body, @grid, place)
-    again = carried_past(if endings is some((first, _)) { first } else { body }, @body.start)
-    @body.carry_accidentals_into(edit body, [carried, again])
-  } else {
-    @body.carry_accidentals_into(edit body, [carried])
+  var body = @body.write(@grid, if @repeat is :once { last_bar } else { :partial_bar })
+  repeat: WrittenRepeat = match @repeat {
+    :once => {
+      @body.carry_accidentals_into(edit body, [carried])
+      carried = carried_past(body, @after.position, carried)
+      :once
+    }
+    :twice => {
+      // A repeat that starts in mid-bar ends in a later bar, whose accidentals are already final.
+      proof stops_with(@body, body, @grid, place)
+      @body.carry_accidentals_into(edit body, [carried, carried_past(body, @body.start)])
+      carried = carried_past(body, @after.position, carried)
+      :twice
+    }
+    :with_endings(endings) => {
+      (first, second) = (endings.0.write(@grid, :partial_bar), endings.1.write(@grid, last_bar))
+      @body.carry_accidentals_into(edit body, [carried, carried_past(first, @body.start)])
+      carried = carried_past(second, @after.position)
+      :with_endings((first, second))
+    }
   }
 
-  proof plays_as_a_part(self, part, body, endings, last_bar, place)
-  if endings is some((_, second)) {
-    carried = carried_past(second, @after.position)
-  } else {
-    carried = carried_past(body, @after.position, carried)
-  }
-
-  (body, endings)
+  proof plays_as_a_part(self, part, body, repeat, last_bar, place)
+  (body, repeat)
 }
 
 // What's in force after bars that stop at `end`, if `before` was carried into the first of them.
@@ -212,32 +205,31 @@ fn check(part: Part, index: Size, before: Setting, aheads: Aheads) -> CheckedPar
     fail PartProblem { part: index, flaw: :meter_change_in_mid_bar }
   }
 
-  is_repeated = part.repeat is not :once
   body = passage_of(part.notes, before.position, key, aheads.body, index, none)
-  :with_endings(endings) = part.repeat else {
-    position = end_of(body, grid)
-    proof comes_round(body.start, body.length, grid.length)
-    if is_repeated and position != body.start {
-      fail PartProblem { part: index, flaw: :not_whole_bars }
+  var position = end_of(body, grid)
+  repeat: RepeatOf<Passage> = match part.repeat {
+    :once => :once
+    :twice => {
+      proof comes_round(body.start, body.length, grid.length)
+      if position != body.start { fail PartProblem { part: index, flaw: :not_whole_bars } }
+      :twice
     }
+    :with_endings(endings) => {
+      if position > 0 { fail PartProblem { part: index, flaw: :endings_in_mid_bar } }
+      first = passage_of(endings.first, 0, key, aheads.first, index, :first)
+      proof comes_round(body.start, body.length + first.length, grid.length)
+      proof skips_whole_bars(body.start + body.length, first.length, grid.length)
+      if end_of(first, grid) != body.start {
+        fail PartProblem { part: index, flaw: :not_whole_bars }
+      }
 
-    return CheckedPart {
-      grid,
-      is_repeated,
-      body,
-      endings: none,
-      after: Setting { key, meter, position },
+      second = passage_of(endings.second, 0, key, aheads.second, index, :second)
+      position = end_of(second, grid)
+      :with_endings((first, second))
     }
   }
 
-  if end_of(body, grid) > 0 { fail PartProblem { part: index, flaw: :endings_in_mid_bar } }
-  first = passage_of(endings.first, 0, key, aheads.first, index, :first)
-  proof comes_round(body.start, body.length + first.length, grid.length)
-  proof skips_whole_bars(body.start + body.length, first.length, grid.length)
-  if end_of(first, grid) != body.start { fail PartProblem { part: index, flaw: :not_whole_bars } }
-  second = passage_of(endings.second, 0, key, aheads.second, index, :second)
-  after = Setting { key, meter, position: end_of(second, grid) }
-  CheckedPart { grid, is_repeated, body, endings: (first, second), after }
+  CheckedPart { grid, body, repeat, after: Setting { key, meter, position } }
 }
 
 fn grid_of(meter: Meter, index: Size) -> Grid fails PartProblem {

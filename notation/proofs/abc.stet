@@ -8,7 +8,7 @@ import ../hearing { Listener }
 import ../keys { Signature }
 import ../matching
 import ../melody { Note }
-import ../notated { WrittenEndings }
+import ../notated { WrittenRepeat }
 import ../reading { ReadPart }
 import ../timeline { Timeline }
 
@@ -55,8 +55,8 @@ spec fn symbols_in(bar: WrittenBar, note_after: Size?) -> List<Symbol> {
   range_list(0, bar.pieces.size).map(at => symbol_at(bar, at, note_after))
 }
 
-pub spec fn passages_of(body: [WrittenBar], endings: WrittenEndings?) -> List<List<List<Symbol>>> {
-  (first, second) = endings else return [symbols_of(body)]
+pub spec fn passages_of(body: [WrittenBar], repeat: WrittenRepeat) -> List<List<List<Symbol>>> {
+  :with_endings((first, second)) = repeat else return [symbols_of(body)]
   [symbols_of(body), symbols_of(first), symbols_of(second)]
 }
 
@@ -69,8 +69,8 @@ pub spec fn reader_past_part(reader: Reader, part: WrittenPart) -> Reader {
   }
 
   signature = if part.new_key is some(new) { promises.sharps_in(new) } else { reader.signature }
-  passages = passages_of(part.body, part.endings)
-  read = ReadPart { meter, signature, is_repeated: part.is_repeated, passages }
+  passages = passages_of(part.body, part.repeat)
+  read = ReadPart { meter, signature, is_repeated: part.repeat is not :once, passages }
   Reader { ..reader, parts: reader.parts + [read], meter, signature }
 }
 

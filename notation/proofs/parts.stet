@@ -16,15 +16,15 @@ pub spec fn is_written_part(
 ) -> Bool {
   (before, due) =
     (part_promises.progress_after(tune, index), part_promises.progress_after(tune, index + 1))
-  passages = abc.passages_of(written.body, written.endings)
+  passages = abc.passages_of(written.body, written.repeat)
+  is_repeated = written.repeat is not :once
   meter = written.new_meter else before.meter
   meter.beats == due.meter.beats
     and meter.unit == due.meter.unit
     and (written.new_key else before.key) == due.key
-    and playing.plays_part_at(passages, written.is_repeated, tune, index, from)
+    and playing.plays_part_at(passages, is_repeated, tune, index, from)
     and (index == tune.parts.size - 1
-      or from.past_part(passages, written.is_repeated, part_promises.bar_length_of(due.meter))
-        == to)
+      or from.past_part(passages, is_repeated, part_promises.bar_length_of(due.meter)) == to)
 }
 
 spec fn Setting.is_at(self, progress: Progress) -> Bool {
@@ -39,12 +39,11 @@ spec fn Setting.is_at(self, progress: Progress) -> Bool {
 // Whether it holds a part's notes, with each passage starting where the one before it stops.
 spec fn CheckedPart.is_of(self, part: Part, start: Int) -> Bool {
   @grid.length == part_promises.bar_length_of(@after.meter)
-    and @is_repeated == (part.repeat is not :once)
     and @holds(@body, part.notes, start)
-    and match (@endings, part.repeat) {
-      (none, :once) => stop_of(@body, @grid) == @after.position
-      (none, :twice) => stop_of(@body, @grid) == @after.position == start
-      (some((first, second)), :with_endings(given)) => @holds(first, given.first, 0)
+    and match (@repeat, part.repeat) {
+      (:once, :once) => stop_of(@body, @grid) == @after.position
+      (:twice, :twice) => stop_of(@body, @grid) == @after.position == start
+      (:with_endings((first, second)), :with_endings(given)) => @holds(first, given.first, 0)
         and @holds(second, given.second, 0)
         and stop_of(@body, @grid) == 0
         and stop_of(first, @grid) == start
@@ -143,36 +142,45 @@ proof fn plays_as(
   abc.sounds_like_the_score(abc.symbols_of(written), written, passage.notes, passage.signature)
 }
 
+// Whether these are a passage's bars, with the right accidentals if `leads` are carried into them.
+spec fn are_bars_of(
+  passage: Passage,
+  written: [WrittenBar],
+  grid: Grid,
+  last_bar: Ending,
+  leads: [List<Head?>],
+) -> Bool {
+  passage.is_written_as(written, grid, last_bar)
+    and notated.have_right_accidentals(written, passage.signature, leads)
+}
+
 proof fn plays_as_a_part(
   checked: CheckedPart,
   part: Part,
   body: [WrittenBar],
-  endings: WrittenEndings?,
+  repeat: WrittenRepeat,
   last_bar: Ending,
   place: Place,
 ) {
   spec grid = checked.grid
-  spec passages = abc.passages_of(body, endings)
-  spec again = left_open(if endings is some((first, _)) { first } else { body }, place.position, [])
+  spec passages = abc.passages_of(body, repeat)
+  spec before_sign = if repeat is :with_endings((first, _)) { first } else { body }
+  spec again = left_open(before_sign, place.position, [])
 
   require checked.is_of(part, place.position)
-    and (part.repeat is not :twice or last_bar == :partial_bar)
-  require checked.body.is_written_as(
-    body,
-    grid,
-    if endings is none { last_bar } else { :partial_bar },
-  )
-  require notated.have_right_accidentals(
-    body,
-    checked.body.signature,
-    if checked.is_repeated { [place.heads, again] } else { [place.heads] },
-  )
-  require (endings is none) == (checked.endings is none)
-  require if checked.endings is some((first, second)) and endings is some(written) {
-    first.is_written_as(written.0, grid, :partial_bar)
-      and second.is_written_as(written.1, grid, last_bar)
-      and notated.have_right_accidentals(written.0, first.signature, [])
-      and notated.have_right_accidentals(written.1, second.signature, [])
+  require match (checked.repeat, repeat) {
+    (:once, :once) => are_bars_of(checked.body, body, grid, last_bar, [place.heads])
+    (:twice, :twice) => are_bars_of(checked.body, body, grid, :partial_bar, [place.heads, again])
+    (:with_endings((first, second)), :with_endings(written)) => are_bars_of(
+      checked.body,
+      body,
+      grid,
+      :partial_bar,
+      [place.heads, again],
+    )
+      and are_bars_of(first, written.0, grid, :partial_bar, [])
+      and are_bars_of(second, written.1, grid, last_bar, [])
+    else => false
   }
 
   claim playing.plays_part(passages, part, place, Frame {
@@ -183,17 +191,17 @@ proof fn plays_as_a_part(
 
   claim if last_bar == :partial_bar {
     position = checked.after.position
-    heads = if endings is some((_, second)) {
+    heads = if repeat is :with_endings((_, second)) {
       left_open(second, position, [])
     } else {
       left_open(body, position, place.heads)
     }
 
-    place.past_part(passages, checked.is_repeated, grid.length) == Place { position, heads }
+    place.past_part(passages, repeat is not :once, grid.length) == Place { position, heads }
   }
 
   back = Place { position: place.position, heads: again }
-  if not checked.is_repeated {
+  if repeat is :once {
     plays_as(checked.body, body, grid, last_bar, [place])
     if last_bar == :partial_bar { stops_with(checked.body, body, grid, place) }
   } else {
@@ -201,7 +209,7 @@ proof fn plays_as_a_part(
     stops_with(checked.body, body, grid, place)
   }
 
-  if checked.endings is some((first, second)) and endings is some(written) {
+  if checked.repeat is :with_endings((first, second)) and repeat is :with_endings(written) {
     plays_as(first, written.0, grid, :partial_bar, [playing.bar_line()])
     plays_as(second, written.1, grid, last_bar, [playing.bar_line()])
     stops_with(first, written.0, grid, playing.bar_line())
