@@ -25,9 +25,9 @@ pub spec fn bar_length_of(meter: Meter) -> Int {
   if is_good_meter(meter) { meter.beats * 384 / meter.unit } else { 1 }
 }
 
-// Where a tune has got to between two parts. `position` is how far into a bar that is, and `beats`
-// counts what's been written, once, in 384ths of a beat.
-pub spec data Progress { key: Key, meter: Meter, position: Int, beats: Int }
+// Where a tune has got to between two parts. `position` is how far into a bar that is, and
+// `beat_384ths` counts what's been written, once.
+pub spec data Progress { key: Key, meter: Meter, position: Int, beat_384ths: Int }
 
 pub spec fn Progress.then(self, part: Part) -> Progress {
   meter = part.meter else @meter
@@ -37,8 +37,8 @@ pub spec fn Progress.then(self, part: Part) -> Progress {
     else => (@position + length_of(part.notes), 0)
   }
 
-  beats = @beats + (length_of(part.notes) + in_endings) * meter.unit
-  Progress { key: part.key else @key, meter, position: end % bar_length_of(meter), beats }
+  beat_384ths = @beat_384ths + (length_of(part.notes) + in_endings) * meter.unit
+  Progress { key: part.key else @key, meter, position: end % bar_length_of(meter), beat_384ths }
 }
 
 pub spec fn progress_after(tune: Tune, count: Int) -> Progress {
@@ -53,7 +53,7 @@ pub spec fn progress_after(tune: Tune, count: Int) -> Progress {
     key: opening.key,
     meter: opening.meter,
     position: promises.start_of(opening),
-    beats: 0,
+    beat_384ths: 0,
   }
 }
 
@@ -120,7 +120,7 @@ pub spec fn is_good_part(part: Part, before: Progress) -> Bool {
 pub spec fn are_good_parts(tune: Tune, count: Int, max_beats: Int) -> Bool {
   count <= tune.parts.size and every index in 0..count {
     is_good_part(tune.parts[index], progress_after(tune, index))
-      and progress_after(tune, index + 1).beats <= max_beats * 384
+      and progress_after(tune, index + 1).beat_384ths <= max_beats * 384
   }
 }
 
@@ -163,8 +163,9 @@ pub spec fn has_part_problem(tune: Tune, max_beats: Int, problem: PartProblem) -
 // The same for a problem that names no part.
 pub spec fn has_problem(tune: Tune, max_beats: Int, problem: Problem) -> Bool {
   match problem {
-    :too_many_beats(limit) => limit == max_beats
-      and any count in 1..=tune.parts.size { progress_after(tune, count).beats > max_beats * 384 }
+    :too_many_beats(limit) => limit == max_beats and any count in 1..=tune.parts.size {
+      progress_after(tune, count).beat_384ths > max_beats * 384
+    }
     :bad_pickup(_) | :bad_title => promises.has_problem(opening_of(tune), max_beats, problem)
     else => tune.parts.size == 0 and promises.has_problem(opening_of(tune), max_beats, problem)
   }

@@ -6,6 +6,7 @@ import ./accidentals { InForce }
 import ./bars { Ending }
 import ./durations
 import ./keys { Key, Signature }
+import ./limit { Limit }
 import ./lookahead { Ahead, Aheads }
 import ./melody { BadDuration, BadPitch, Note, Problem }
 import ./meter { Grid, Meter, Point }
@@ -20,23 +21,17 @@ import ./tune as tunes { Part, PartProblem, Tune, WhichEnding }
 // What one part leaves for the next. `position` is how far into a bar it stopped.
 data Setting { key: Key, meter: Meter, position: Point }
 
-// Writes a tune's parts, one at a time and in order. `beats` counts those so far, in 384ths.
-// `carried` is what's in force in the last one's last bar, if that isn't over.
-pub type Writer {
-  setting: Setting,
-  carried: InForce,
-  beats: i128,
-  max_beats: Size,
-  aheads: List<Aheads>,
-}
+// Writes a tune's parts, one at a time and in order. `carried` is what's in force in the last one's
+// last bar, if that isn't over.
+pub type Writer { setting: Setting, carried: InForce, limit: Limit, aheads: List<Aheads> }
 
 // Whether it has written just the first `count` parts of this tune.
 pub spec fn Writer.is_after(self, tune: Tune, count: Int, max_beats: Int) -> Bool {
   progress = part_promises.progress_after(tune, count)
   @setting.is_at(progress)
-    and @beats == progress.beats
-    and 0 <= @beats <= max_beats * 384
-    and @max_beats == max_beats
+    and @limit.beat_384ths == progress.beat_384ths
+    and @limit.is_kept()
+    and @limit.max_beats == max_beats
     and @aheads.size == tune.parts.size
     and part_promises.are_good_parts(tune, count, max_beats)
 }
@@ -68,31 +63,32 @@ pub fn Writer.new(tune: Tune, max_beats: Size) -> Writer fails Problem | PartPro
   Writer {
     setting,
     carried: InForce.new(),
-    beats: 0,
-    max_beats,
+    limit: Limit(max_beats),
     aheads: lookahead.past_each(tune.parts),
   }
 }
 
 pub fn Writer.write(edit self, tune: Tune, index: Size) -> WrittenPart fails Problem | PartProblem {
   require index < tune.parts.size == @aheads.size
-  proved require @is_after(tune, index, @max_beats)
-  claim succeeds == part_promises.are_good_parts(tune, index + 1, @max_beats)
+  proved require @is_after(tune, index, @limit.max_beats)
+  claim succeeds == part_promises.are_good_parts(tune, index + 1, @limit.max_beats)
   claim if succeeds {
-    @is_after(tune, index + 1, old @max_beats) and result.can_be_printed()
+    @is_after(tune, index + 1, old @limit.max_beats) and result.can_be_printed()
   }
 
-  claim if fails Problem(problem) { part_promises.has_problem(tune, @max_beats, problem) }
-  claim if fails PartProblem(problem) { part_promises.has_part_problem(tune, @max_beats, problem) }
-  claim @max_beats == old @max_beats
+  claim if fails Problem(problem) { part_promises.has_problem(tune, @limit.max_beats, problem) }
+  claim if fails PartProblem(problem) {
+    part_promises.has_part_problem(tune, @limit.max_beats, problem)
+  }
+
+  claim @limit.max_beats == old @limit.max_beats
   claim if succeeds {
     is_written_part(result, tune, index, (old self).place(), @place())
   }
 
   part = tune.parts[index]
   checked = check(part, index, @setting, @aheads[index])
-  @beats += checked.length() * checked.after.meter.unit
-  if @beats > i128(@max_beats) * ticks.whole { fail Problem.too_many_beats(@max_beats) }
+  @limit.count(checked.length(), checked.after.meter.unit)
 
   last_bar: Ending = if index == tune.parts.size - 1 { tune.ending } else { :partial_bar }
   (body, repeat) = checked.write(proof_only(part), last_bar, edit @carried)
@@ -186,7 +182,7 @@ fn check(part: Part, index: Size, before: Setting, aheads: Aheads) -> CheckedPar
     key: before.key,
     meter: before.meter,
     position: before.position,
-    beats: 0,
+    beat_384ths: 0,
   }
 
   proved require before.is_at(progress)

@@ -2,13 +2,13 @@
 
 import ./accidentals
 import ./durations
+import ./limit { Limit }
 import ./matching
 import ./melody { BadDuration, BadPitch, Melody, Problem }
 import ./notated { Score, play_all, reads_back }
 import ./passage { Passage }
 import ./promises
 import ./rhythm
-import ./ticks
 
 pub fn write(melody: Melody, max_beats: Size) -> Score fails Problem {
   claim succeeds == (promises.can_be_notated(melody) and promises.is_within(melody, max_beats))
@@ -48,9 +48,8 @@ pub fn write(melody: Melody, max_beats: Size) -> Score fails Problem {
   }
 
   // The work so far grows with the number of notes. From here on it grows with their durations too.
-  if i128(passage.length) * melody.meter.unit > i128(max_beats) * ticks.whole {
-    fail Problem.too_many_beats(max_beats)
-  }
+  var limit = Limit(max_beats)
+  limit.count(passage.length, melody.meter.unit)
 
   Score { bars: passage.write(grid, melody.ending), grid }
 }
