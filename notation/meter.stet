@@ -25,6 +25,9 @@ pub table Flaw | explanation: Str {
   groups       | "each group has 1 to 4 beats, and together they have to make a bar"
 }
 
+// The numbers of beats that divide evenly, by halves and thirds, and so need no groups.
+const regular_counts = [1, 2, 3, 4, 6, 8, 9, 12, 16, 24]
+
 // A number of ticks that fits in the longest bar.
 pub type Point = Int where 0 <= it <= 255 * ticks.whole
 
@@ -34,7 +37,7 @@ pub data Span { start: Point, length: Point, unit: Point }
 
 // Whether halves and thirds take the span down to 128ths, all of which lie on a bar's 128ths.
 pub spec fn Span.is_regular(self) -> Bool {
-  is_counted = any count in [2, 3, 4, 6, 8, 9, 12, 16, 24] { @length == count * @unit }
+  is_counted = any count in regular_counts { @length == count * @unit }
   ticks.is_undotted(@unit)
     and @unit <= ticks.whole
     and (is_counted or ticks.is_undotted(@length) and @length <= @unit)
@@ -114,29 +117,35 @@ internal fn Meter.grid(self) -> Grid fails Flaw {
 }
 
 // Whether two meters' bars are written the same way, whether or not their groups were spelled out.
-internal fn Meter.is_same_as(self, other: Meter) -> Bool {
+internal fn Meter.is_written_like(self, other: Meter) -> Bool {
   proved require promises.is_good_meter(self) and promises.is_good_meter(other)
   claim result
     == (@beats == other.beats
       and @unit == other.unit
       and part_promises.groups_shown(self) == part_promises.groups_shown(other))
 
-  if @beats != other.beats or @unit != other.unit { return false }
-  @grouping() == other.grouping() or @is_in_uncrossed_groups() and other.is_in_uncrossed_groups()
+  @beats == other.beats and @unit == other.unit and @visible_groups() == other.visible_groups()
 }
 
-// Whether it's a long bar of whole notes in its usual threes or fours. No symbol is long enough to
-// cross those, so spelling them out changes nothing.
-fn Meter.is_in_uncrossed_groups(self) -> Bool {
-  usual = if @beats % 3 == 0 { 3 } else { 4 }
-  @unit == 1 and @beats is 6 | 8 | 9 | 12 | 16 | 24 and @groups.all(group => group == usual)
+// The groups that a bar's notes are tied between. A regular bar is one group, but no symbol is long
+// enough to cross the threes or fours of a long one in whole notes, so it's written as if in those.
+fn Meter.visible_groups(self) -> List<Int> {
+  proved require promises.is_good_meter(self)
+  claim result == part_promises.groups_shown(self)
+
+  if @unit == 1 and @beats > 4 and @groups.is_empty() and regular_counts.has(@beats) {
+    size = if @beats % 3 == 0 { 3 } else { 4 }
+    return List.filled(@beats / size, size)
+  }
+
+  @grouping()
 }
 
 fn Meter.grouping(self) -> List<Int> {
   proved require promises.is_good_meter(self)
   claim result == part_promises.groups_in(self)
   claim result.sum() == @beats
-  claim every group in result { group is 1 | 2 | 3 | 4 | 6 | 8 | 9 | 12 | 16 | 24 }
+  claim every group in result { regular_counts.has(group) }
 
   if @groups.is_empty() { usual_groups(@beats) } else { @groups }
 }
@@ -144,9 +153,9 @@ fn Meter.grouping(self) -> List<Int> {
 fn usual_groups(beats: Int) -> List<Int> {
   require 1 <= beats <= 255
   claim result.sum() == beats
-  claim every group in result { group is 1 | 2 | 3 | 4 | 6 | 8 | 9 | 12 | 16 | 24 }
+  claim every group in result { regular_counts.has(group) }
 
-  if beats is 1 | 2 | 3 | 4 | 6 | 8 | 9 | 12 | 16 | 24 { return [beats] }
+  if regular_counts.has(beats) { return [beats] }
   if beats % 3 == 0 { return List.filled(beats / 3, 3) }
 
   var groups = List.filled(beats / 2, 2)
