@@ -25,8 +25,8 @@ pub table Flaw | explanation: Str {
   groups       | "each group has 1 to 4 beats, and together they have to make a bar"
 }
 
-// The numbers of beats that divide evenly, by halves and thirds, and so need no groups.
-const regular_counts = [1, 2, 3, 4, 6, 8, 9, 12, 16, 24]
+// Whether so many beats are divided just by halves and thirds, without being put in groups.
+fn is_regular_count(beats: Int) -> Bool { beats is 1 | 2 | 3 | 4 | 6 | 8 | 9 | 12 | 16 | 24 }
 
 // A number of ticks that fits in the longest bar.
 pub type Point = Int where 0 <= it <= 255 * ticks.whole
@@ -37,7 +37,7 @@ pub data Span { start: Point, length: Point, unit: Point }
 
 // Whether halves and thirds take the span down to 128ths, all of which lie on a bar's 128ths.
 pub spec fn Span.is_regular(self) -> Bool {
-  is_counted = any count in regular_counts { @length == count * @unit }
+  is_counted = any count in 2..=24 { is_regular_count(count) and @length == count * @unit }
   ticks.is_undotted(@unit)
     and @unit <= ticks.whole
     and (is_counted or ticks.is_undotted(@length) and @length <= @unit)
@@ -133,7 +133,7 @@ fn Meter.visible_groups(self) -> List<Int> {
   proved require promises.is_good_meter(self)
   claim result == part_promises.groups_shown(self)
 
-  if @unit == 1 and @beats > 4 and @groups.is_empty() and regular_counts.has(@beats) {
+  if @unit == 1 and @beats > 4 and @groups.is_empty() and is_regular_count(@beats) {
     size = if @beats % 3 == 0 { 3 } else { 4 }
     return List.filled(@beats / size, size)
   }
@@ -145,7 +145,7 @@ fn Meter.grouping(self) -> List<Int> {
   proved require promises.is_good_meter(self)
   claim result == part_promises.groups_in(self)
   claim result.sum() == @beats
-  claim every group in result { regular_counts.has(group) }
+  claim every group in result { is_regular_count(group) }
 
   if @groups.is_empty() { usual_groups(@beats) } else { @groups }
 }
@@ -153,9 +153,9 @@ fn Meter.grouping(self) -> List<Int> {
 fn usual_groups(beats: Int) -> List<Int> {
   require 1 <= beats <= 255
   claim result.sum() == beats
-  claim every group in result { regular_counts.has(group) }
+  claim every group in result { is_regular_count(group) }
 
-  if regular_counts.has(beats) { return [beats] }
+  if is_regular_count(beats) { return [beats] }
   if beats % 3 == 0 { return List.filled(beats / 3, 3) }
 
   var groups = List.filled(beats / 2, 2)

@@ -197,7 +197,7 @@ fn check(part: Part, index: Size, before: Setting, aheads: Aheads) -> CheckedPar
 
   (key, meter) = (part.key else before.key, part.meter else before.meter)
   grid = grid_of(meter, index)
-  if before.position > 0 and not meter.is_written_like(before.meter) {
+  if part.meter is not none and before.position > 0 and not meter.is_written_like(before.meter) {
     fail PartProblem { part: index, flaw: :meter_change_in_mid_bar }
   }
 
