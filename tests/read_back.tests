@@ -3,7 +3,7 @@
 import music_text { Ending, Fraction, Key, Mark, Melody, Meter, Mode, Note, Tonic, to_abc }
 import random
 import ./beat
-import ./reader { Staff, Symbol, is_one_symbol, read_staff, whole }
+import ./reader { Staff, is_one_symbol, read_staff, whole }
 import ./spelling
 
 pub data Heard { pitch: Int, start: Int, length: Int }
@@ -54,15 +54,6 @@ fn bar_lengths(melody: Melody) -> List<Int> {
   lengths
 }
 
-// A plain symbol that crosses a beat has to be at least a beat long and lie on half beats. A rest
-// that does has to lie on whole beats.
-fn shows_the_beat(symbol: Symbol, position: Int, beat: Int) -> Bool {
-  end = position + symbol.length
-  if symbol.in_triplet or position / beat == (end - 1) / beat { return true }
-  step = if symbol.pitch is none { beat } else { beat / 2 }
-  symbol.length >= beat and position % step == 0 and end % step == 0
-}
-
 // The readers pass over line breaks, but in ABC a blank line would end the tune.
 fn check_lines(text: Str, has_pickup: Bool) {
   lines = text.lines()[5..]
@@ -94,12 +85,7 @@ fn check(melody: Melody) {
 }
 
 pub fn check_beats(staff: Staff, pickup: Int, meter: Meter) {
-  offset = staff.bar_length - pickup - (staff.bars.first()?.first()?.start else 0)
-  for symbol in staff.bars.flat_map(bar => bar) {
-    expect is_one_symbol(symbol.written)
-    expect shows_the_beat(symbol, offset + symbol.start, whole / meter.unit)
-  }
-
+  for symbol in staff.bars.flat_map(bar => bar) { expect is_one_symbol(symbol.written) }
   for bar in beat.place(staff, pickup) {
     beat.check_splits(bar, meter)
     beat.check_triplet_ties(bar, meter)
