@@ -125,16 +125,16 @@ fn runs(symbols: [Placed], is_joined: fn(Placed, Placed) -> Bool) -> List<List<P
   found
 }
 
-// Whether two neighbors are in one triplet, or are both plain.
-fn share_a_passage(before: Placed, after: Placed) -> Bool {
+// A segment is one triplet, or the plain symbols between two triplets.
+fn share_a_segment(before: Placed, after: Placed) -> Bool {
   before.symbol.in_triplet == after.symbol.in_triplet and not after.symbol.opens_triplet
 }
 
 fn end_of(symbols: [Placed]) -> Int { symbols[symbols.size - 1].to }
 
 // Whether no symbol hides a beat, and no sound is in more pieces than the beat calls for.
-fn is_split_well(passage: [Placed], groups: [Division]) -> Bool {
-  for sound in runs(passage, continues) {
+fn is_split_well(segment: [Placed], groups: [Division]) -> Bool {
+  for sound in runs(segment, continues) {
     for at, first in sound {
       if not may_be_one_symbol(groups, first, first.to) { return false }
       for last in at + 1..sound.size {
@@ -221,16 +221,16 @@ pub fn check_splits(bar: [Placed], meter: Meter) {
   groups = groups_of(meter)
   sounds = runs(bar, continues)
   edges = edges_of(bar)
-  for passage in runs(bar, share_a_passage) {
-    if passage[0].symbol.in_triplet {
-      expect is_good_triplet(passage, edges, meter)
+  for segment in runs(bar, share_a_segment) {
+    if segment[0].symbol.in_triplet {
+      expect is_good_triplet(segment, edges, meter)
 
       // Plain notes wouldn't have done.
       expect edges.any(
-        edge => passage[0].from <= edge <= end_of(passage) and edge * 128 % whole != 0
+        edge => segment[0].from <= edge <= end_of(segment) and edge * 128 % whole != 0
       )
     } else {
-      expect is_split_well(passage, groups)
+      expect is_split_well(segment, groups)
     }
   }
 
@@ -276,7 +276,7 @@ pub fn check_beams(bar: [Placed], meter: Meter) {
     have_flags = [left.symbol, right.symbol].all(
       symbol => symbol.pitch is not none and symbol.written < whole / 4
     )
-    share_a_triplet = left.symbol.in_triplet and share_a_passage(left, right)
+    share_a_triplet = left.symbol.in_triplet and share_a_segment(left, right)
     share_a_beat = beat_around(left.from, right.from + 1, meter) is not none
     is_beamed = not right.symbol.follows_space
     expect is_beamed == (have_flags and (share_a_triplet or share_a_beat))
