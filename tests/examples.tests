@@ -1,18 +1,7 @@
 // Melodies and the exact text that they should give, as a user of the package sees them.
 
 import music_text { Fraction, Key, Mark, Melody, Meter, Note, Problem, to_abc }
-
-// Reads notes such as "60:1/4 r:1/8 68:1/8:lowered".
-pub fn notes(text: Str) -> List<Note> {
-  text.words().map(word => {
-    fields = word.split(':').list()
-    [pitch, duration, ..] = fields else panic("no duration in {word}")
-    [top, bottom] =
-      duration.split('/').filter_map(number => number.to_int()) else panic("bad {word}")
-    mark = fields.get(2).map(name => { Mark.from_name(name) else panic("bad mark in {word}") })
-    Note { pitch: pitch.to_int(), duration: Fraction(top, bottom), mark }
-  })
-}
+import ./helpers/shorthand { notes }
 
 fn melody(text: Str, take meter: Meter = Meter(4, 4), key: Key = Key(:c)) -> Melody {
   Melody { notes: notes(text), key, meter }

@@ -4,7 +4,7 @@ import music_text {
   Ending, Endings, Fraction, Key, Melody, Meter, Part, PartProblem, Problem, Tune, to_abc,
   tune_to_abc,
 }
-import ./examples { notes }
+import ./helpers/shorthand { notes }
 
 fn plain(text: Str) -> Part { Part { notes: notes(text) } }
 

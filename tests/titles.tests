@@ -1,7 +1,7 @@
 // Writes many titles, and reads them back as a typesetter would.
 
 import music_text { Fraction, Key, Melody, Meter, Note, Part, Tune, to_abc, tune_to_abc }
-import ./reader { title_of }
+import ./helpers/reader { title_of }
 
 fn check(title: Str) {
   melody = Melody { notes: [Note(60, Fraction(1, 1))], key: Key(:c), meter: Meter(4, 4), title }
