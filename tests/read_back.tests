@@ -3,7 +3,7 @@
 import music_text { Fraction, Key, Mark, Melody, Meter, Mode, Note, Tonic, to_abc }
 import random
 import ./helpers/generators { random_melody, random_melody_in_pairs, with_marks }
-import ./helpers/lengths { is_on_grid }
+import ./helpers/lengths { bar_of, is_on_grid }
 import ./helpers/melody_check { check }
 import ./helpers/reader { read_staff, whole }
 import ./helpers/spelling
@@ -23,7 +23,7 @@ test "any melody with marks reads back too, with the names that they ask for" (s
 
 test "every rhythm of three notes in a short bar is written exactly, or reported" {
   meter = each(Meter(1, 8), Meter(3, 32), Meter(6, 64), Meter(5, 64))
-  size = 384 * meter.beats / meter.unit
+  size = bar_of(meter, 384)
   for first in 1..size {
     for second in first + 1..size {
       lengths = [first, second - first, size - second]
@@ -118,7 +118,7 @@ test "a note or a rest shows the beat wherever it starts and ends in a bar" {
 
   // The steps are sixteenths, or triplet eighths.
   steps = each(16, 12)
-  size = steps * meter.beats / meter.unit
+  size = bar_of(meter, steps)
   for from in 0..size {
     for to in from + 1..=size {
       for (outer, inner) in [(some(60), none), (none, some(60))] {

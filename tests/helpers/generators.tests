@@ -7,7 +7,7 @@ import random
 import ./lengths { bar_of, is_on_grid, length_of }
 import ./reader { whole }
 
-// Each melody draws its durations from one of these.
+// Each melody or tune draws its durations from one of these.
 const denominators: List<List<Int>> = [
   [1, 2, 4, 8, 16],
   [4, 8, 12],
@@ -41,11 +41,16 @@ fn random_meter(edit rng: random.Rng) -> Meter {
   Meter(groups.sum(), unit, groups)
 }
 
+// `choices` are the denominators that it may have.
+fn random_pickup(meter: Meter, choices: [Int], edit rng: random.Rng) -> Fraction {
+  pickup = Fraction(rng.below(4), choices[rng.below(choices.size)])
+  if length_of(pickup) > bar_of(meter) { Fraction(0, 1) } else { pickup }
+}
+
 pub fn random_melody(edit rng: random.Rng) -> Melody {
   meter = random_meter(edit rng)
   choices = denominators[rng.below(denominators.size)]
-  var pickup = Fraction(rng.below(4), choices[rng.below(choices.size)])
-  if length_of(pickup) * meter.unit > whole * meter.beats { pickup = Fraction(0, 1) }
+  pickup = random_pickup(meter, choices, edit rng)
 
   // Pitches stay within two octaves, so that accidentals meet.
   lowest = rng.below(104)
@@ -116,8 +121,7 @@ pub fn random_tune(seed: u64) -> Tune {
   var rng = random.new(seed)
   (key, meter) = (random_key(edit rng), random_meter(edit rng))
   choices = denominators[rng.below(denominators.size)]
-  var pickup = Fraction(rng.below(4), choices[rng.below(choices.size)])
-  if length_of(pickup) > bar_of(meter) { pickup = Fraction(0, 1) }
+  pickup = random_pickup(meter, choices, edit rng)
 
   var composer = Composer { lowest: rng.below(112), rng: random.new(seed +% 1), choices }
   composer.bar = bar_of(meter)

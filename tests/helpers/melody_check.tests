@@ -2,8 +2,8 @@
 
 import music_text { Melody, Meter, Note, to_abc }
 import ./beat
-import ./lengths { length_of }
-import ./reader { Staff, is_one_symbol, read_staff, whole }
+import ./lengths { bar_of, length_of, total }
+import ./reader { Staff, is_one_symbol, read_staff }
 import ./spelling
 
 pub data Heard { pitch: Int, start: Int, length: Int }
@@ -21,7 +21,7 @@ pub fn notes_given(notes: [Note]) -> List<Heard> {
 
 pub fn notes_read(staff: Staff) -> List<Heard> {
   var heard = List<Heard>(), is_tied = false
-  for symbol in staff.bars.flat_map(bar => bar) {
+  for symbol in staff.symbols() {
     if is_tied {
       edit last = heard[heard.size - 1]
       expect symbol.pitch == last.pitch
@@ -40,8 +40,8 @@ pub fn notes_read(staff: Staff) -> List<Heard> {
 
 // The lengths that the bars should have.
 fn bar_lengths(melody: Melody) -> List<Int> {
-  full = whole * melody.meter.beats / melody.meter.unit
-  var lengths = List<Int>(), left = melody.notes.sum(note => length_of(note.duration))
+  full = bar_of(melody.meter)
+  var lengths = List<Int>(), left = total(melody.notes)
   var room = if melody.pickup.numerator == 0 { full } else { length_of(melody.pickup) }
   while left > 0 {
     lengths.push(if melody.ending == :partial_bar { min(room, left) } else { room })
@@ -73,17 +73,17 @@ pub fn check(melody: Melody) {
   given = notes_given(melody.notes)
   expect notes_read(staff) == given
   expect notes_read(spread) == given
-  expect staff.bar_length * melody.meter.unit == whole * melody.meter.beats
+  expect staff.bar_length == bar_of(melody.meter)
   expect staff.bars.map(bar => bar.sum(symbol => symbol.length)) == bar_lengths(melody)
 
   check_lines(text, 0 < length_of(melody.pickup) < staff.bar_length)
   check_beats(staff, length_of(melody.pickup), melody.meter)
   spelling.check_names(staff, melody.notes)
-  spelling.check_accidentals(staff, spread)
+  spelling.check_accidentals([staff, spread])
 }
 
 pub fn check_beats(staff: Staff, pickup: Int, meter: Meter) {
-  for symbol in staff.bars.flat_map(bar => bar) { expect is_one_symbol(symbol.written) }
+  for symbol in staff.symbols() { expect is_one_symbol(symbol.written) }
   for bar in beat.place(staff, pickup) {
     beat.check_splits(bar, meter)
     beat.check_triplet_ties(bar, meter)

@@ -61,9 +61,7 @@ pub fn play(text: Str, pickup: Int, habits: Habits) -> List<Pass> {
   passes
 }
 
-pub fn symbols_in(passes: [Pass]) -> List<Symbol> {
-  passes.flat_map(pass => pass.staff.bars.flat_map(bar => bar))
-}
+pub fn symbols_in(passes: [Pass]) -> List<Symbol> { passes.flat_map(pass => pass.staff.symbols()) }
 
 test "the player takes repeats and endings, and knows new keys and both kinds of sign" {
   text = "X:1\nT:\nM:2/4\nL:1/8\nK:C\n|: F2 | [1 ^F2 :| [2 G4 ||\nM:1/4\nK:G\n|: F2 :|\n"

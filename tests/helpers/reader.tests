@@ -26,6 +26,8 @@ pub data Symbol {
 // Bars that were read in one key and meter. `scale` is the key's seven notes, from its tonic up.
 pub data Staff { bar_length: Int, scale: List<Name>, bars: List<List<Symbol>> }
 
+pub fn Staff.symbols(self) -> List<Symbol> { @bars.flat_map(bar => bar) }
+
 // A plain or dotted note, from a 128th to a breve.
 pub fn is_one_symbol(written: Int) -> Bool {
   count = written * 128 / whole

@@ -23,7 +23,7 @@ fn major_degree(scale: [Name], degree: Int) -> Int {
   panic("not a mode of the major scale")
 }
 
-pub fn name_of(pitch: Int, mark: Mark?, next: Int?, scale: [Name]) -> Name {
+fn name_of(pitch: Int, mark: Mark?, next: Int?, scale: [Name]) -> Name {
   if scale.first_where(name => (name.above_c() - pitch) % 12 == 0) is some(name) { return name }
 
   degree = scale.find_where(name => (name.above_c() - pitch - 1) % 12 == 0)
@@ -44,7 +44,7 @@ pub fn name_of(pitch: Int, mark: Mark?, next: Int?, scale: [Name]) -> Name {
 }
 
 // Returns the mark of the note that each symbol is a piece of.
-pub fn marks_of(symbols: [Symbol], notes: [Note]) -> List<Mark?> {
+fn marks_of(symbols: [Symbol], notes: [Note]) -> List<Mark?> {
   sounded = notes.filter(note => note.pitch is not none)
   var marks = List<Mark?>(), finished = 0
   for symbol in symbols {
@@ -55,22 +55,21 @@ pub fn marks_of(symbols: [Symbol], notes: [Note]) -> List<Mark?> {
   marks
 }
 
-pub fn check_names(staff: Staff, notes: [Note]) {
-  symbols = staff.bars.flat_map(bar => bar)
-  marks = marks_of(symbols, notes)
+// `later` is what's played after the staff, which can decide the names of its last notes.
+pub fn check_names(staff: Staff, notes: [Note], later: [Symbol] = []) {
+  symbols = staff.symbols()
+  (marks, onward) = (marks_of(symbols, notes), symbols + later)
   for at, symbol in symbols {
     pitch = symbol.pitch else continue
-    next = symbols[at..].first_where(later => later.pitch is some(other) and other != pitch)?.pitch
+    next = onward[at..].first_where(each => each.pitch is some(other) and other != pitch)?.pitch
     expect symbol.name == name_of(pitch, marks[at], next, staff.scale)
   }
 }
 
-// `spread` is the same text, as read by someone who carries an accidental to every octave.
-pub fn check_accidentals(staff: Staff, spread: Staff) {
-  for number, bar in staff.bars {
-    for at, symbol in bar {
-      is_needed = symbol.needs_accidental or spread.bars[number][at].needs_accidental
-      expect symbol.has_accidental == is_needed
-    }
+// `readings` are all of the same bars, as each kind of reader takes them on each pass.
+pub fn check_accidentals(readings: [Staff]) {
+  symbols = readings.map(staff => staff.symbols())
+  for at, symbol in symbols[0] {
+    expect symbol.has_accidental == symbols.any(each => each[at].needs_accidental)
   }
 }

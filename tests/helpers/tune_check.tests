@@ -48,27 +48,16 @@ fn check_sound(tune: Tune, passes: [Pass]) {
     == total(notes) + if is_filled { missing } else { 0 }
 }
 
-// A note is named for the first time that it's played.
-fn check_names(passes: [Pass], given: [Given]) {
+// `passes` is one playing of the tune, and `readings` has one by each kind of reader.
+fn check_spelling(passes: [Pass], readings: [Pass], given: [Given]) {
   for number, pass in passes {
+    // A note is named for the first time that it's played.
     if passes[..number].any(earlier => earlier.place == pass.place) { continue }
-    onward = symbols_in(passes[number..])
-    marks = spelling.marks_of(symbols_in([pass]), given[number].notes)
-    for at, symbol in symbols_in([pass]) {
-      pitch = symbol.pitch else continue
-      next = onward[at..].first_where(later => later.pitch is some(other) and other != pitch)?.pitch
-      expect symbol.name == spelling.name_of(pitch, marks[at], next, pass.staff.scale)
-    }
+    spelling.check_names(pass.staff, given[number].notes, symbols_in(passes[number + 1..]))
   }
-}
 
-// `readings` has every pass, as each kind of reader takes it.
-fn check_accidentals(readings: [Pass]) {
   for _, same_bars in readings.group_by(pass => pass.place) {
-    symbols = same_bars.map(pass => symbols_in([pass]))
-    for at, symbol in symbols[0] {
-      expect symbol.has_accidental == symbols.any(each => each[at].needs_accidental)
-    }
+    spelling.check_accidentals(same_bars.map(pass => pass.staff))
   }
 }
 
@@ -131,9 +120,8 @@ pub fn check(tune: Tune) {
     readings.extend(passes)
   }
 
-  check_accidentals(readings)
   passes = readings[..readings.size / 4]
-  check_names(passes, in_playing_order(tune))
+  check_spelling(passes, readings, in_playing_order(tune))
   expect text.lines().map(line => with_dots(line) + "\n").join("") == layout_of(tune, passes)
   for at, given in in_playing_order(tune) {
     melody_check.check_beats(
