@@ -65,22 +65,12 @@ pub fn add_part(edit out: Text, part: WrittenPart, is_last: Bool) {
 fn add_bars(edit out: Text, bars: [WrittenBar], grid: Grid, counted: Size = 0) {
   proved require notated.fit(bars, grid)
   proved require closed_reader_at(out).is_at_a_sign()
-  claim closed_reader_at(out) == Reader {
-    ..closed_reader_at(old out),
-    bars: closed_reader_at(out).bars,
-    bar: closed_reader_at(out).bar,
-  }
-
+  claim has_only_read_bars(closed_reader_at(out), closed_reader_at(old out))
   claim closed_reader_at(out).bars + [closed_reader_at(out).bar] == symbols_of(bars)
 
   for at, bar in bars {
     // Until the last bar is printed, the reader is just past a bar line.
-    invariant closed_reader_at(out) == Reader {
-      ..closed_reader_at(old out),
-      bars: closed_reader_at(out).bars,
-      bar: closed_reader_at(out).bar,
-    }
-
+    invariant has_only_read_bars(closed_reader_at(out), closed_reader_at(old out))
     invariant if at < bars.size {
       closed_reader_at(out).bar.size == 0 and closed_reader_at(out).bars == symbols_of(bars)[..at]
     } else {

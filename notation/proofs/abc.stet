@@ -80,6 +80,11 @@ pub spec fn reader_at(printed: [u8]) -> Reader { reading.read(reading.start(), p
 // The same reader, taking the last symbol to be over.
 spec fn closed_reader_at(printed: [u8]) -> Reader { reader_at(printed).closed() }
 
+// Whether all that a reader has read since `before` is symbols and plain bar lines.
+spec fn has_only_read_bars(reader: Reader, before: Reader) -> Bool {
+  reader == Reader { ..before, bars: reader.bars, bar: reader.bar }
+}
+
 // Whether the `count` pieces from `at` on are just what's left of the previous piece's triplet.
 spec fn finishes_triplet(pieces: [Piece], at: Int, count: Int) -> Bool {
   triplet = pieces.get(at - 1)?.triplet else return count == 0
