@@ -1,5 +1,5 @@
-// Judges the names and accidentals of a tune that was read back. It's written from the rules in
-// NOTES.md, and works in scale steps, where the package counts fifths.
+// Judges the names and accidentals of a staff that was read back. It's written from the rules in
+// NOTES.md and README.md, and works in scale steps, where the package counts fifths.
 
 import music_text { Mark, Note }
 import ./reader { Name, Staff, Symbol }
