@@ -167,8 +167,10 @@ pub fn heads_for(
     invariant heads.size == done and own.heads == heads and others.size == carried.size
     invariant every pass, other in others { other.heads == carried[pass].heads + heads }
 
-    // Each head so far reads as its spelling, and has no needless accidental.
+    // Each head so far reads as its spelling.
     invariant every at in 0..done { last_reads_as(heads[..at + 1], spellings[at], signature) }
+
+    // None has a needless accidental.
     invariant every at in 0..done {
       last_is_needed(heads[..at + 1], signature, leads_of(carried))
     }

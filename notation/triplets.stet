@@ -75,12 +75,13 @@ fn collect(span: Span, cuts: [Int], edit found: List<Span>) {
 
   var position = span.start
   while position < span.end() {
-    invariant span.start <= position <= span.end()
     invariant position == span.start
       or position == span.start + span.part_length()
       or position == span.start + 2 * span.part_length()
       or position == span.end()
     invariant are_in_order(found, 0, position) and can_stop_before(found, cuts, position)
+
+    // What's found here changes nothing before the span.
     invariant every point in 0..=span.start { can_stop(found, point) == can_stop(old found, point) }
     decreases span.end() - position
 
@@ -91,7 +92,6 @@ fn collect(span: Span, cuts: [Int], edit found: List<Span>) {
     pair = Span { ..part, length: 2 * part.length }
     if span.is_triple() and pair.end() <= span.end() and is_even_triplet(pair, inside(pair, cuts)) {
       found.push(pair)
-      prove can_stop_before(found, cuts, pair.end())
       position = pair.end()
     } else {
       collect(part, inside(part, cuts), edit found)
